@@ -1,0 +1,33 @@
+// The numbers on a card. They're exact decimals, so that an offset never drifts as a float would.
+
+// An eight-column field holds at most seven decimal places, or eight whole digits.
+pub type Exact7 = Decimal(7)
+pub type Number = Exact7 where -100_000_000 < it < 100_000_000
+
+pub fn read(text: Str) -> Number? { in_range(try Exact7.read(text)) }
+
+pub fn in_range(value: Exact7) -> Number? { Number.of(value) }
+
+// Writes a number in full, without trailing zeros.
+pub fn show(value: Exact7) -> Text { value.text().without_trailing_zeros() }
+
+// Writes a number right-justified in a field, or returns none if that would lose a digit.
+pub fn fit(value: Number, width: Size) -> Text? {
+  var text = show(value)
+  if text.size > width and -1 < value < 1 { text = text.replace("0.", ".") }
+  if text.size > width { return none }
+  text.pad_start(width)
+}
+
+expect read(".5") == 0.5
+expect read("-12.") == -12
+expect read("1 2") is none
+expect read("100000000") is none
+expect fit(100, 6) == "   100"
+expect fit(-0.1234, 6) == "-.1234"
+expect fit(1000.25, 6) is none
+
+test "a number that fits its field reads back the same" (units: i32, scale: u8) {
+  value = in_range(Exact7.units(Int(units) * 10.pow(scale % 6))) else panic("it's in range")
+  if fit(value, 8) is some(text) { expect text.size == 8 and read(text.trim()) == value }
+}
