@@ -1,0 +1,57 @@
+// The shape of one slice across the river.
+import ./number { Number }
+
+// A station is a distance across the slice, from its left.
+pub data Point { station: Number, elevation: Number }
+
+pub type Points = List<Point> where it.size > 0
+
+// The points run from left to right, and two at one station make a vertical wall. The channel is
+// the part from one bank's station to the other's.
+pub data Ground { points: Points, left_bank: Number, right_bank: Number }
+
+pub fn Ground.first_station(self) -> Number { @points[0].station }
+
+pub fn Ground.last_station(self) -> Number { @points[@points.size - 1].station }
+
+// Says what makes this an impossible shape, if anything does.
+pub fn Ground.flaw(self) -> Text? {
+  for at in 1..@points.size {
+    (before, after) = (@points[at - 1].station, @points[at].station)
+    if after < before {
+      return "station {number.show(after)} comes after {number.show(before)}"
+    }
+  }
+
+  if @left_bank > @right_bank { return "the left bank is to the right of the right bank" }
+  if @left_bank < @first_station() or @right_bank > @last_station() {
+    return "a bank lies beyond the end of the ground"
+  }
+
+  none
+}
+
+// Stretches the ground about its first point by `factor`, and raises it by `offset`. Returns none
+// if a number leaves the range of a card.
+pub fn Ground.adjusted(self, factor: Number, offset: Number) -> Ground? {
+  claim if factor == 1 and offset == 0 { result == self }
+
+  if factor == 1 and offset == 0 { return self }
+  origin = @first_station()
+  var points = copy @points
+  for edit point in points {
+    point.station = try stretched(point.station, origin, factor)
+    point.elevation = try number.in_range(point.elevation + offset)
+  }
+
+  Ground {
+    points,
+    left_bank: try stretched(@left_bank, origin, factor),
+    right_bank: try stretched(@right_bank, origin, factor),
+  }
+}
+
+fn stretched(station: Number, origin: Number, factor: Number) -> Number? {
+  distance = try (station - origin).mul(factor, :half_even)
+  number.in_range(try distance.checked_add(origin))
+}
