@@ -16,3 +16,24 @@ pub fn points(text: Str) -> List<Point> {
 pub fn terrain(text: Str, left_bank: number.Number, right_bank: number.Number) -> Ground {
   Ground { points: points(text), left_bank, right_bank }
 }
+
+// Lays out a deck from lines such as "X1 1 3 _ 20", where each word is a field and _ is a blank
+// one.
+pub fn cards(text: Str) -> Text {
+  var deck = ""
+  for line in text.lines() {
+    for index, word in line.words().list() {
+      width = match index {
+        0 => 2
+        1 => 6
+        else => 8
+      }
+
+      deck.add((if word == "_" { "" } else { word }).pad_start(width))
+    }
+
+    deck.add("\n")
+  }
+
+  deck
+}

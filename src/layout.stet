@@ -1,0 +1,14 @@
+// Where things stand on HEC-2's X1 (header) and GR (ground) cards.
+import ./card { Field }
+
+pub table Header | field: Field {
+  id             | 1
+  count          | 2  // 0 means that the section copies the one before it
+  left_bank      | 3
+  right_bank     | 4
+  factor         | 8  // 0 means 1
+  offset         | 9
+}
+
+// The fields of each pair on a GR card: an elevation, and then its station.
+pub const pair_fields: List<(Field, Field)> = [(1, 2), (3, 4), (5, 6), (7, 8), (9, 10)]
