@@ -40,6 +40,8 @@ fn width(field: Field) -> Size {
 
 fn end_column(field: Field) -> Size { 8 * field }
 
+pub fn fits(field: Field, value: Number) -> Bool { number.fit(value, width(field)) is not none }
+
 // The first two columns, in capitals.
 pub fn Card.kind(self) -> Text { @text.first_items(2).upper_ascii().utf8_lossy() }
 

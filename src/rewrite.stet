@@ -1,0 +1,115 @@
+// Writes the revised deck. Only the X1 and GR cards of the sections that changed are touched.
+import ./card { Card }
+import ./deck { Deck }
+import ./ground { Ground, Point }
+import ./layout { Header, pair_fields }
+import ./number { Number }
+import ./reach { Section }
+import ./refusal { Refusal, refuse }
+
+// The kinds of card that go between a section's X1 and its GR cards.
+const kinds_before_ground: List<Text> = ["X1", "RC", "CI", "X2", "X3", "X4", "X5", "BT"]
+
+// `expanded` has the positions of the copies that were given ground of their own.
+pub data Rewritten { contents: List<u8>, expanded: List<Size> }
+
+// `resurveyed` has an item for each section, which is its new ground or none.
+pub fn rewrite(original: Deck, resurveyed: [Ground?]) -> Rewritten {
+  require resurveyed.size == original.reach.shapes.size
+
+  // The written cards read back with every count right, and with each section's intended shape.
+  claim if succeeds {
+    deck.read(result.contents) returns written
+      and written.reach.shapes.size == original.reach.shapes.size
+      and every at, shape in original.reach.shapes {
+        written.reach.shapes[at] == (resurveyed[at] else shape)
+      }
+  }
+
+  revised = original.reach.revised(resurveyed)
+  rewritten = write_changes(original, revised.sections, resurveyed)
+  written = deck.read(rewritten.contents) catch e {
+    panic("the new deck is unreadable: {e.reason}")
+  }
+
+  if written.reach.shapes != revised.shapes { panic("the new deck doesn't have the right shapes") }
+  rewritten
+}
+
+fn write_changes(original: Deck, sections: [Section], resurveyed: [Ground?]) -> Rewritten {
+  newline = if original.cards[0].ending == "\r\n" { "\r\n" } else { "\n" }
+  var cards = List<Card>(), expanded = List<Size>(), copied_to = 0
+  for at, entry in original.entries {
+    if sections[at] == original.reach.sections[at] { continue }
+    if resurveyed[at] is none { expanded.push(at) }
+
+    cards.extend(original.cards[copied_to..entry.header])
+    restated = restate(original.cards[entry.header..entry.end], sections[at], newline) catch e {
+      refuse("section {number.show(entry.id)} can't be written exactly: {e.reason}")
+    }
+
+    cards.append(restated)
+    copied_to = entry.end
+  }
+
+  cards.extend(original.cards[copied_to..])
+  Rewritten { contents: card.join(cards), expanded }
+}
+
+// Returns a section's cards with its header brought up to date and its GR cards replaced.
+fn restate(old_cards: [Card], section: Section, newline: Str) -> List<Card> {
+  :own(given) = section.source else panic("a section that changed has its own ground")
+  datum = datum_for(given.points)
+  var cards = old_cards.filter(each => each.kind() != "GR")
+  edit header = cards[0]
+  update_field(edit header, :count, in_range(number.Exact7(given.points.size)))
+  update_field(edit header, :left_bank, given.left_bank)
+  update_field(edit header, :right_bank, given.right_bank)
+  update_field(edit header, :offset, in_range(section.offset + datum))
+  if section.factor == 1 and header.number(Header.factor.field) != 1 {
+    update_field(edit header, :factor, 0)
+  }
+
+  at = ground_position(old_cards)
+  cards[at - 1].ending = newline  // It may have ended the file without one.
+  cards[..at] + ground_cards(given.points, datum, newline) + cards[at..]
+}
+
+// Where the GR cards are, or where they would go in a section that has none.
+fn ground_position(cards: [Card]) -> Size {
+  if cards.find_where(each => each.kind() == "GR") is some(at) { return at }
+  last = cards.find_last_where(each => kinds_before_ground.has(each.kind()))
+    else panic("a section has an X1 card")
+  last + 1
+}
+
+// A field that already has the value keeps its spelling.
+fn update_field(edit header: Card, name: Header, value: Number) {
+  if header.number(name.field) != value { header.set(name.field, value) }
+}
+
+// The first field of a GR card has only six columns, too few for an elevation such as 5280.25. So
+// as not to round it, the elevations are then written from a datum that goes in the offset field.
+fn datum_for(points: [Point]) -> Number {
+  fits = points.chunks(pair_fields.size).all(row => card.fits(1, row[0].elevation))
+  if fits { return 0 }
+  lowest = points.map(point => point.elevation).min() else panic("a section has points")
+  in_range(number.Exact7(lowest.to_int(:floor)))
+}
+
+fn ground_cards(points: [Point], datum: Number, newline: Str) -> List<Card> {
+  points.chunks(pair_fields.size).map(row => {
+    var line = Card { text: copy "GR".bytes, ending: newline }
+    for index, point in row {
+      (elevation, station) = pair_fields[index]
+      line.set(elevation, in_range(point.elevation - datum))
+      line.set(station, point.station)
+    }
+
+    line
+  })
+}
+
+fn in_range(value: number.Exact7) -> Number {
+  number.in_range(value) else refuse("{number.show(value)} is too large for a card")
+}
