@@ -6,6 +6,13 @@ pub type Number = Exact7 where -100_000_000 < it < 100_000_000
 
 pub fn read(text: Str) -> Number? { in_range(try Exact7.read(text)) }
 
+type Hundredths = Decimal(2)
+
+pub fn read_to_hundredths(text: Str) -> Number? {
+  rounded = try Hundredths.from_float(try text.to_float(), :half_even)
+  in_range(try Exact7.from_decimal(rounded, :half_even))
+}
+
 pub fn in_range(value: Exact7) -> Number? { Number.of(value) }
 
 // Writes a number in full, without trailing zeros.
@@ -23,6 +30,8 @@ expect read(".5") == 0.5
 expect read("-12.") == -12
 expect read("1 2") is none
 expect read("100000000") is none
+expect read_to_hundredths("112.34567890123456") == 112.35
+expect read_to_hundredths("nan") is none
 expect fit(100, 6) == "   100"
 expect fit(-0.1234, 6) == "-.1234"
 expect fit(1000.25, 6) is none

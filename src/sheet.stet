@@ -1,0 +1,51 @@
+// Reads the CSV files that go with a deck.
+import csv
+import ./number { Number }
+import ./refusal { refuse, refuse_line }
+
+pub type Row { pub readonly line: Size, cells: Map<Text, Text> }
+
+// A column that isn't listed is refused, since a misspelled `mark` would quietly lose every crest.
+pub fn rows(text: Str, required: [Text], optional: [Text] = []) -> List<Row> {
+  read_rows(text, required, optional) catch csv.ParseError(e) { refuse("{e}") }
+}
+
+fn read_rows(text: Str, required: [Text], optional: [Text]) -> List<Row> {
+  var reader = csv.named_reader(text, ',')
+  reader.rename_columns(name => name.trim().lower_ascii())
+  if required.first_where(name => not reader.names.has(name)) is some(missing) {
+    refuse("the first line has no column called {missing}")
+  }
+
+  known = required + optional
+  if reader.names.first_where(name => not known.has(name)) is some(unknown) {
+    refuse("the column \"{unknown}\" isn't one of {known.join(", ")}")
+  }
+
+  var found = List<Row>()
+  while reader.next() {
+    if reader.row.all(cell => cell.is_blank()) { continue }
+    var cells = Map<Text, Text>()
+    for at, name in reader.names { cells[name] = reader.row[at].trim() }
+    found.push(Row { line: reader.line, cells })
+  }
+
+  if found.is_empty() { refuse("there are no rows after the first line") }
+  found
+}
+
+// An optional column that the file doesn't have is blank.
+pub fn Row.text(self, column: Str) -> Str { @cells.get(column) else "" }
+
+pub fn Row.exact(self, column: Str) -> Number {
+  number.read(@text(column)) else @reject_number(column)
+}
+
+// Reads a measurement to the nearest hundredth, however many digits the instrument gave.
+pub fn Row.measured(self, column: Str) -> Number {
+  number.read_to_hundredths(@text(column)) else @reject_number(column)
+}
+
+fn Row.reject_number(self, column: Str) -> never {
+  refuse_line(@line, "the {column} \"{@text(column)}\" isn't a number that a card could hold")
+}

@@ -1,0 +1,50 @@
+import ./samples { points }
+
+fn reason_for(text: Str) -> Text {
+  _ = read(text) catch e { return e.reason }
+  "accepted"
+}
+
+fn reason_for_rows(rows: Str) -> Text {
+  reason_for("section,station,elevation,mark,stretch\n{rows}")
+}
+
+test "rows are gathered by section and stretch, whichever way they were walked" {
+  surveys = read("""
+    Section, Station, Elevation, Mark, Stretch
+    1.0, 90, 9, , east
+    1, 80, 12.004, Crest right_bank, east
+    2, 5, 5, ,
+    1, 80, 7, , east
+    1, 0, 9, , west
+    , , , ,
+    1, 10, 11.996, crest, west
+    """)
+  expect surveys.keys() == [1, 2]
+  expect surveys.get(1) == Survey {
+    stretches: [points("0:9 10:12"), points("80:7 80:12 90:9")],
+    crests: points("80:12 10:12"),
+    right_bank: 80,
+  }
+}
+
+test "a file with the wrong columns is refused" {
+  expect reason_for("section,station\n1,2") == "the first line has no column called elevation"
+  expect reason_for("section,station,elevation,marks\n1,2,3,crest")
+    == "the column \"marks\" isn't one of section, station, elevation, mark, stretch"
+  expect reason_for_rows("") == "there are no rows after the first line"
+  expect reason_for_rows("1,2")
+    == "a row has a different number of cells than the header, on line 2"
+}
+
+test "a doubtful row is refused, with its line" {
+  expect reason_for_rows("1,2,,,")
+    == "line 2: the elevation \"\" isn't a number that a card could hold"
+  expect reason_for_rows("1,2,3,top,")
+    == "line 2: the mark \"top\" isn't crest, left_bank or right_bank"
+  expect reason_for_rows("1,2,3,left_bank,\n1,3,3,left_bank,")
+    == "line 3: the section already has a left_bank"
+  expect reason_for_rows("1,10,3,,\n1,200,3,,\n1,30,3,,") == "line 4: station 30 is out of order"
+  expect reason_for_rows("1,0,3,,a\n1,9,3,,a\n1,9,4,,b")
+    == "section 1: two stretches overlap at station 9"
+}
