@@ -55,3 +55,36 @@ fn stretched(station: Number, origin: Number, factor: Number) -> Number? {
   distance = try (station - origin).mul(factor, :half_even)
   number.in_range(try distance.checked_add(origin))
 }
+
+pub fn Ground.is_in_channel(self, point: Point) -> Bool {
+  @left_bank <= point.station <= @right_bank
+}
+
+// The position of the channel's lowest point, or none if no point lies between the banks.
+pub fn Ground.channel_low(self) -> Size? {
+  claim if result is some(low) { low < @points.size and @is_in_channel(@points[low]) }
+  claim every point in @points {
+    if @is_in_channel(point) {
+      result is some(low) and @points[low].elevation <= point.elevation
+    }
+  }
+
+  var lowest: Size? = none
+  for at, point in @points {
+    if not @is_in_channel(point) { continue }
+    if lowest is some(low) and @points[low].elevation <= point.elevation { continue }
+    lowest = at
+  }
+
+  lowest
+}
+
+// The elevation at a station on the straight line between two points.
+pub fn elevation_between(left: Point, right: Point, station: Number) -> Number {
+  require left.station <= station <= right.station and left.station < right.station
+
+  (part, whole) = (station - left.station, right.station - left.station)
+  rise = (right.elevation - left.elevation).mul_div(part.units, whole.units, :half_even)
+    else panic("a part of the rise is no larger than all of it")
+  left.elevation + rise
+}

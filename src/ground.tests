@@ -12,3 +12,8 @@ test "impossible shapes have a flaw, and a vertical wall doesn't" {
   expect terrain("0:9 5:9", 5, 0).flaw() == "the left bank is to the right of the right bank"
   expect terrain("0:9 5:9", 0, 6).flaw() == "a bank lies beyond the end of the ground"
 }
+
+test "the channel's lowest point is between the banks, even if the land is lower" {
+  expect terrain("0:1 10:9 15:4 20:3 30:9", 10, 30).channel_low() == 3
+  expect terrain("0:1 30:9", 10, 20).channel_low() is none
+}

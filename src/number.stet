@@ -13,6 +13,12 @@ pub fn read_to_hundredths(text: Str) -> Number? {
   in_range(try Exact7.from_decimal(rounded, :half_even))
 }
 
+// The very largest numbers would round out of range, and are left as they are.
+pub fn round_to_hundredths(value: Number) -> Number {
+  rounded = value.round(2, :half_even) else panic("a Number is far from overflowing")
+  in_range(rounded) else value
+}
+
 pub fn in_range(value: Exact7) -> Number? { Number.of(value) }
 
 // Writes a number in full, without trailing zeros.

@@ -1,0 +1,45 @@
+import ./refusal { Refusal }
+import ./samples { points, terrain }
+
+fn valley() -> Ground {
+  terrain("0:8 10:12 20:9 30:9 50:1 70:9 80:9 90:12 100:8", 30, 70)
+}
+
+fn survey_of(stretches: [Text]) -> Survey {
+  Survey { stretches: stretches.map(text => Points.of(points(text)) else panic("it has points")) }
+}
+
+test "two levees are replaced, and the channel between them stays" {
+  expect splice(valley(), survey_of(["5:8 12:14 20:9.5", "85:9 91:13 110:7"]))
+    == terrain("0:8 5:8 12:14 20:9.5 30:9 50:1 70:9 80:9 85:9 91:13 110:7", 30, 70)
+}
+
+test "a bank that isn't marked keeps its station, on the new ground" {
+  expect splice(valley(), survey_of(["20:10 35:9"]))
+    == terrain("0:8 10:12 20:10 30:9.33 35:9 50:1 70:9 80:9 90:12 100:8", 30, 70)
+}
+
+test "a marked bank moves, but never past the other" {
+  surveyed = Survey { ..survey_of(["20:10 35:9"]), left_bank: 35 }
+  expect splice(valley(), surveyed)
+    == terrain("0:8 10:12 20:10 35:9 50:1 70:9 80:9 90:12 100:8", 35, 70)
+  expect splice(valley(), Survey { ..survey_of(["80:9"]), left_bank: 80 }) fails Refusal {
+    reason: "the left bank is to the right of the right bank",
+  }
+}
+
+test "a wall at the end of a stretch stands, unless it was surveyed" {
+  flume = terrain("0:9 10:9 10:1 20:1 20:9 30:9", 10, 20)
+  expect splice(flume, survey_of(["0:8 10:11", "20:11 30:8"]))
+    == terrain("0:8 10:11 10:1 20:1 20:11 30:8", 10, 20)
+  expect splice(flume, survey_of(["10:10 10:2 20:2 20:10"]))
+    == terrain("0:9 10:10 10:2 20:2 20:10 30:9", 10, 20)
+}
+
+test "two levees in one stretch don't fill in the river" {
+  expect splice(
+    valley(),
+    survey_of(each(["10:13 20:9 80:9 90:13"], ["10:13 33:8 67:8 90:13"])),
+  ) fails Refusal { .. }
+  expect splice(valley(), survey_of(["30:9 50:7 70:9"])).points.size == 9
+}
