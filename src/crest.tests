@@ -1,0 +1,30 @@
+import ./samples { points, terrain }
+
+fn crest_points(shape: Ground, marked: Str = "") -> List<Point> {
+  crests(shape, points(marked)).map(crest => crest.point)
+}
+
+test "a bluff doesn't hide the levee in front of it" {
+  valley = terrain("0:40 5:41 30:8 40:12 45:9 50:1 55:9 60:13 70:8 99:30", 45, 55)
+  expect crest_points(valley) == points("40:12 60:13")
+  expect candidates(valley, []).has(Point { station: 5, elevation: 41 })
+}
+
+test "where the ground only rises, its top is the crest" {
+  expect crest_points(terrain("0:14 10:9 20:1 30:9", 10, 30)) == points("0:14 30:9")
+  expect crest_points(terrain("5:3", 5, 5)) == points("5:3 5:3")
+}
+
+test "marks replace the inferred crest on their own side alone" {
+  valley = terrain("0:8 10:11 20:8 40:12 45:9 47:10 50:1 55:9 60:13 70:8", 45, 55)
+  expect crests(valley, points("47:10 10:11")) == [
+    Crest { side: :left, point: Point { station: 10, elevation: 11 }, is_marked: true },
+    Crest { side: :left, point: Point { station: 47, elevation: 10 }, is_marked: true },
+    Crest { side: :right, point: Point { station: 60, elevation: 13 }, is_marked: false },
+  ]
+}
+
+test "the top of a wall that stands at the lowest point is on its own side" {
+  flume = terrain("0:9 0:1 20:1 20:8", 0, 20)
+  expect crests(flume, points("20:8 0:9")).map(crest => crest.side) == [:left, :right]
+}
