@@ -1,19 +1,80 @@
 // These tests run the real main on a simulated machine.
-import server/scenarios { CommandResult, read_file, run_command }
+import server/scenarios { CommandResult, check_all_or_nothing, read_file, run_command, write_file }
+import ./samples { cards }
+
+const willow: [u8] = embed "../example/willow.dat"
+const willow_survey: [u8] = embed "../example/survey.csv"
 
 fn with_tool(scene: fn()) {
-  scenarios.run(main, autostart: false, files: [("deck", "T1 A RIVER\r\nEJ")], scene)
+  scenarios.run(main, autostart: false, () => {
+    write_file("deck", willow)
+    write_file("survey", willow_survey)
+    scene()
+  })
 }
 
 fn refused(message: Str) -> CommandResult {
   CommandResult { exit_code: 2, stderr: "xsupdate: {message}\n" }
 }
 
-test "the deck is copied, and never overwritten" with scenarios {
+test "the example is spliced, and its first copy is expanded" with scenarios {
   with_tool(() => {
-    expect run_command("deck -o new") == CommandResult {}
-    expect read_file("new") == "T1 A RIVER\r\nEJ"
-    expect run_command("deck -o ./deck") == refused("--out names one of the input files")
-    expect run_command("x -o new") == refused("\"x\": no such file or folder")
+    expect run_command("deck survey -o new") == CommandResult {
+      stdout: """
+        Section  Change      Points    Thinned  Banks                 Channel low
+        1        resurveyed  10 -> 13  0        200, 300 -> 204, 300  95
+        2        expanded    10        0        200, 300              95.4
+
+        """,
+    }
+
+    (_, some(sections)) = (read_file("new") else "").cut_text(".035\n") else panic("NC was lost")
+    expect sections == cards("""
+      X1 1.0 13 204 300.0
+      GR 106 0 105.4 95 113.6 124 113.85 130 113.7 136
+      GR 105.9 165 104.8 204 95 250 105 300 106.1 338
+      GR 112.1 371 105.6 410 105.5 420
+      X1 2.0 10 200 300 500 500 500 _ 0.4
+      GR 106 0 105.5 100 112 130 106 160 105 200
+      GR 95 250 105 300 106 340 112.5 370 105.5 420
+      X1 3.0 0 _ _ 500 500 500 _ 0.4
+      EJ
+      ER
+      """)
   })
+}
+
+test "the limit thins a resurveyed section, and never an expanded one" with scenarios {
+  with_tool(() => {
+    expect run_command("deck survey -o new --max-points 7").stdout.lines()[1..3] == [
+      "1        resurveyed  10 -> 7  6        200, 300 -> 204, 300  95",
+      "2        expanded    10       0        200, 300              95.4",
+    ]
+  })
+}
+
+test "a refusal says why, and writes nothing" with scenarios {
+  with_tool(() => {
+    expect run_command("deck survey -o new --max-points 6")
+      == refused("section 1: 7 of its points have to be kept, but --max-points is 6")
+    expect run_command("x survey -o new") == refused("\"x\": no such file or folder")
+    expect run_command("survey survey -o new")
+      == refused("survey: there are no X1 cards, so no sections")
+    expect run_command("deck deck -o new")
+      == refused("deck: the first line has no column called section")
+    write_file("other", "section,station,elevation\n4,0,0")
+    expect run_command("deck other -o new") == refused("the deck has no section 4")
+    expect read_file("new") is none
+  })
+}
+
+test "an input is never overwritten" with scenarios {
+  with_tool(() => {
+    expect run_command("deck survey -o {each("./deck", "survey")}")
+      == refused("--out names one of the input files")
+  })
+}
+
+test "whatever fails, there's never half a deck" with scenarios {
+  with_tool(() => check_all_or_nothing("deck survey -o new"))
 }

@@ -2,6 +2,7 @@
 # Runs the built program, $PROGRAM, in an empty folder.
 set -eu
 
-printf 'T1 A RIVER\nEJ\n' > deck
-"$PROGRAM" deck --out new
-cmp deck new
+example=$(dirname "$0")/../example
+"$PROGRAM" "$example/willow.dat" "$example/survey.csv" --out new > report
+grep -q '^2  *expanded' report
+grep -q '^X1   1.0      13     204   300.0$' new

@@ -1,0 +1,56 @@
+// Applies the surveys to a deck.
+import ./crest { Crest }
+import ./deck { Deck }
+import ./ground { Ground }
+import ./number { Number }
+import ./refusal { Refusal, refuse }
+import ./rewrite
+import ./splice
+import ./survey { Survey }
+import ./thin
+
+// `removed` counts the points that thinning took out.
+pub data Resurveyed { shape: Ground, crests: List<Crest>, removed: Int }
+
+pub type Change = resurveyed(Resurveyed) | expanded | unchanged
+
+// `changes` has an item for each section, in the deck's order.
+pub data Update { contents: List<u8>, changes: List<Change> }
+
+pub fn update(original: Deck, surveys: Map<Number, Survey>, max_points: Size) -> Update {
+  var changes = List.filled(original.entries.size, Change.unchanged)
+  var new_shapes = List<Ground?>.filled(original.entries.size, none)
+  for id, surveyed in surveys {
+    at = original.find(id)
+    resurveyed = resurvey(original.reach.shapes[at], surveyed, max_points) catch e {
+      refuse("section {number.show(id)}: {e.reason}")
+    }
+
+    new_shapes[at] = resurveyed.shape
+    changes[at] = :resurveyed(resurveyed)
+  }
+
+  rewritten = rewrite.rewrite(original, new_shapes)
+  for at in rewritten.expanded { changes[at] = :expanded }
+  Update { contents: rewritten.contents, changes }
+}
+
+fn resurvey(old_shape: Ground, surveyed: Survey, max_points: Size) -> Resurveyed {
+  // Each marked crest that was spliced in is still there after thinning.
+  claim if succeeds {
+    splice.splice(old_shape, surveyed) returns spliced and every point in surveyed.crests {
+      if spliced.points.has(point) { result.shape.points.has(point) }
+    }
+  }
+
+  spliced = splice.splice(old_shape, surveyed)
+  shape = thin.thin(spliced, crest.candidates(spliced, surveyed.crests), max_points) catch e {
+    refuse("{e.needed} of its points have to be kept, but --max-points is {max_points}")
+  }
+
+  Resurveyed {
+    shape,
+    crests: crest.crests(spliced, surveyed.crests),
+    removed: spliced.points.size - shape.points.size,
+  }
+}
