@@ -3,6 +3,8 @@ import cli
 import io
 import system
 import ./deck
+import ./flood
+import ./number { Number }
 import ./refusal { Refusal, refuse }
 import ./report
 import ./survey
@@ -11,45 +13,70 @@ import ./update
 // A header's count has eight columns.
 type PointLimit = Int where 2 <= it <= 99_999_999
 
-// Splices new levee surveys into a HEC-2 deck.
+// Splices new levee surveys into a HEC-2 deck, and compares each crest with a flood height.
 data Options {
   deck: cli.File,                // the model to revise
   survey: cli.File,              // CSV of section, station, elevation, and perhaps mark and stretch
   out: cli.File,                 // where to write the revised deck
+  floods: cli.File?,             // CSV of section and elevation, with a flood height for each
+  flood: Number?,                // the flood height wherever --floods gives none
   max_points: PointLimit = 100,  // thin each resurveyed section to N points
+} where flood is not none or floods is not none, "give a flood height, with --flood or --floods"
+
+Options is cli.Cli {
+  deck as "DECK", survey as "SURVEY", out as "-o --out FILE", flood as "--flood HEIGHT"
 }
 
-Options is cli.Cli { deck as "DECK", survey as "SURVEY", out as "-o --out FILE" }
-
+const exit_crest_at_risk: u8 = 1
 const exit_refused: u8 = 2
 const exit_report_lost: u8 = 3
+
+data Outcome { report: Text, exit_code: u8 }
+
+fn check_out_is_no_input(options: Options) {
+  var inputs: List<cli.File> = [options.deck, options.survey]
+  if options.floods is some(floods) { inputs.push(floods) }
+  if inputs.any(input => io.is_same_file(options.out.path(), input.path())) {
+    refuse("--out names one of the input files")
+  }
+}
 
 fn refuse_in(file: cli.File, refused: Refusal) -> never {
   refuse("{file.path().display()}: {refused.reason}")
 }
 
-// Writes the revised deck, and returns the report.
-fn run(options: Options) -> Text {
-  for input in [options.deck, options.survey] {
-    if io.is_same_file(options.out.path(), input.path()) {
-      refuse("--out names one of the input files")
-    }
+fn read_heights(options: Options, original: deck.Deck) -> flood.Heights {
+  file = options.floods else return flood.Heights { by_section: Map(), everywhere: options.flood }
+  by_section = flood.read_heights(io.read_text(file.path()), original) catch Refusal(e) {
+    refuse_in(file, e)
   }
 
+  flood.Heights { by_section, everywhere: options.flood }
+}
+
+// The deck is saved last, so that any refusal leaves nothing written.
+fn run(options: Options) -> Outcome {
+  check_out_is_no_input(options)
   original = deck.read(io.read(options.deck.path())) catch Refusal(e) { refuse_in(options.deck, e) }
   surveys = survey.read(io.read_text(options.survey.path())) catch Refusal(e) {
     refuse_in(options.survey, e)
   }
 
+  heights = read_heights(options, original)
+
   updated = update.update(original, surveys, options.max_points)
-  text = report.list_changes(original, updated.changes)
+  findings = flood.compare(original, updated.changes, heights)
   io.save(options.out.path(), updated.contents)
-  text
+
+  Outcome {
+    report: "{report.list_changes(original, updated.changes)}\n{report.list_crests(findings)}",
+    exit_code: if findings.at_risk() > 0 { exit_crest_at_risk } else { 0 },
+  }
 }
 
 fn main() -> u8 {
   options = cli.read<Options>("xsupdate") catch e { return cli.report(e) }
-  text = run(options) catch failure {
+  outcome = run(options) catch failure {
     return match failure {
       Refusal(refused) =>
         io.report(exit_refused, "xsupdate: {system.unquoted_line(refused.reason)}")
@@ -57,9 +84,9 @@ fn main() -> u8 {
     }
   }
 
-  io.write_stdout(text) catch e {
+  io.write_stdout(outcome.report) catch e {
     return io.report(exit_report_lost, "xsupdate: the deck was written, but not the report: {e}")
   }
 
-  0
+  outcome.exit_code
 }

@@ -1,14 +1,18 @@
 // These tests run the real main on a simulated machine.
-import server/scenarios { CommandResult, check_all_or_nothing, read_file, run_command, write_file }
+import server/scenarios {
+  CommandResult, check_all_or_nothing, read_file, run_command, start_command, write_file,
+}
 import ./samples { cards }
 
 const willow: [u8] = embed "../example/willow.dat"
 const willow_survey: [u8] = embed "../example/survey.csv"
+const willow_floods: [u8] = embed "../example/floods.csv"
 
 fn with_tool(scene: fn()) {
   scenarios.run(main, autostart: false, () => {
     write_file("deck", willow)
     write_file("survey", willow_survey)
+    write_file("floods", willow_floods)
     scene()
   })
 }
@@ -19,11 +23,22 @@ fn refused(message: Str) -> CommandResult {
 
 test "the example is spliced, and its first copy is expanded" with scenarios {
   with_tool(() => {
-    expect run_command("deck survey -o new") == CommandResult {
+    expect run_command("deck survey --floods floods -o new") == CommandResult {
+      exit_code: 1,
       stdout: """
         Section  Change      Points    Thinned  Banks                 Channel low
         1        resurveyed  10 -> 13  0        200, 300 -> 204, 300  95
         2        expanded    10        0        200, 300              95.4
+
+        Section  Side   Found     Station  Crest   Flood  Freeboard  Result
+        1        left   marked    130      113.85  112.2  1.65       ok
+        1        right  marked    371      112.1   112.2  -0.1       OVERTOPPED
+        2        left   inferred  130      112.4   112.4  0          NO FREEBOARD
+        2        right  inferred  370      112.9   112.4  0.5        ok
+        3        left   inferred  130      112.8   112.6  0.2        ok
+        3        right  inferred  370      113.3   112.6  0.7        ok
+
+        Crests at or below the flood: 2 of 6
 
         """,
     }
@@ -46,7 +61,7 @@ test "the example is spliced, and its first copy is expanded" with scenarios {
 
 test "the limit thins a resurveyed section, and never an expanded one" with scenarios {
   with_tool(() => {
-    expect run_command("deck survey -o new --max-points 7").stdout.lines()[1..3] == [
+    expect run_command("deck survey --flood 100 -o new --max-points 7").stdout.lines()[1..3] == [
       "1        resurveyed  10 -> 7  6        200, 300 -> 204, 300  95",
       "2        expanded    10       0        200, 300              95.4",
     ]
@@ -55,26 +70,65 @@ test "the limit thins a resurveyed section, and never an expanded one" with scen
 
 test "a refusal says why, and writes nothing" with scenarios {
   with_tool(() => {
-    expect run_command("deck survey -o new --max-points 6")
+    expect run_command("deck survey --flood 100 -o new --max-points 6")
       == refused("section 1: 7 of its points have to be kept, but --max-points is 6")
-    expect run_command("x survey -o new") == refused("\"x\": no such file or folder")
-    expect run_command("survey survey -o new")
+    expect run_command("x survey --flood 100 -o new") == refused("\"x\": no such file or folder")
+    expect run_command("survey survey --flood 100 -o new")
       == refused("survey: there are no X1 cards, so no sections")
-    expect run_command("deck deck -o new")
+    expect run_command("deck deck --flood 100 -o new")
       == refused("deck: the first line has no column called section")
     write_file("other", "section,station,elevation\n4,0,0")
-    expect run_command("deck other -o new") == refused("the deck has no section 4")
+    expect run_command("deck other --flood 100 -o new") == refused("the deck has no section 4")
     expect read_file("new") is none
   })
 }
 
 test "an input is never overwritten" with scenarios {
   with_tool(() => {
-    expect run_command("deck survey -o {each("./deck", "survey")}")
+    expect run_command("deck survey --floods floods -o {each("./deck", "survey", "floods")}")
       == refused("--out names one of the input files")
   })
 }
 
 test "whatever fails, there's never half a deck" with scenarios {
-  with_tool(() => check_all_or_nothing("deck survey -o new"))
+  with_tool(() => check_all_or_nothing("deck survey --flood 100 -o new"))
+}
+
+test "the exit code says whether the water reaches any crest" with scenarios {
+  with_tool(() => {
+    expect run_command("deck survey --flood 112.0999 -o new").exit_code == 0
+    expect run_command("deck survey --flood 112.1 -o new").exit_code == 1
+  })
+}
+
+test "a section with no height of its own takes --flood, or else is counted" with scenarios {
+  with_tool(() => {
+    write_file("floods", "section,elevation\n1,100")
+    expect run_command("deck survey --floods floods --flood 200 -o new").stdout
+      .ends_with("Crests at or below the flood: 4 of 6\n")
+    expect run_command("deck survey --floods floods -o new").stdout
+      .ends_with("0 of 2\nSections not compared, for lack of a flood height: 2\n")
+  })
+}
+
+test "missing or doubtful flood heights are refused" with scenarios {
+  with_tool(() => {
+    expect run_command("deck survey -o new").stderr.contains("give a flood height")
+    (rows, message) = each(
+      ("2,100", "section 1 was resurveyed, but has no flood height"),
+      ("1,100\n1.0,101", "floods: line 3: section 1 already has a height"),
+      ("1,100\n4,101", "floods: line 3: the deck has no section 4"),
+    )
+    write_file("floods", "section,elevation\n{rows}")
+    expect run_command("deck survey --floods floods -o new") == refused(message)
+    expect read_file("new") is none
+  })
+}
+
+test "a lost report has its own exit code" with scenarios {
+  with_tool(() => {
+    process = start_command("deck survey --flood 100 -o new")
+    process.close_output()
+    expect process.wait_for_exit(1m) == 3
+  })
 }

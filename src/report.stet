@@ -1,6 +1,7 @@
 // Says what was done, for the person who ran the command.
 import unicode
 import ./deck { Deck }
+import ./flood { Findings }
 import ./ground { Ground }
 import ./number { show }
 import ./update { Change }
@@ -40,4 +41,31 @@ fn banks(shape: Ground) -> Text { "{show(shape.left_bank)}, {show(shape.right_ba
 
 fn channel_low(shape: Ground) -> Text {
   if shape.channel_low() is some(at) { show(shape.points[at].elevation) } else { "none" }
+}
+
+// A table of the crests, and then a summary.
+pub fn list_crests(findings: Findings) -> Text {
+  var rows: List<List<Text>> = [
+    ["Section", "Side", "Found", "Station", "Crest", "Flood", "Freeboard", "Result"],
+  ]
+  for each in findings.comparisons {
+    rows.push([
+      show(each.id),
+      each.crest.side.name,
+      if each.crest.is_marked { "marked" } else { "inferred" },
+      show(each.crest.point.station),
+      show(each.crest.point.elevation),
+      show(each.flood),
+      show(each.freeboard()),
+      each.verdict().label,
+    ])
+  }
+
+  var text = unicode.format_table(rows, [])
+  text.add("\nCrests at or below the flood: {findings.at_risk()} of {findings.comparisons.size}\n")
+  if findings.without_height > 0 {
+    text.add("Sections not compared, for lack of a flood height: {findings.without_height}\n")
+  }
+
+  text
 }
