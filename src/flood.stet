@@ -4,7 +4,7 @@ import ./deck { Deck }
 import ./number { Number }
 import ./refusal { refuse, refuse_line }
 import ./sheet
-import ./update { Change }
+import ./update { Update }
 
 // A section's own height comes before the one for everywhere.
 pub data Heights { by_section: Map<Number, Number>, everywhere: Number? }
@@ -17,8 +17,13 @@ pub table Verdict | label: Str {
 
 pub data Comparison { id: Number, crest: Crest, flood: Number }
 
-// `without_height` counts the sections that had no flood height to be compared with.
-pub data Findings { comparisons: List<Comparison> = [], without_height: Int = 0 }
+// `without_height` counts the sections that had no flood height to be compared with, and
+// `with_extra_points` has the numbers of those whose crests may be on X4 cards.
+pub data Findings {
+  comparisons: List<Comparison> = [],
+  without_height: Int = 0,
+  with_extra_points: List<Number> = [],
+}
 
 // Reads a CSV file of flood heights for the deck's sections.
 pub fn read_heights(text: Str, original: Deck) -> Map<Number, Number> {
@@ -41,9 +46,9 @@ pub fn read_heights(text: Str, original: Deck) -> Map<Number, Number> {
 }
 
 // Compares the crests of every section that has a flood height. A resurveyed one must have one.
-pub fn compare(original: Deck, changes: [Change], heights: Heights) -> Findings {
+pub fn compare(original: Deck, updated: Update, heights: Heights) -> Findings {
   var findings = Findings {}
-  for at, change in changes {
+  for at, change in updated.changes {
     id = original.entries[at].id
     flood = heights.by_section.get(id) else heights.everywhere else {
       if change is :resurveyed(_) {
@@ -51,6 +56,11 @@ pub fn compare(original: Deck, changes: [Change], heights: Heights) -> Findings 
       }
 
       findings.without_height += 1
+      continue
+    }
+
+    if updated.ties[at].has_extra_points {
+      findings.with_extra_points.push(id)
       continue
     }
 

@@ -65,7 +65,7 @@ fn run(options: Options) -> Outcome {
   heights = read_heights(options, original)
 
   updated = update.update(original, surveys, options.max_points)
-  findings = flood.compare(original, updated.changes, heights)
+  findings = flood.compare(original, updated, heights)
   io.save(options.out.path(), updated.contents)
 
   Outcome {

@@ -132,3 +132,12 @@ test "a lost report has its own exit code" with scenarios {
     expect process.wait_for_exit(1m) == 3
   })
 }
+
+test "a section whose crest may be on an X4 card is named, and not judged" with scenarios {
+  with_tool(() => {
+    write_file("deck", cards("X1 1 2 0 5\nGR 9 0 9 5\nX1 2 2 0 5\nX4 1 20 2\nGR 1 0 1 5\nX1 3"))
+    write_file("survey", "section,station,elevation\n1,0,10")
+    expect run_command("deck survey --flood 5 -o new").stdout
+      .ends_with("0 of 2\nSections not compared, because X4 cards add points to them: 2, 3\n")
+  })
+}

@@ -67,5 +67,10 @@ pub fn list_crests(findings: Findings) -> Text {
     text.add("Sections not compared, for lack of a flood height: {findings.without_height}\n")
   }
 
+  if not findings.with_extra_points.is_empty() {
+    ids = findings.with_extra_points.map(id => show(id)).join(", ")
+    text.add("Sections not compared, because X4 cards add points to them: {ids}\n")
+  }
+
   text
 }

@@ -6,6 +6,7 @@ import ./layout { Header, pair_fields }
 import ./number { Number }
 import ./reach { Section }
 import ./refusal { Refusal, refuse }
+import ./ties
 
 // The kinds of card that go between a section's X1 and its GR cards.
 const kinds_before_ground: List<Text> = ["X1", "RC", "CI", "X2", "X3", "X4", "X5", "BT"]
@@ -65,7 +66,12 @@ fn restate(old_cards: [Card], section: Section, newline: Str) -> List<Card> {
   update_field(edit header, :count, in_range(number.Exact7(given.points.size)))
   update_field(edit header, :left_bank, given.left_bank)
   update_field(edit header, :right_bank, given.right_bank)
-  update_field(edit header, :offset, in_range(section.offset + datum))
+  offset = in_range(section.offset + datum)
+  if header.number(Header.offset.field) != offset and ties.repeats_bridge(old_cards) {
+    refuse("changing its offset would also move the bridge that its X2 card repeats")
+  }
+
+  update_field(edit header, :offset, offset)
   if section.factor == 1 and header.number(Header.factor.field) != 1 {
     update_field(edit header, :factor, 0)
   }

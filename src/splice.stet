@@ -4,8 +4,9 @@ import ./number { Number }
 import ./refusal { refuse }
 import ./survey { Survey }
 
-// A bank stays at its station unless the survey marks a new one.
-pub fn splice(old_ground: Ground, surveyed: Survey) -> Ground {
+// A bank stays at its station unless the survey marks a new one. The result has a point at each
+// bank, and at each of the `pinned` stations.
+pub fn splice(old_ground: Ground, surveyed: Survey, pinned: [Number] = []) -> Ground {
   var points = copy old_ground.points
   for stretch in surveyed.stretches {
     check_channel_is_not_skipped(old_ground, stretch)
@@ -20,8 +21,7 @@ pub fn splice(old_ground: Ground, surveyed: Survey) -> Ground {
 
   if spliced.flaw() is some(flaw) { refuse(flaw) }
 
-  // The model needs a point at each bank's station.
-  for station in [spliced.left_bank, spliced.right_bank] {
+  for station in pinned + [spliced.left_bank, spliced.right_bank] {
     add_point_at(edit spliced.points, station)
   }
 

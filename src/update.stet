@@ -8,21 +8,27 @@ import ./rewrite
 import ./splice
 import ./survey { Survey }
 import ./thin
+import ./ties { Ties }
 
 // `removed` counts the points that thinning took out.
 pub data Resurveyed { shape: Ground, crests: List<Crest>, removed: Int }
 
 pub type Change = resurveyed(Resurveyed) | expanded | unchanged
 
-// `changes` has an item for each section, in the deck's order.
-pub data Update { contents: List<u8>, changes: List<Change> }
+// `changes` and `ties` have an item for each section, in the deck's order.
+pub data Update { contents: List<u8>, changes: List<Change>, ties: List<Ties> }
 
 pub fn update(original: Deck, surveys: Map<Number, Survey>, max_points: Size) -> Update {
+  all_ties = ties.find(original)
   var changes = List.filled(original.entries.size, Change.unchanged)
   var new_shapes = List<Ground?>.filled(original.entries.size, none)
   for id, surveyed in surveys {
     at = original.find(id)
-    resurveyed = resurvey(original.reach.shapes[at], surveyed, max_points) catch e {
+    resurveyed = {
+      all_ties[at].check_can_be_restated()
+      old_shape = original.reach.shapes[at]
+      resurvey(old_shape, surveyed, all_ties[at].pinned_stations(old_shape), max_points)
+    } catch e {
       refuse("section {number.show(id)}: {e.reason}")
     }
 
@@ -31,20 +37,29 @@ pub fn update(original: Deck, surveys: Map<Number, Survey>, max_points: Size) ->
   }
 
   rewritten = rewrite.rewrite(original, new_shapes)
-  for at in rewritten.expanded { changes[at] = :expanded }
-  Update { contents: rewritten.contents, changes }
+  for at in rewritten.expanded {
+    all_ties[at].check_can_be_restated() catch e {
+      refuse("section {number.show(original.entries[at].id)} has to be expanded, but {e.reason}")
+    }
+
+    changes[at] = :expanded
+  }
+
+  Update { contents: rewritten.contents, changes, ties: all_ties }
 }
 
-fn resurvey(old_shape: Ground, surveyed: Survey, max_points: Size) -> Resurveyed {
+fn resurvey(old_shape: Ground, surveyed: Survey, pinned: [Number], max_points: Size) -> Resurveyed {
   // Each marked crest that was spliced in is still there after thinning.
   claim if succeeds {
-    splice.splice(old_shape, surveyed) returns spliced and every point in surveyed.crests {
+    splice.splice(old_shape, surveyed, pinned) returns spliced and every point in surveyed.crests {
       if spliced.points.has(point) { result.shape.points.has(point) }
     }
   }
 
-  spliced = splice.splice(old_shape, surveyed)
-  shape = thin.thin(spliced, crest.candidates(spliced, surveyed.crests), max_points) catch e {
+  spliced = splice.splice(old_shape, surveyed, pinned)
+  required = crest.candidates(spliced, surveyed.crests)
+    + spliced.points.filter(point => pinned.has(point.station))
+  shape = thin.thin(spliced, required, max_points) catch e {
     refuse("{e.needed} of its points have to be kept, but --max-points is {max_points}")
   }
 
