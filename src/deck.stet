@@ -11,6 +11,7 @@ pub data Entry { id: Number, header: Size, end: Size }
 
 // `entries` is in the same order as the reach's sections.
 pub data Deck { cards: List<Card>, entries: List<Entry>, reach: Reach }
+  where entries.size == reach.shapes.size
 
 pub fn read(contents: [u8]) -> Deck {
   cards = card.split(contents)

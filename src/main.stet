@@ -10,6 +10,13 @@ import ./report
 import ./survey
 import ./update
 
+// The only thing that's ever written is a deck that `update` returned.
+claim before io.save(_, contents, _) {
+  any update.update(_, _, _) returned updated { updated.contents == contents }
+}
+
+claim never uses files except [files.read, io.save]
+
 // A header's count has eight columns.
 type PointLimit = Int where 2 <= it <= 99_999_999
 

@@ -19,10 +19,22 @@ pub type Change = resurveyed(Resurveyed) | expanded | unchanged
 pub data Update { contents: List<u8>, changes: List<Change>, ties: List<Ties> }
 
 pub fn update(original: Deck, surveys: Map<Number, Survey>, max_points: Size) -> Update {
+  // Read back from the new cards, a section that no survey names has exactly the shape that it had.
+  claim if succeeds {
+    deck.read(result.contents) returns written
+      and written.reach.shapes.size == original.reach.shapes.size
+      and every at, entry in original.entries {
+        if not surveys.has(entry.id) { written.reach.shapes[at] == original.reach.shapes[at] }
+      }
+  }
+
   all_ties = ties.find(original)
   var changes = List.filled(original.entries.size, Change.unchanged)
   var new_shapes = List<Ground?>.filled(original.entries.size, none)
   for id, surveyed in surveys {
+    invariant new_shapes.size == original.entries.size
+    invariant every i, entry in original.entries { surveys.has(entry.id) or new_shapes[i] is none }
+
     at = original.find(id)
     resurveyed = {
       all_ties[at].check_can_be_restated()
