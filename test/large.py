@@ -1,0 +1,63 @@
+#!/usr/bin/env python3
+"""Runs the built program on a deck and a survey far larger than a district's."""
+import os
+import subprocess
+
+SECTIONS = 6000  # Every third has 100 points of its own, and the two after it are copies.
+SHOTS = 1000     # in each of the 300 sections that are resurveyed
+
+
+def card(kind, *fields):
+    return kind + "".join(str(field).rjust(8 if at else 6) for at, field in enumerate(fields))
+
+
+def shapes(lines):
+    """Each section's (station, elevation) pairs in hundredths, with copies worked out."""
+    sections = []
+    for line in lines:
+        fields = [line[max(2, at):at + 8].strip() for at in range(0, len(line), 8)]
+        numbers = [round(float(field or 0) * 100) for field in fields]
+        if line.startswith("X1"):
+            sections.append((numbers[1] // 100, numbers[8], []))
+        else:
+            sections[-1][2].extend(zip(numbers[1::2], numbers[0::2]))
+    found = []
+    for count, offset, pairs in sections:
+        assert count == len(pairs)
+        found.append([(station, elevation + offset) for station, elevation in pairs or found[-1]])
+    return found
+
+
+deck = []
+for section in range(SECTIONS):
+    if section % 3:
+        deck.append(card("X1", section, 0, "", "", 500, 500, 500, "", "0.15"))
+        continue
+    deck.append(card("X1", section, 100, 400, 600, 500, 500, 500, "", ""))
+    fields = [n for at in range(100) for n in (100 + min(abs(at - 50), 10), 10 * at)]
+    deck += [card("GR", *fields[at:at + 10]) for at in range(0, 200, 10)]
+
+resurveyed = range(0, SECTIONS, 20)
+with open("deck", "w") as file:
+    file.write("\n".join(deck) + "\n")
+with open("survey", "w") as file:
+    file.write("section,station,elevation,mark\n")
+    for section in resurveyed:
+        for shot in range(SHOTS):
+            mark = "crest" if shot == 500 else ""
+            file.write(f"{section},{shot * 0.3:.2f},{111 + shot * shot % 97 / 50:.2f},{mark}\n")
+
+command = [os.environ["PROGRAM"], "deck", "survey", "--flood", "105", "--out", "new"]
+report = subprocess.run(command, check=True, stdout=subprocess.PIPE, text=True).stdout
+assert report.endswith(f"Crests at or below the flood: 0 of {2 * SECTIONS}\n")
+
+with open("new") as file:
+    before, after = shapes(deck), shapes(file.read().splitlines())
+assert len(after) == SECTIONS
+for section in range(SECTIONS):
+    if section in resurveyed:
+        assert len(after[section]) == 100
+        assert (15000, 11100 + 2 * (500 * 500 % 97)) in after[section]
+        assert {40000, 50000, 60000} <= {station for station, _ in after[section]}
+    else:
+        assert after[section] == before[section]
