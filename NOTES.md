@@ -16,3 +16,30 @@
 4. A resurveyed section has my survey where I surveyed, and its old ground elsewhere.
 5. I'm never told that a crest is above the flood when it's at or below it.
 6. My input files are never changed, and I never get half a deck.
+
+## Other rules
+- A blank field is 0, and spaces around a number are ignored. Free-format cards are refused.
+- Whatever follows an ER card is only text.
+- A wrong count, stations out of order, or a bank off the ground refuses the deck, in any section.
+- A bank of 0 on a copy means that it inherits that bank.
+- A width factor stretches a section about its first point, worked to seven decimal places.
+- A resurveyed section's factor and offset are folded into its points. An expanded one keeps its own.
+- Only the first copy after a resurveyed section is expanded, and it's never thinned.
+- Old ground is never rounded. If an elevation is too wide for field 1, such as 5280.25, the section
+  is written from a datum that goes in its offset field. A number that still doesn't fit is refused.
+- Surveyed numbers are rounded to hundredths, and a crest is compared as it's written in the deck.
+- A stretch may run either way, but is refused if it turns back, or overlaps or touches another.
+- One step of a survey is refused if it passes over the old lowest point, across more than half of
+  the channel's width and above half of its depth. That's usually two levees given as one stretch.
+- A stretch with a single point at an old vertical wall leaves the wall's other end in place.
+- A bank stays at its station unless one is marked. If the new ground has no point there, one is
+  added on its line. The same goes for an old station that an NH, NK or BT card names.
+- Thinning also keeps those stations, both ends and each side's highest ground, and then the points
+  that would be missed most, measured vertically. If what has to stay is over the limit, it refuses.
+- A section with X4 points, or a copy of one, is refused if it has to be rewritten. Otherwise the
+  report names it as not compared.
+- A change is refused if it clears a width factor that NH, NK or BT cards depend on, or changes the
+  offset of a section that repeats a bridge table.
+- Every section that has a flood height is compared, and a resurveyed one has to have one.
+- A CSV file is refused if it has an unknown column, no rows, or a section that the deck lacks. So is
+  a survey of a number that two sections share, and a second flood height for one section.

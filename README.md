@@ -1,3 +1,83 @@
 # xsupdate
 
-Splices new levee surveys into the fixed-column cards of a HEC-2 river model.
+Splices new levee surveys into the fixed-column cards of a HEC-2 river model. It updates each
+resurveyed section's point count and banks, writes the revised deck, and compares each levee crest
+with a flood height. A section that copied a resurveyed one is given its old ground, so the change
+doesn't spread.
+
+## Running it
+Build it with `stet release -o out/xsupdate`, and then try the example:
+
+    out/xsupdate example/willow.dat example/survey.csv --floods example/floods.csv --out revised.dat
+
+```
+Section  Change      Points    Thinned  Banks                 Channel low
+1        resurveyed  10 -> 13  0        200, 300 -> 204, 300  95
+2        expanded    10        0        200, 300              95.4
+
+Section  Side   Found     Station  Crest   Flood  Freeboard  Result
+1        left   marked    130      113.85  112.2  1.65       ok
+1        right  marked    371      112.1   112.2  -0.1       OVERTOPPED
+2        left   inferred  130      112.4   112.4  0          NO FREEBOARD
+2        right  inferred  370      112.9   112.4  0.5        ok
+3        left   inferred  130      112.8   112.6  0.2        ok
+3        right  inferred  370      113.3   112.6  0.7        ok
+
+Crests at or below the flood: 2 of 6
+```
+
+- `--floods FILE` is a CSV of `section,elevation`, and `--flood HEIGHT` is one height for every
+  section that it doesn't list. Give either or both.
+- `--max-points N` thins each resurveyed section to N points. It's 100 by default.
+
+| Exit code | Meaning |
+|-|-|
+| 0 | The deck was written, and every crest that was compared is above the flood. |
+| 1 | The deck was written, and a crest is at or below the flood. |
+| 2 | Something was refused or failed, and the message says what. |
+| 3 | The deck was written, but the report couldn't be printed. |
+
+### The deck
+Columns 1 and 2 name a card, field 1 has the next six, and fields 2 to 10 have eight each. An `X1`
+card starts a section, with its number (field 1), its count of points (2), its bank stations (3 and
+4), a width factor (8) and an elevation offset (9). `GR` cards follow, with five pairs of elevation
+and station each. A count of 0 copies the previous section. All other cards, and the sections that
+needn't change, are written back as they were.
+
+### The survey
+It's a CSV file with a row for each point, in the deck's own units and stationing.
+
+| Column | Holds |
+|-|-|
+| `section` | The number on the section's X1 card. |
+| `station`, `elevation` | The point, as it really is. No offset or factor is applied to it. |
+| `mark` (optional) | `crest`, `left_bank` or `right_bank`, or several with spaces between. |
+| `stretch` (optional) | A name for one unbroken line of ground, such as the west levee. |
+
+Each stretch replaces the old ground from its first station to its last. So if you surveyed both
+levees and not the river between them, give them different names.
+
+Mark your crests. On a side with no mark, the crest is inferred: it's the point, from the bank
+outward, that stands highest above the land behind it. That can be the wrong one, as where there are
+two levees on a side, or where the section ends on top of the levee.
+
+## How far it's checked
+**Proved**
+- Expanding copies leaves every section that wasn't resurveyed with exactly its old shape, through
+  any chain of copies. That's by the program's own rule for offsets and factors, which is only tested.
+- Thinning keeps the marked crests, the inferred ones, every point at a bank's station, and the
+  channel's lowest elevation. It meets the limit, removes no more than it has to, and makes up no
+  point. Reading the marks and inferring a crest are only tested.
+- Splicing one stretch keeps all of its points and the old ground on either side, and leaves no old
+  point inside it.
+- A crest is judged to be above the flood just when it's higher. Pairing it with its section's flood
+  height, and printing the result, are only tested.
+- The only thing that's written is the revised deck.
+
+**Checked on every run.** The new cards are read back before they're saved. Every count has to match
+its pairs, and every section has to have its intended shape, or nothing is written.
+
+**Only tested:** reading and writing the columns, against a separate model on generated rivers;
+several stretches in a section; moving the banks; which other points thinning keeps; that other cards
+are unchanged; and that an input is never overwritten, and a crash never leaves half a deck. It has
+not been run against HEC-2 itself.
