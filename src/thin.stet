@@ -69,13 +69,6 @@ fn flagged(points: [Point], keep: [Bool]) -> List<Point> {
 
   var kept = List<Point>()
   for at, point in points {
-    invariant every i in 0..at {
-      if keep[i] { kept.has(points[i]) }
-    }
-
-    invariant every each in kept { points.has(each) }
-    invariant kept.size == keep[..at].count(is_kept => is_kept)
-
     if keep[at] { kept.push(point) }
   }
 
@@ -102,12 +95,9 @@ fn most_missed(points: [Point], keep: [Bool]) -> Size {
   var worst: Size? = none, worst_miss: Exact7 = -1, left = 0
   for right in 1..points.size {
     invariant left < right and every at in left + 1..right { not keep[at] }
-    invariant if worst is some(found) { found < keep.size and not keep[found] }
 
     if not keep[right] { continue }
     for at in left + 1..right {
-      invariant if worst is some(found) { found < keep.size and not keep[found] }
-
       miss = vertical_miss(points[left], points[right], points[at])
       if miss > worst_miss { (worst, worst_miss) = (at, miss) }
     }

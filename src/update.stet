@@ -32,7 +32,6 @@ pub fn update(original: Deck, surveys: Map<Number, Survey>, max_points: Size) ->
   var changes = List.filled(original.entries.size, Change.unchanged)
   var new_shapes = List<Ground?>.filled(original.entries.size, none)
   for id, surveyed in surveys {
-    invariant new_shapes.size == original.entries.size
     invariant every i, entry in original.entries { surveys.has(entry.id) or new_shapes[i] is none }
 
     at = original.find(id)
