@@ -72,7 +72,7 @@ two levees on a side, or where the section ends on top of the levee.
   point inside it.
 - A crest is judged to be above the flood just when it's higher. Pairing it with its section's flood
   height, and printing the result, are only tested.
-- The only thing that's written is the revised deck.
+- The only file that's written is the revised deck.
 
 **Checked on every run.** The new cards are read back before they're saved. Every count has to match
 its pairs, and every section has to have its intended shape, or nothing is written.

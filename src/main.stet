@@ -10,7 +10,7 @@ import ./report
 import ./survey
 import ./update
 
-// The only thing that's ever written is a deck that `update` returned.
+// The only file that's ever written is a deck that `update` returned.
 claim before io.save(_, contents, _) {
   any update.update(_, _, _) returned updated { updated.contents == contents }
 }

@@ -67,6 +67,14 @@ fn resurvey(old_shape: Ground, surveyed: Survey, pinned: [Number], max_points: S
     }
   }
 
+  // So is each point that may be an unmarked one.
+  claim if succeeds {
+    splice.splice(old_shape, surveyed, pinned) returns spliced
+      and every point in crest.candidates(spliced, surveyed.crests) {
+        if spliced.points.has(point) { result.shape.points.has(point) }
+      }
+  }
+
   spliced = splice.splice(old_shape, surveyed, pinned)
   required = crest.candidates(spliced, surveyed.crests)
     + spliced.points.filter(point => pinned.has(point.station))
