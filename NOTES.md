@@ -27,7 +27,9 @@
 - Only the first copy after a resurveyed section is expanded, and it's never thinned.
 - Old ground is never rounded. If an elevation is too wide for field 1, such as 5280.25, the section
   is written from a datum that goes in its offset field. A number that still doesn't fit is refused.
-- Surveyed numbers are rounded to hundredths, and a crest is compared as it's written in the deck.
+- Surveyed stations are rounded to the nearest hundredth. New elevations are rounded down to one, and
+  a crest is compared as it's written in the deck, so one that's under 0.01 above the flood may be
+  reported as at or below it.
 - A stretch may run either way, but is refused if it turns back, or overlaps or touches another.
 - One step of a survey is refused if it passes over the old lowest point, across more than half of
   the channel's width and above half of its depth. That's usually two levees given as one stretch.

@@ -101,6 +101,25 @@ test "the exit code says whether the water reaches any crest" with scenarios {
   })
 }
 
+test "rounding never lifts a surveyed crest out of the water" with scenarios {
+  with_tool(() => {
+    write_file("survey", "section,station,elevation,mark\n1,130,112.006,{each("crest", "")}")
+    result = run_command("deck survey --flood {each("112.006", "112.008")} -o new")
+    expect result.exit_code == 1
+    crest = result.stdout.lines()[5].words().list()
+    expect crest[3..5] == ["130", "112"] and crest[7] == "OVERTOPPED"
+  })
+}
+
+test "nor does it lift a crest that's added at a bank" with scenarios {
+  with_tool(() => {
+    write_file("deck", cards("X1 1 4 20 50\nGR 5 0 9 20 1 40 20 50"))
+    write_file("survey", "section,station,elevation\n1,0,9\n1,30,10")
+    expect run_command("deck survey --flood 9.668 -o new").stdout
+      .contains("inferred  20       9.66   9.668  -0.008     OVERTOPPED")
+  })
+}
+
 test "a section with no height of its own takes --flood, or else is counted" with scenarios {
   with_tool(() => {
     write_file("floods", "section,elevation\n1,100")

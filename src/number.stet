@@ -13,9 +13,19 @@ pub fn read_to_hundredths(text: Str) -> Number? {
   in_range(try Exact7.from_decimal(rounded, :half_even))
 }
 
-// The very largest numbers would round out of range, and are left as they are.
-pub fn round_to_hundredths(value: Number) -> Number {
-  rounded = value.round(2, :half_even) else panic("a Number is far from overflowing")
+// Reads an elevation, rounded down so that a crest under the water is never lifted above it.
+pub fn read_down_to_hundredths(text: Str) -> Number? {
+  // A spreadsheet may give 112.1 as 112.09999999999999, so the seventh place is rounded up first.
+  // That can't pass a flood height, which has no more places than that.
+  measured = try Exact7.from_float(try text.to_float(), :ceiling)
+  round_down_to_hundredths(try in_range(measured))
+}
+
+// The very lowest numbers would round out of range, and are left as they are.
+pub fn round_down_to_hundredths(value: Number) -> Number {
+  claim value - 0.01 < result <= value
+
+  rounded = value.round(2, :floor) else panic("a Number is far from overflowing")
   in_range(rounded) else value
 }
 
@@ -38,6 +48,12 @@ expect read("1 2") is none
 expect read("100000000") is none
 expect read_to_hundredths("112.34567890123456") == 112.35
 expect read_to_hundredths("nan") is none
+expect read_down_to_hundredths("112.009") == 112
+expect read_down_to_hundredths("-3.001") == -3.01
+expect read_down_to_hundredths("112.09999999999999") == 112.1
+expect read_down_to_hundredths("112.10000000000001") == 112.1
+expect read_down_to_hundredths("inf") is none
+expect round_down_to_hundredths(-99999999.999) == -99999999.999
 expect fit(100, 6) == "   100"
 expect fit(-0.1234, 6) == "-.1234"
 expect fit(1000.25, 6) is none

@@ -41,9 +41,13 @@ pub fn Row.exact(self, column: Str) -> Number {
   number.read(@text(column)) else @reject_number(column)
 }
 
-// Reads a measurement to the nearest hundredth, however many digits the instrument gave.
-pub fn Row.measured(self, column: Str) -> Number {
+// These two read a measurement in hundredths, however many digits the instrument gave.
+pub fn Row.rounded(self, column: Str) -> Number {
   number.read_to_hundredths(@text(column)) else @reject_number(column)
+}
+
+pub fn Row.rounded_down(self, column: Str) -> Number {
+  number.read_down_to_hundredths(@text(column)) else @reject_number(column)
 }
 
 fn Row.reject_number(self, column: Str) -> never {

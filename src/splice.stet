@@ -72,7 +72,7 @@ fn add_point_at(edit points: Points, station: Number) {
   at = points.find_where(point => point.station >= station) else return
   if at == 0 or points[at].station == station { return }
   exact = ground.elevation_between(points[at - 1], points[at], station)
-  points.insert(at, Point { station, elevation: number.round_to_hundredths(exact) })
+  points.insert(at, Point { station, elevation: number.round_down_to_hundredths(exact) })
 }
 
 // If the two levees were listed as one stretch, the line that joins them would fill in the river.

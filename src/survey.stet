@@ -47,7 +47,7 @@ fn read_section(id: Number, rows: [Row]) -> Survey {
 }
 
 fn read_point(row: Row) -> Point {
-  Point { station: row.measured("station"), elevation: row.measured("elevation") }
+  Point { station: row.rounded("station"), elevation: row.rounded_down("elevation") }
 }
 
 // A crew may walk a stretch either way. The points aren't sorted, which would turn a mistyped

@@ -22,8 +22,8 @@ test "rows are gathered by section and stretch, whichever way they were walked" 
     """)
   expect surveys.keys() == [1, 2]
   expect surveys.get(1) == Survey {
-    stretches: [points("0:9 10:12"), points("80:7 80:12 90:9")],
-    crests: points("80:12 10:12"),
+    stretches: [points("0:9 10:11.99"), points("80:7 80:12 90:9")],
+    crests: points("80:12 10:11.99"),
     right_bank: 80,
   }
 }
