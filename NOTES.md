@@ -42,6 +42,8 @@
   report names it as not compared.
 - A change is refused if it clears a width factor that NH, NK or BT cards depend on, or changes the
   offset of a section that repeats a bridge table.
+- A survey is refused if it carries the ground on to the right, past the last station of the NH or NK
+  table in force. A table holds until the next one, or until an NC card that gives a roughness.
 - Every section that has a flood height is compared, and a resurveyed one has to have one.
 - A CSV file is refused if it has an unknown column, no rows, or a section that the deck lacks. So is
   a survey of a number that two sections share, and a second flood height for one section.

@@ -6,9 +6,18 @@ import ./ground { Ground }
 import ./number { Number }
 import ./refusal { refuse }
 
+const table_kinds: List<Text> = ["NH", "NK"]
+
+// The tables that give a section's roughness station by station.
+type Roughness {
+  numbers: Set<Number> = Set(),
+  // Each table's last station, or none if it can't be read.
+  ends: List<Number?> = [],
+}
+
 pub type Ties {
-  // The numbers on its roughness (NH, NK) and bridge (BT) cards, among which are ground stations.
-  roughness: Set<Number> = Set(),
+  // The numbers on its roughness (NH, NK) and bridge (BT) cards include stations of the ground.
+  roughness: Roughness = Roughness {},
   bridge: Set<Number> = Set(),
   // A width factor applies to it, or to a section that it copies.
   is_stretched: Bool = false,
@@ -25,11 +34,10 @@ pub fn find(original: Deck) -> List<Ties> {
 
     // Roughness cards come before the header, and hold until the next ones.
     leading = original.cards[previous_header..entry.header]
-    has_new_roughness = has_kind(leading, ["NC", "NH", "NK"])
     own = original.cards[entry.header..entry.end]
     previous = Ties {
-      roughness: if has_new_roughness {
-        numbers_on(leading, ["NH", "NK"])
+      roughness: if leading.any(sets_roughness) {
+        read_roughness(leading)
       } else {
         previous.roughness
       },
@@ -45,6 +53,28 @@ pub fn find(original: Deck) -> List<Ties> {
   found
 }
 
+// An NC card whose first three fields are 0 only sets the loss coefficients, as at a bridge.
+fn sets_roughness(line: Card) -> Bool {
+  if line.kind() != "NC" { return table_kinds.has(line.kind()) }
+  line.number(1) != 0 or line.number(2) != 0 or line.number(3) != 0
+}
+
+fn read_roughness(cards: [Card]) -> Roughness {
+  tables = table_kinds.map(kind => cards.filter(each => each.kind() == kind))
+  Roughness {
+    numbers: numbers_on(cards, table_kinds),
+    ends: tables.filter(lines => not lines.is_empty()).map(lines => table_end(lines)),
+  }
+}
+
+// A table is a count, and then that many pairs of a roughness and the station that it holds up to.
+// They run on from card to card, ten fields to each.
+fn table_end(cards: [Card]) -> Number? {
+  before_last = 2 * (try cards[0].number(1)).to_int(:down)
+  if before_last <= 0 or before_last / 10 != cards.size - 1 { return none }
+  cards[before_last / 10].number(before_last % 10 + 1)
+}
+
 // Field 7 of an X2 card repeats the last bridge table, which the section's offset then raises too.
 pub fn repeats_bridge(cards: [Card]) -> Bool {
   cards.any(each => each.kind() == "X2" and each.number(7) != 0)
@@ -53,11 +83,26 @@ pub fn repeats_bridge(cards: [Card]) -> Bool {
 // The stations at which a resurveyed section has to go on having a point. Any number on the cards
 // counts, whatever its field, since a chance match only keeps one more point.
 pub fn Ties.pinned_stations(self, shape: Ground) -> List<Number> {
-  if @is_stretched and not (@roughness.is_empty() and @bridge.is_empty()) {
+  if @is_stretched and not (@roughness.numbers.is_empty() and @bridge.is_empty()) {
     refuse("its NH, NK or BT cards depend on a width factor. Multiply that out by hand first")
   }
 
-  shape.points.map(point => point.station).filter(at => @roughness.has(at) or @bridge.has(at))
+  shape.points
+    .map(point => point.station)
+    .filter(at => @roughness.numbers.has(at) or @bridge.has(at))
+}
+
+// A table's first roughness holds from the left end, wherever that is, so only the right end can
+// outrun it.
+pub fn Ties.check_has_roughness(self, old_shape: Ground, new_shape: Ground) {
+  last = new_shape.last_station()
+  if last <= old_shape.last_station() { return }
+  if not @roughness.ends.all(end => end is some(station) and last <= station) {
+    refuse(
+      "the survey carries the ground on to station {number.show(last)}, which its NH or NK cards "
+        + "don't reach. Extend those first"
+    )
+  }
 }
 
 pub fn Ties.check_can_be_restated(self) {

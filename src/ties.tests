@@ -20,10 +20,47 @@ test "a station that a roughness or bridge card names outlasts splicing and thin
   text = each(
     "X1 1 5 0 100\n{valley}\nNH 2 .06 20 .03 100\nX1 2",
     "NH 2 .06 20 .03 100\nX1 1 5 0 100\n{valley}\nX1 2",
+    "NH 2 .06 20 .03 100\nX1 1 5 0 100\n{valley}\nNC _ _ _ .3 .5\nX1 2",
     "X1 1 5 0 100\n{valley}\nX1 2\nBT 1 20 12 11",
     "X1 1 5 0 100\nBT 1 20 12 11\n{valley}\nX1 2\nX2 _ _ _ _ _ _ 1",
   )
   expect resurveyed(text, 4) == points("0:10 20:8 50:1 100:9")
+}
+
+// Surveys one point of section 2, whose ground ends at 100, and returns its new last station.
+fn extended(roughness: Str, station: Int) -> Number {
+  original = deck.read(cards("{roughness}\nX1 1 5 0 100\n{valley}\nX1 2"))
+  surveys = survey.read("section,station,elevation\n2,{station},10")
+  deck.read(update.update(original, surveys, 100).contents).reach.shapes[1].last_station()
+}
+
+test "new ground that no roughness covers is refused" {
+  roughness = each(
+    "NH 2 .06 20 .03 100",
+    "NK 1 2.5 100",
+    "NH 1 .03 139",
+    "NH 1 .03 140\nNK 1 2.5 100",
+    "NK 1 200 100",
+    "NH 5 .06 20 .05 30 .04 50 .03 70 .02\nNH 100",
+    "NH 1 .03 100 .03 140",
+    "NH 5 .03 140",
+    "NH x .03 140",
+  )
+  expect extended(roughness, 100) == 100
+  expect extended(roughness, 140) fails refusal.Refusal {
+    reason: "section 2: the survey carries the ground on to station 140, which its NH or NK cards don't reach. Extend those first",
+  }
+}
+
+test "the ground may be carried on as far as the roughness goes" {
+  roughness = each(
+    "NC .06 .06 .03",
+    "NH 2 .06 20 .03 140",
+    "NH 1 .03 150 0 0",
+    "NH 5 .06 20 .05 30 .04 50 .03 100 .02\nNH 140",
+  )
+  expect extended(roughness, 140) == 140
+  expect extended("NH 1 .03 100", -20) == 100
 }
 
 test "an NC card ends the roughness table" {

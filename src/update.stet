@@ -38,7 +38,9 @@ pub fn update(original: Deck, surveys: Map<Number, Survey>, max_points: Size) ->
     resurveyed = {
       all_ties[at].check_can_be_restated()
       old_shape = original.reach.shapes[at]
-      resurvey(old_shape, surveyed, all_ties[at].pinned_stations(old_shape), max_points)
+      made = resurvey(old_shape, surveyed, all_ties[at].pinned_stations(old_shape), max_points)
+      all_ties[at].check_has_roughness(old_shape, made.shape)
+      made
     } catch e {
       refuse("section {number.show(id)}: {e.reason}")
     }
