@@ -40,8 +40,8 @@
   that would be missed most, measured vertically. If what has to stay is over the limit, it refuses.
 - A section with X4 points, or a copy of one, is refused if it has to be rewritten. Otherwise the
   report names it as not compared.
-- A change is refused if it clears a width factor that NH, NK or BT cards depend on, or changes the
-  offset of a section that repeats a bridge table.
+- A change is refused if it clears a width factor that NH, NK or BT cards depend on, even those of a
+  later copy, or changes the offset of a section that repeats a bridge table.
 - A survey is refused if it carries the ground on to the right, past the last station of the NH or NK
   table in force. A table holds until the next one, or until an NC card that gives a roughness.
 - Every section that has a flood height is compared, and a resurveyed one has to have one.

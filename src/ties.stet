@@ -83,13 +83,33 @@ pub fn repeats_bridge(cards: [Card]) -> Bool {
 // The stations at which a resurveyed section has to go on having a point. Any number on the cards
 // counts, whatever its field, since a chance match only keeps one more point.
 pub fn Ties.pinned_stations(self, shape: Ground) -> List<Number> {
-  if @is_stretched and not (@roughness.numbers.is_empty() and @bridge.is_empty()) {
+  if @is_stretched { @check_factor_can_be_cleared() }
+  stations = shape.points.map(point => point.station)
+  stations.filter(at => @roughness.numbers.has(at) or @bridge.has(at))
+}
+
+fn Ties.check_factor_can_be_cleared(self) {
+  if not (@roughness.numbers.is_empty() and @bridge.is_empty()) {
     refuse("its NH, NK or BT cards depend on a width factor. Multiply that out by hand first")
   }
+}
 
-  shape.points
-    .map(point => point.station)
-    .filter(at => @roughness.numbers.has(at) or @bridge.has(at))
+// Expanding a copy multiplies out the factor that it inherited, for it and every copy after it.
+// `resurveyed` has an item for each section, which is its new ground or none.
+pub fn check_copies(original: Deck, all_ties: [Ties], resurveyed: [Ground?]) {
+  var is_factor_cleared = false
+  for at, section in original.reach.sections {
+    if resurveyed[at] is not none {
+      is_factor_cleared = all_ties[at].is_stretched
+    } else if section.source is :own(_) {
+      is_factor_cleared = false
+    } else if is_factor_cleared {
+      all_ties[at].check_factor_can_be_cleared() catch e {
+        id = number.show(original.entries[at].id)
+        refuse("section {id} copies a resurveyed one, and {e.reason}")
+      }
+    }
+  }
 }
 
 // A table's first roughness holds from the left end, wherever that is, so only the right end can

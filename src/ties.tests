@@ -79,3 +79,16 @@ test "a change that would make another card wrong is refused" {
   expect reason_for("{start}\nX1 2 0 _ _ _ _ _ _ .5\nX2 _ _ _ _ _ _ 1")
     == "section 2 can't be written exactly: changing its offset would also move the bridge that its X2 card repeats"
 }
+
+test "a width factor isn't cleared from under the cards of a later copy" {
+  copies = each("NH 1 .03 100\nX1 3", "X1 3\nBT 1 20 12 11", "X1 2.5\nNH 1 .03 100\nX1 3")
+  expect reason_for("X1 1 5 0 100\n{valley}\nX1 2 0 _ _ _ _ _ 1.1\n{copies}")
+    == "section 3 copies a resurveyed one, and its NH, NK or BT cards depend on a width factor. Multiply that out by hand first"
+}
+
+test "a later section's cards are no obstacle if its own factor or ground stays" {
+  start = "X1 1 5 0 100\n{valley}"
+  expect reason_for("{start}\nX1 2\nNH 1 .03 100\nX1 3 0 _ _ _ _ _ 1.1") == "accepted"
+  expect reason_for("{start}\nX1 2 0 _ _ _ _ _ 1.1\nNH 1 .03 100\nX1 3 5 0 100\n{valley}\nX1 4")
+    == "accepted"
+}

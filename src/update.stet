@@ -49,6 +49,7 @@ pub fn update(original: Deck, surveys: Map<Number, Survey>, max_points: Size) ->
     changes[at] = :resurveyed(resurveyed)
   }
 
+  ties.check_copies(original, all_ties, new_shapes)
   rewritten = rewrite.rewrite(original, new_shapes)
   for at in rewritten.expanded {
     all_ties[at].check_can_be_restated() catch e {
