@@ -1,0 +1,130 @@
+// A slow, plain model of a deck and of splicing, for tests to compare with. It shares no code with
+// the program: it reads the columns by itself, and works in whole ten-millionths.
+pub const unit = 10_000_000
+pub const hundredth = 100_000
+
+pub data Spot { station: Int, elevation: Int }
+pub data Slice { spots: List<Spot>, left_bank: Int, right_bank: Int }
+
+// A section's survey. Its stretches run from left to right.
+pub data Shots {
+  stretches: List<List<Spot>>,
+  crests: List<Spot>,
+  left_bank: Int?,
+  right_bank: Int?,
+}
+
+pub fn units(text: Str) -> Int {
+  if text.is_empty() { return 0 }
+  ((text.to_float() else panic("not a number")) * F64(unit)).round().to_int()
+    else panic("too large")
+}
+
+pub fn decimal(value: Int) -> Text {
+  (F64(value) / F64(unit)).to_fixed(7).without_trailing_zeros()
+}
+
+fn field(line: Str, number: Int) -> Int {
+  units(line.pad_end(80)[max(2, 8 * number - 8)..8 * number].trim())
+}
+
+// Reads a deck as the river model would, and expects each count to match the pairs under it.
+pub fn read(text: Str) -> List<Slice> {
+  var slices = List<Slice>()
+  for block in text.split_text("X1").list()[1..] {
+    lines = "X1{block}".lines()
+    var spots = List<Spot>()
+    for line in lines.filter(each => each.starts_with("GR")) {
+      expect line.size <= 80
+      for pair in 0..line.size / 16 {
+        spots.push(Spot {
+          elevation: field(line, 2 * pair + 1),
+          station: field(line, 2 * pair + 2),
+        })
+      }
+    }
+
+    header = lines[0]
+    expect field(header, 2) == unit * spots.size
+    var slice = if spots.is_empty() {
+      copy slices[slices.size - 1]
+    } else {
+      Slice { spots, left_bank: field(header, 3), right_bank: field(header, 4) }
+    }
+
+    (origin, factor) = (slice.spots[0].station, max(1, field(header, 8) / unit))
+    slice.left_bank = origin + (slice.left_bank - origin) * factor
+    slice.right_bank = origin + (slice.right_bank - origin) * factor
+    for edit spot in slice.spots {
+      spot.station = origin + (spot.station - origin) * factor
+      spot.elevation += field(header, 9)
+    }
+
+    slices.push(slice)
+  }
+
+  slices
+}
+
+fn share(amount: Int, part: Int, whole: Int) -> Int {
+  amount.mul_div(part, whole, :half_even) else panic("too large")
+}
+
+pub fn Slice.channel(self) -> List<Spot> {
+  @spots.filter(spot => @left_bank <= spot.station <= @right_bank)
+}
+
+fn at_station(spots: [Spot], station: Int) -> List<Spot> {
+  spots.filter(spot => spot.station == station)
+}
+
+// The section as it should be before any thinning, worked out one station at a time.
+pub fn spliced(before: Slice, shots: Shots) -> Slice {
+  var stations = (before.spots + shots.stretches.join([])).map(spot => spot.station).sorted()
+  stations.dedup()
+  line = stations.flat_map(station => spots_at(before, shots, station))
+
+  (left_bank, right_bank) =
+    (shots.left_bank else before.left_bank, shots.right_bank else before.right_bank)
+  var spots = copy line
+  for station in [left_bank, right_bank] {
+    if at_station(spots, station).is_empty() { spots.push(spot_on(line, station)) }
+  }
+
+  Slice { spots: spots.sorted_by(spot => spot.station), left_bank, right_bank }
+}
+
+fn spots_at(before: Slice, shots: Shots, station: Int) -> List<Spot> {
+  had = at_station(before.spots, station)
+  stretch = shots.stretches.first_where(
+    each => each[0].station <= station <= each[each.size - 1].station
+  ) else return had
+
+  // One shot at the end of a stretch leaves an old wall's outer end standing.
+  var spots = at_station(stretch, station)
+  if had.size < 2 or spots.size != 1 { return spots }
+  (shot, first, last) = (spots[0], had[0], had[had.size - 1])
+  if shot == stretch[0] and shot != first { spots.insert(0, first) }
+  if shot == stretch[stretch.size - 1] and shot != last { spots.push(last) }
+  spots
+}
+
+fn spot_on(line: [Spot], station: Int) -> Spot {
+  left = line.last_where(spot => spot.station < station) else panic("it's on the ground")
+  right = line.first_where(spot => spot.station > station) else panic("it's on the ground")
+  rise =
+    share(right.elevation - left.elevation, station - left.station, right.station - left.station)
+  Spot { station, elevation: (left.elevation + rise).floor_div(hundredth) * hundredth }
+}
+
+// Whether a step of the survey passes over the lowest point, across more than half of the channel's
+// width and above half of its depth.
+pub fn jumps_channel(before: Slice, stretch: [Spot]) -> Bool {
+  low = before.channel().min_by(spot => spot.elevation) else return false
+  top = before.channel().max_by(spot => spot.elevation) else return false
+  from = stretch.last_where(spot => spot.station <= low.station) else return false
+  to = stretch.first_where(spot => spot.station >= low.station) else return false
+  width = min(to.station, before.right_bank) - max(from.station, before.left_bank)
+  2 * width > before.right_bank - before.left_bank
+    and 2 * min(from.elevation, to.elevation) > low.elevation + top.elevation
+}
