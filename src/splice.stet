@@ -13,7 +13,7 @@ pub fn splice(old_ground: Ground, surveyed: Survey, pinned: [Number] = []) -> Gr
     points = replace_stretch(points, stretch)
   }
 
-  var spliced = Ground {
+  spliced = Ground {
     points,
     left_bank: surveyed.left_bank else old_ground.left_bank,
     right_bank: surveyed.right_bank else old_ground.right_bank,
@@ -21,11 +21,10 @@ pub fn splice(old_ground: Ground, surveyed: Survey, pinned: [Number] = []) -> Gr
 
   if spliced.flaw() is some(flaw) { refuse(flaw) }
 
-  for station in pinned + [spliced.left_bank, spliced.right_bank] {
-    add_point_at(edit spliced.points, station)
+  Ground {
+    ..spliced,
+    points: with_points_at(points, pinned + [spliced.left_bank, spliced.right_bank]),
   }
-
-  spliced
 }
 
 fn replace_stretch(points: [Point], stretch: Points) -> Points {
@@ -67,12 +66,24 @@ fn unsurveyed_wall(points: [Point], stretch: [Point], end: Point) -> (Point, Poi
   (wall[0], wall[wall.size - 1])
 }
 
-// Adds a point on the line of the ground, unless there's one at that station or it's off the end.
-fn add_point_at(edit points: Points, station: Number) {
-  at = points.find_where(point => point.station >= station) else return
-  if at == 0 or points[at].station == station { return }
-  exact = ground.elevation_between(points[at - 1], points[at], station)
-  points.insert(at, Point { station, elevation: number.round_down_to_hundredths(exact) })
+// Adds a point at each station that has none. Each is worked out from the ground as it was given,
+// and not from one that was just added, so that their rounding doesn't build up.
+fn with_points_at(points: Points, stations: [Number]) -> Points {
+  var all = copy points
+  for station in stations {
+    if point_between(points, station) is some(point) { all.push_unique(point) }
+  }
+
+  all.sorted_by(point => point.station)
+}
+
+// A point on the line of the ground, or none if there's one at that station or it's off the end.
+fn point_between(points: [Point], station: Number) -> Point? {
+  left = try points.last_where(point => point.station <= station)
+  right = try points.first_where(point => point.station >= station)
+  if left.station == station or right.station == station { return none }
+  exact = ground.elevation_between(left, right, station)
+  Point { station, elevation: number.round_down_to_hundredths(exact) }
 }
 
 // If the two levees were listed as one stretch, the line that joins them would fill in the river.

@@ -19,6 +19,11 @@ test "a bank that isn't marked keeps its station, on the new ground" {
     == terrain("0:8 10:12 20:10 30:9.33 35:9 50:1 70:9 80:9 90:12 100:8", 30, 70)
 }
 
+test "rounding doesn't build up from one added point to the next" {
+  expect splice(valley(), survey_of(["5:9 35:10"]), [10, 20, 20]).points[..6]
+    == points("0:8 5:9 10:9.16 20:9.5 30:9.83 35:10")
+}
+
 test "a marked bank moves, but never past the other" {
   surveyed = Survey { ..survey_of(["20:10 35:9"]), left_bank: 35 }
   expect splice(valley(), surveyed)
