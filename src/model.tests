@@ -46,17 +46,17 @@ pub fn read(text: Str) -> List<Slice> {
 
     header = lines[0]
     expect field(header, 2) == unit * spots.size
-    var slice = if spots.is_empty() {
-      copy slices[slices.size - 1]
-    } else {
-      Slice { spots, left_bank: field(header, 3), right_bank: field(header, 4) }
+    var slice = Slice { spots, left_bank: field(header, 3), right_bank: field(header, 4) }
+    if slice.spots.is_empty() {
+      slice = slices[slices.size - 1].with_banks(slice.left_bank, slice.right_bank)
     }
 
-    (origin, factor) = (slice.spots[0].station, max(1, field(header, 8) / unit))
-    slice.left_bank = origin + (slice.left_bank - origin) * factor
-    slice.right_bank = origin + (slice.right_bank - origin) * factor
+    origin = slice.spots[0].station
+    factor = if field(header, 8) == 0 { unit } else { field(header, 8) }
+    slice.left_bank = origin + share(slice.left_bank - origin, factor, unit)
+    slice.right_bank = origin + share(slice.right_bank - origin, factor, unit)
     for edit spot in slice.spots {
-      spot.station = origin + (spot.station - origin) * factor
+      spot.station = origin + share(spot.station - origin, factor, unit)
       spot.elevation += field(header, 9)
     }
 
@@ -68,6 +68,25 @@ pub fn read(text: Str) -> List<Slice> {
 
 fn share(amount: Int, part: Int, whole: Int) -> Int {
   amount.mul_div(part, whole, :half_even) else panic("too large")
+}
+
+// A bank of 0 stays as it is.
+pub fn Slice.with_banks(self, left_bank: Int, right_bank: Int) -> Slice {
+  Slice {
+    spots: @spots,
+    left_bank: if left_bank == 0 { @left_bank } else { left_bank },
+    right_bank: if right_bank == 0 { @right_bank } else { right_bank },
+  }
+}
+
+pub fn Slice.has_sound_banks(self) -> Bool {
+  @spots[0].station <= @left_bank <= @right_bank <= @spots[@spots.size - 1].station
+}
+
+// Whether every station can be written in eight columns, without rounding.
+pub fn Slice.fits_cards(self) -> Bool {
+  stations = @spots.map(spot => spot.station) + [@left_bank, @right_bank]
+  stations.all(station => decimal(station).size <= 8)
 }
 
 pub fn Slice.channel(self) -> List<Spot> {

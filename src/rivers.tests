@@ -7,16 +7,26 @@ import ./samples { cards }
 // `spot` is what the deck should hold, and `measured` is the finer elevation that the crew read.
 pub data Row { spot: Spot, measured: Int, marks: Text }
 
-// One section's cards, and its survey from left to right. It wasn't resurveyed if that's empty.
-pub data Plan { cards: Text, stretches: List<List<Row>>, walks_backward: Bool }
+// One section's X1 and GR cards. A copy has none of the second, and a bank of 0 is the one it
+// copies.
+pub data Outline { cards: Text, is_copy: Bool, left_bank: Int, right_bank: Int }
+
+// A section, and its survey from left to right. It wasn't resurveyed if that's empty.
+pub data Plan { outline: Outline, stretches: List<List<Row>>, walks_backward: Bool }
 
 // Each section's number is its position.
 pub data River { plans: List<Plan> }
 
 fn one_of<T: Copy>(edit rng: Rng, items: [T]) -> T { items[rng.below(items.size)] }
 
-pub fn draw(seed: u64) -> River {
-  var rng = random.new(seed), plans = List<Plan>()
+// Generated seeds often repeat, so each gives several rivers, and a short run meets the rare kinds.
+pub fn draw(seed: u64) -> List<River> {
+  var rng = random.new(seed)
+  List.filled_by(10, _ => draw_river(edit rng))
+}
+
+fn draw_river(edit rng: Rng) -> River {
+  var plans = List<Plan>()
 
   // Elevations in the mountains don't fit the first field once they have an offset.
   base = one_of(edit rng, [-20, 5200])
@@ -25,7 +35,7 @@ pub fn draw(seed: u64) -> River {
   heights = one_of(edit rng, [3, 256])
   for id in 0..rng.between(1, 6) {
     plans.push(Plan {
-      cards: draw_cards(edit rng, id, base, heights),
+      outline: draw_outline(edit rng, id, base, heights),
       stretches: if rng.chance(0.4) { draw_stretches(edit rng, base, heights) } else { [] },
       walks_backward: rng.chance(0.5),
     })
@@ -34,10 +44,24 @@ pub fn draw(seed: u64) -> River {
   River { plans }
 }
 
-fn draw_cards(edit rng: Rng, id: Int, base: Int, heights: Int) -> Text {
+fn draw_outline(edit rng: Rng, id: Int, base: Int, heights: Int) -> Outline {
   offset = if rng.chance(0.5) { decimal(hundredth * rng.between(-128, 127)) } else { "_" }
-  adjustments = "_ _ _ {one_of(edit rng, [0, 2])} {offset}"
-  if id > 0 and rng.chance(0.6) { return "X1 {id} 0 _ _ {adjustments}\n" }
+  factor = if rng.chance(0.4) {
+    one_of(edit rng, ["0", "1", "2", "1.5", "1.125", ".93"])
+  } else {
+    "_"
+  }
+
+  adjustments = "500 450 520 {factor} {offset}"
+  if id > 0 and rng.chance(0.6) {
+    (left, right) = (one_of(edit rng, [0, 0, 25, 43]), one_of(edit rng, [0, 0, 97, 120]))
+    return Outline {
+      cards: "X1 {id} 0 {left} {right} {adjustments}\n",
+      is_copy: true,
+      left_bank: unit * left,
+      right_bank: unit * right,
+    }
+  }
 
   var text = "X1 {id} 7 40 100 {adjustments}"
   has_walls = rng.chance(0.5)
@@ -51,7 +75,7 @@ fn draw_cards(edit rng: Rng, id: Int, base: Int, heights: Int) -> Text {
     text.add("{if index % 5 == 0 { "\nGR" } else { "" }} {base + rng.below(heights)} {station}")
   }
 
-  text + "\n"
+  Outline { cards: text + "\n", is_copy: false, left_bank: 40 * unit, right_bank: 100 * unit }
 }
 
 fn draw_stretches(edit rng: Rng, base: Int, heights: Int) -> List<List<Row>> {
@@ -87,7 +111,13 @@ fn draw_stretches(edit rng: Rng, base: Int, heights: Int) -> List<List<Row>> {
   List.filled_by(ends.size, index => copy rows[(ends.get(index - 1) else 0)..ends[index]])
 }
 
-pub fn River.deck_text(self) -> Text { cards(@plans.map(plan => plan.cards).join("")) }
+pub fn River.deck_text(self) -> Text { cards(@plans.map(plan => plan.outline.cards).join("")) }
+
+pub fn River.is_expanded(self, at: Size) -> Bool {
+  @plans[at].outline.is_copy
+    and @plans[at].stretches.is_empty()
+    and not @plans[at - 1].stretches.is_empty()
+}
 
 // Returns none if the section wasn't resurveyed.
 pub fn Plan.shots(self) -> Shots? {

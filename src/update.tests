@@ -8,7 +8,17 @@ type Limit = Int where 2 <= it <= 20
 fn objections(river: River, before: [Slice], expected: [Slice]) -> List<Text> {
   var found = List<Text>()
   for at, slice in expected {
-    shots = river.plans[at].shots() else continue
+    outline = river.plans[at].outline
+    shots = river.plans[at].shots() else {
+      if river.is_expanded(at)
+          and not before[at - 1].with_banks(outline.left_bank, outline.right_bank).fits_cards() {
+        found.push("section {at} can't be written exactly")
+      }
+
+      continue
+    }
+
+    if not slice.fits_cards() { found.push("section {at} can't be written exactly") }
     if shots.stretches.any(stretch => model.jumps_channel(before[at], stretch)) {
       found.push("section {at}: the survey jumps over the channel")
     }
@@ -49,10 +59,19 @@ fn check_thinned(whole: Slice, kept: [Spot], limit: Int, thinned: Slice) {
 }
 
 test "an update agrees with the model" (seed: u64, limit: Limit) {
-  river = rivers.draw(seed)
+  for river in rivers.draw(seed) { check_update(river, limit) }
+}
+
+fn check_update(river: River, limit: Limit) {
   surveys = survey.read(river.survey_text() else return)
   text = river.deck_text()
-  (original, before) = (deck.read(text), model.read(text))
+  before = model.read(text)
+  if not before.all(slice => slice.has_sound_banks()) {
+    expect deck.read(text) fails Refusal { .. }
+    return
+  }
+
+  original = deck.read(text)
   expected = List.filled_by(before.size, at => {
     if river.plans[at].shots() is some(shots) {
       model.spliced(before[at], shots)
