@@ -79,8 +79,14 @@ pub fn Slice.with_banks(self, left_bank: Int, right_bank: Int) -> Slice {
   }
 }
 
+pub fn Slice.end(self) -> Int { @spots[@spots.size - 1].station }
+
+pub fn Slice.stations_among(self, stations: [Int]) -> List<Int> {
+  stations.filter(station => @spots.any(spot => spot.station == station))
+}
+
 pub fn Slice.has_sound_banks(self) -> Bool {
-  @spots[0].station <= @left_bank <= @right_bank <= @spots[@spots.size - 1].station
+  @spots[0].station <= @left_bank <= @right_bank <= @end()
 }
 
 // Whether every station can be written in eight columns, without rounding.
@@ -98,7 +104,8 @@ fn at_station(spots: [Spot], station: Int) -> List<Spot> {
 }
 
 // The section as it should be before any thinning, worked out one station at a time.
-pub fn spliced(before: Slice, shots: Shots) -> Slice {
+// `named` has the stations that its other cards name.
+pub fn spliced(before: Slice, shots: Shots, named: [Int]) -> Slice {
   var stations = (before.spots + shots.stretches.join([])).map(spot => spot.station).sorted()
   stations.dedup()
   line = stations.flat_map(station => spots_at(before, shots, station))
@@ -106,7 +113,7 @@ pub fn spliced(before: Slice, shots: Shots) -> Slice {
   (left_bank, right_bank) =
     (shots.left_bank else before.left_bank, shots.right_bank else before.right_bank)
   var spots = copy line
-  for station in [left_bank, right_bank] {
+  for station in before.stations_among(named) + [left_bank, right_bank] {
     if at_station(spots, station).is_empty() { spots.push(spot_on(line, station)) }
   }
 

@@ -7,15 +7,19 @@ import ./samples { cards }
 // `spot` is what the deck should hold, and `measured` is the finer elevation that the crew read.
 pub data Row { spot: Spot, measured: Int, marks: Text }
 
-// One section's X1 and GR cards. A copy has none of the second, and a bank of 0 is the one it
-// copies.
-pub data Outline { cards: Text, is_copy: Bool, left_bank: Int, right_bank: Int }
+// One section's X1 and GR cards. A copy has no GR cards, and a bank of 0 is the one that it copies.
+// It's stretched if it has a width factor, or copies a section that's stretched.
+pub data Outline { header: Text, ground: Text, left_bank: Int, right_bank: Int, is_stretched: Bool }
+
+// The cards that go before a section's header and after it, and the stations named by the roughness
+// and bridge tables that apply to it, which may be an earlier section's.
+pub data Tables { leading: Text, trailing: Text, roughness: List<Int>, bridge: List<Int> }
 
 // A section, and its survey from left to right. It wasn't resurveyed if that's empty.
-pub data Plan { outline: Outline, stretches: List<List<Row>>, walks_backward: Bool }
+pub data Plan { outline: Outline, tables: Tables, stretches: List<List<Row>>, walks_backward: Bool }
 
 // Each section's number is its position.
-pub data River { plans: List<Plan> }
+pub data River { plans: List<Plan>, newline: Text }
 
 fn one_of<T: Copy>(edit rng: Rng, items: [T]) -> T { items[rng.below(items.size)] }
 
@@ -33,18 +37,20 @@ fn draw_river(edit rng: Rng) -> River {
 
   // With few heights to choose from, there are ties.
   heights = one_of(edit rng, [3, 256])
-  for id in 0..rng.between(1, 6) {
+  has_tables = rng.chance(0.5)
+  for _ in 0..rng.between(1, 6) {
     plans.push(Plan {
-      outline: draw_outline(edit rng, id, base, heights),
+      outline: draw_outline(edit rng, plans, base, heights),
+      tables: if has_tables { draw_tables(edit rng, plans) } else { no_tables },
       stretches: if rng.chance(0.4) { draw_stretches(edit rng, base, heights) } else { [] },
       walks_backward: rng.chance(0.5),
     })
   }
 
-  River { plans }
+  River { plans, newline: one_of(edit rng, ["\n", "\r\n"]) }
 }
 
-fn draw_outline(edit rng: Rng, id: Int, base: Int, heights: Int) -> Outline {
+fn draw_outline(edit rng: Rng, earlier: [Plan], base: Int, heights: Int) -> Outline {
   offset = if rng.chance(0.5) { decimal(hundredth * rng.between(-128, 127)) } else { "_" }
   factor = if rng.chance(0.4) {
     one_of(edit rng, ["0", "1", "2", "1.5", "1.125", ".93"])
@@ -52,18 +58,19 @@ fn draw_outline(edit rng: Rng, id: Int, base: Int, heights: Int) -> Outline {
     "_"
   }
 
-  adjustments = "500 450 520 {factor} {offset}"
-  if id > 0 and rng.chance(0.6) {
+  has_factor = not ["_", "0", "1"].has(factor)
+  rest = "500 450 520 {factor} {offset} 1"
+  if earlier.last() is some(previous) and rng.chance(0.6) {
     (left, right) = (one_of(edit rng, [0, 0, 25, 43]), one_of(edit rng, [0, 0, 97, 120]))
     return Outline {
-      cards: "X1 {id} 0 {left} {right} {adjustments}\n",
-      is_copy: true,
+      header: "X1 {earlier.size} 0 {left} {right} {rest}\n",
+      ground: "",
       left_bank: unit * left,
       right_bank: unit * right,
+      is_stretched: has_factor or previous.outline.is_stretched,
     }
   }
 
-  var text = "X1 {id} 7 40 100 {adjustments}"
   has_walls = rng.chance(0.5)
   stations = if has_walls {
     [10, 40, 40, 70, 100, 100, 150]
@@ -71,11 +78,44 @@ fn draw_outline(edit rng: Rng, id: Int, base: Int, heights: Int) -> Outline {
     [10, 25, 40, 70, 100, 120, 150]
   }
 
-  for index, station in stations {
-    text.add("{if index % 5 == 0 { "\nGR" } else { "" }} {base + rng.below(heights)} {station}")
+  pairs = stations[..].map(station => "{base + rng.below(heights)} {station}")
+  Outline {
+    header: "X1 {earlier.size} 7 40 100 {rest}\n",
+    ground: "GR {pairs[..5].join(" ")}\nGR {pairs[5..].join(" ")}\n",
+    left_bank: 40 * unit,
+    right_bank: 100 * unit,
+    is_stretched: has_factor,
+  }
+}
+
+const no_tables = Tables { leading: "", trailing: "", roughness: [], bridge: [] }
+
+fn draw_tables(edit rng: Rng, earlier: [Plan]) -> Tables {
+  var tables = Tables { ..no_tables, roughness: earlier.last()?.tables.roughness else [] }
+  match rng.below(8) {
+    0 | 1 => {
+      (middle, end) = (one_of(edit rng, [25, 40, 120]), one_of(edit rng, [150, 200, 900]))
+      tables.leading = "{one_of(edit rng, ["NH", "NK"])} 2 .06 {middle} .035 {end}\n"
+      tables.roughness = [unit * middle, unit * end]
+    }
+    2 | 3 => {
+      tables.leading = "NC .06 .06 .035\n"
+      tables.roughness = []
+    }
+    4 => tables.leading = "NC _ _ _ .3 .5\nQT 1 12000\n"
+    else => {}
   }
 
-  Outline { cards: text + "\n", is_copy: false, left_bank: 40 * unit, right_bank: 100 * unit }
+  match rng.below(8) {
+    0 => {
+      tables.trailing = "X3 10\nBT 2 25 9999 9998 120 9999 9998\n"
+      tables.bridge = [25 * unit, 120 * unit]
+    }
+    1 => tables.trailing = "X3 10\n"
+    else => {}
+  }
+
+  tables
 }
 
 fn draw_stretches(edit rng: Rng, base: Int, heights: Int) -> List<List<Row>> {
@@ -111,17 +151,36 @@ fn draw_stretches(edit rng: Rng, base: Int, heights: Int) -> List<List<Row>> {
   List.filled_by(ends.size, index => copy rows[(ends.get(index - 1) else 0)..ends[index]])
 }
 
-pub fn River.deck_text(self) -> Text { cards(@plans.map(plan => plan.outline.cards).join("")) }
+pub fn River.deck_text(self) -> Text {
+  sections = @plans.map(
+    plan => plan.tables.leading + plan.outline.header + plan.tables.trailing + plan.outline.ground
+  )
+  cards("T1 RIVER\n{sections.join("")}EJ\nER").replace("\n", @newline)
+}
+
+pub fn Plan.is_copy(self) -> Bool { @outline.ground.is_empty() }
+
+pub fn Plan.is_resurveyed(self) -> Bool { not @stretches.is_empty() }
+
+pub fn Plan.named_stations(self) -> List<Int> { @tables.roughness + @tables.bridge }
 
 pub fn River.is_expanded(self, at: Size) -> Bool {
-  @plans[at].outline.is_copy
-    and @plans[at].stretches.is_empty()
-    and not @plans[at - 1].stretches.is_empty()
+  @plans[at].is_copy() and not @plans[at].is_resurveyed() and @plans[at - 1].is_resurveyed()
+}
+
+// Whether the section was resurveyed and had a factor, or copies one like that through any chain.
+pub fn River.loses_factor(self, at: Size) -> Bool {
+  plan = @plans[at]
+  if plan.is_resurveyed() {
+    plan.outline.is_stretched
+  } else {
+    plan.is_copy() and @loses_factor(at - 1)
+  }
 }
 
 // Returns none if the section wasn't resurveyed.
 pub fn Plan.shots(self) -> Shots? {
-  if @stretches.is_empty() { return none }
+  if not @is_resurveyed() { return none }
   rows = @stretches.join([])
   Shots {
     stretches: @stretches.map(stretch => stretch.map(row => row.spot)),

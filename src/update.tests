@@ -4,31 +4,52 @@ import ./rivers { River }
 
 type Limit = Int where 2 <= it <= 20
 
-// Some words of each refusal that the river deserves.
-fn objections(river: River, before: [Slice], expected: [Slice]) -> List<Text> {
+// Some words of each refusal that a section deserves.
+fn objections(river: River, at: Size, before: [Slice], expected: Slice) -> List<Text> {
+  plan = river.plans[at]
   var found = List<Text>()
-  for at, slice in expected {
-    outline = river.plans[at].outline
-    shots = river.plans[at].shots() else {
-      if river.is_expanded(at)
-          and not before[at - 1].with_banks(outline.left_bank, outline.right_bank).fits_cards() {
-        found.push("section {at} can't be written exactly")
-      }
+  if river.loses_factor(at) and not plan.named_stations().is_empty() {
+    found.push("depend on a width factor")
+  }
 
-      continue
-    }
+  if river.is_expanded(at) {
+    copied = before[at - 1].with_banks(plan.outline.left_bank, plan.outline.right_bank)
+    if not copied.fits_cards() { found.push("can't be written exactly") }
+  }
 
-    if not slice.fits_cards() { found.push("section {at} can't be written exactly") }
-    if shots.stretches.any(stretch => model.jumps_channel(before[at], stretch)) {
-      found.push("section {at}: the survey jumps over the channel")
-    }
+  shots = plan.shots() else return found
+  if not expected.fits_cards() { found.push("can't be written exactly") }
+  if expected.left_bank > expected.right_bank { found.push("the left bank is to the right") }
+  if shots.stretches.any(stretch => model.jumps_channel(before[at], stretch)) {
+    found.push("the survey jumps over the channel")
+  }
 
-    if slice.left_bank > slice.right_bank {
-      found.push("section {at}: the left bank is to the right")
-    }
+  if plan.tables.roughness.last() is some(end) and expected.end() > max(end, before[at].end()) {
+    found.push("don't reach")
   }
 
   found
+}
+
+// The deck without what may change: the GR cards of each section that has to be rewritten, and its
+// header's count, banks, factor and offset.
+fn unchanging_lines(river: River, text: Str) -> List<Text> {
+  var lines = List<Text>(), at = -1, is_rewritten = false
+  for line in text.split_text(river.newline) {
+    expect not line.contains("\n") and not line.contains("\r")
+    if line.starts_with("X1") {
+      at += 1
+      is_rewritten = river.plans[at].is_resurveyed() or river.is_expanded(at)
+    }
+
+    if is_rewritten and line.starts_with("X1") {
+      lines.push(line[..8] + line[32..56] + line[72..])
+    } else if not (is_rewritten and line.starts_with("GR")) {
+      lines.push(line)
+    }
+  }
+
+  lines
 }
 
 fn lowest_in_channel(slice: Slice) -> Int? { slice.channel().map(spot => spot.elevation).min() }
@@ -42,11 +63,10 @@ fn is_in_order_among(part: [Spot], whole: [Spot]) -> Bool {
   found == part.size
 }
 
-// The spots that the spec says thinning never removes, other than the lowest.
-fn landmarks(whole: Slice, crests: [Spot]) -> List<Spot> {
-  whole.spots.filter(
-    spot => crests.has(spot) or [whole.left_bank, whole.right_bank].has(spot.station)
-  )
+// The spots that thinning never removes, other than the ends and the lowest.
+fn landmarks(whole: Slice, crests: [Spot], pinned: [Int]) -> List<Spot> {
+  stations = pinned + [whole.left_bank, whole.right_bank]
+  whole.spots.filter(spot => crests.has(spot) or stations.has(spot.station))
 }
 
 fn check_thinned(whole: Slice, kept: [Spot], limit: Int, thinned: Slice) {
@@ -74,23 +94,34 @@ fn check_update(river: River, limit: Limit) {
   original = deck.read(text)
   expected = List.filled_by(before.size, at => {
     if river.plans[at].shots() is some(shots) {
-      model.spliced(before[at], shots)
+      model.spliced(before[at], shots, river.plans[at].named_stations())
     } else {
       before[at]
     }
   })
 
-  reasons = objections(river, before, expected)
+  reasons = List.filled_by(before.size, at => objections(river, at, before, expected[at]))
   whole = update(original, surveys, 1_000_000) catch e {
-    expect reasons.any(reason => e.reason.contains(reason))
+    at = e.reason.words().get(1)?.trim_suffix(":").to_int()
+      else panic("a refusal names its section")
+    expect reasons[at].any(reason => e.reason.contains(reason))
     return
   }
 
-  expect reasons == []
+  expect reasons.join([]) == []
   expect model.read(whole.contents.utf8_lossy()) == expected
+  expect unchanging_lines(river, whole.contents.utf8_lossy()) == unchanging_lines(river, text)
 
   kept = List.filled_by(before.size, at => {
-    if river.plans[at].shots() is some(shots) { landmarks(expected[at], shots.crests) } else { [] }
+    if river.plans[at].shots() is some(shots) {
+      landmarks(
+        expected[at],
+        shots.crests,
+        before[at].stations_among(river.plans[at].named_stations()),
+      )
+    } else {
+      []
+    }
   })
 
   updated = update(original, surveys, limit) catch e {
