@@ -5,8 +5,17 @@ fn valley() -> Ground {
   terrain("0:8 10:12 20:9 30:9 50:1 70:9 80:9 90:12 100:8", 30, 70)
 }
 
-fn survey_of(stretches: [Text]) -> Survey {
-  Survey { stretches: stretches.map(text => Points.of(points(text)) else panic("it has points")) }
+// Each stretch is written as `points` takes it. The point at `left_bank` is marked as that bank.
+fn survey_of(stretches: [Text], left_bank: Number? = none) -> Survey {
+  var text = "section,station,elevation,mark,stretch\n"
+  for name, stretch in stretches {
+    for point in points(stretch) {
+      mark = if point.station == left_bank { "left_bank" } else { "" }
+      text.add("1,{point.station},{point.elevation},{mark},{name}\n")
+    }
+  }
+
+  survey.read(text).get(1) else panic("it has points")
 }
 
 test "two levees are replaced, and the channel between them stays" {
@@ -25,10 +34,10 @@ test "rounding doesn't build up from one added point to the next" {
 }
 
 test "a marked bank moves, but never past the other" {
-  surveyed = Survey { ..survey_of(["20:10 35:9"]), left_bank: 35 }
+  surveyed = survey_of(["20:10 35:9"], left_bank: 35)
   expect splice(valley(), surveyed)
     == terrain("0:8 10:12 20:10 35:9 50:1 70:9 80:9 90:12 100:8", 35, 70)
-  expect splice(valley(), Survey { ..survey_of(["80:9"]), left_bank: 80 }) fails Refusal {
+  expect splice(valley(), survey_of(["80:9"], left_bank: 80)) fails Refusal {
     reason: "the left bank is to the right of the right bank",
   }
 }

@@ -5,82 +5,151 @@ import ./refusal { refuse, refuse_line }
 import ./sheet { Row }
 
 // What was surveyed in one section. A stretch is an unbroken line of ground, such as one levee.
-// The stretches run from left to right, as their points do, and don't overlap.
-pub data Survey {
-  stretches: List<Points> = [],
-  crests: List<Point> = [],
-  left_bank: Number? = none,
-  right_bank: Number? = none,
+pub type Survey {
+  pub readonly stretches: List<Points>,
+  pub readonly crests: List<Point>,
+  pub readonly left_bank: Number?,
+  pub readonly right_bank: Number?,
+}
+  // Each stretch lies between its own ends, and wholly to the left of the next.
+  claim every stretch in @stretches { is_between_its_ends(stretch) }
+  claim every later in 0..@stretches.size {
+    every earlier in 0..later { end_of(@stretches[earlier]) < start_of(@stretches[later]) }
+  }
+
+  // Each crest is one of the surveyed points.
+  claim every crest in @crests {
+    any stretch in @stretches { stretch.has(crest) }
+  }
+
+pub spec fn start_of(stretch: Points) -> Number { stretch[0].station }
+
+pub spec fn end_of(stretch: Points) -> Number { stretch[stretch.size - 1].station }
+
+pub spec fn is_between_its_ends(stretch: Points) -> Bool {
+  every point in stretch { start_of(stretch) <= point.station <= end_of(stretch) }
+}
+
+pub spec fn Survey.has(self, point: Point) -> Bool {
+  any stretch in @stretches { stretch.has(point) }
 }
 
 type Mark = crest | left_bank | right_bank
 
+// One row of the file.
+data Shot { line: Size, point: Point, stretch: Text, marks: List<Mark> }
+
 // Returns each section's survey, by the section's number.
 pub fn read(text: Str) -> Map<Number, Survey> {
-  var rows_by_section = Map<Number, List<Row>>()
+  var shots_by_section = Map<Number, List<Shot>>()
   for row in sheet.rows(text, ["section", "station", "elevation"], ["mark", "stretch"]) {
-    rows_by_section.get_or_insert(row.exact("section"), []).push(row)
+    shots_by_section.get_or_insert(row.exact("section"), []).push(read_shot(row))
   }
 
   var surveys = Map<Number, Survey>()
-  for id, rows in rows_by_section { surveys[id] = read_section(id, rows) }
+  for id, shots in shots_by_section { surveys[id] = gather(id, shots) }
   surveys
 }
 
-fn read_section(id: Number, rows: [Row]) -> Survey {
-  var found = Survey {}, rows_by_stretch = Map<Text, List<Row>>()
-  for row in rows {
-    rows_by_stretch.get_or_insert(row.text("stretch"), []).push(row)
-    for word in row.text("mark").words() { found.add_mark(word, row) }
+fn read_shot(row: Row) -> Shot {
+  marks = row.text("mark").words().map(word => {
+    Mark.from_name(word.lower_ascii())
+      else refuse_line(row.line, "the mark \"{word}\" isn't crest, left_bank or right_bank")
+  })
+
+  point = Point { station: row.rounded("station"), elevation: row.rounded_down("elevation") }
+  Shot { line: row.line, point, stretch: row.text("stretch"), marks }
+}
+
+fn gather(id: Number, shots: [Shot]) -> Survey {
+  // No row is lost, and nor is any mark.
+  claim if succeeds {
+    every shot in shots { result.has(shot.point) }
   }
 
-  for _, stretch_rows in rows_by_stretch { found.stretches.push(read_stretch(stretch_rows)) }
-  found.stretches.sort_by(stretch => stretch[0].station)
-  for at in 1..found.stretches.size {
-    start = found.stretches[at][0].station
-    if found.stretches[at - 1].any(point => point.station >= start) {
+  claim if succeeds {
+    every shot in shots {
+      (not shot.marks.has(:crest) or result.crests.has(shot.point))
+        and (not shot.marks.has(:left_bank) or result.left_bank == shot.point.station)
+        and (not shot.marks.has(:right_bank) or result.right_bank == shot.point.station)
+    }
+  }
+
+  Survey {
+    stretches: gather_stretches(id, shots),
+    crests: shots.filter(shot => shot.marks.has(:crest)).map(shot => shot.point),
+    left_bank: marked_station(shots, :left_bank),
+    right_bank: marked_station(shots, :right_bank),
+  }
+}
+
+fn gather_stretches(id: Number, shots: [Shot]) -> List<Points> {
+  claim if succeeds {
+    every stretch in result { is_between_its_ends(stretch) }
+  }
+
+  claim if succeeds {
+    every later in 0..result.size {
+      every earlier in 0..later { end_of(result[earlier]) < start_of(result[later]) }
+    }
+  }
+
+  claim if succeeds {
+    every shot in shots {
+      any stretch in result { stretch.has(shot.point) }
+    }
+  }
+
+  var stretches = List<Points>()
+  for _, group in shots.group_by(shot => shot.stretch) { stretches.push(read_stretch(group)) }
+  stretches.sort_by(stretch => stretch[0].station)
+  for at in 1..stretches.size {
+    (previous, start) = (stretches[at - 1], stretches[at][0].station)
+    if previous[previous.size - 1].station >= start {
       refuse("section {number.show(id)}: two stretches overlap at station {number.show(start)}")
     }
   }
 
-  found
-}
-
-fn read_point(row: Row) -> Point {
-  Point { station: row.rounded("station"), elevation: row.rounded_down("elevation") }
+  stretches
 }
 
 // A crew may walk a stretch either way. The points aren't sorted, which would turn a mistyped
 // station into a spike in the ground.
-fn read_stretch(rows: [Row]) -> Points {
-  require rows.size > 0
+fn read_stretch(shots: [Shot]) -> Points {
+  require shots.size > 0
+  claim if succeeds { is_between_its_ends(result) }
+  claim if succeeds {
+    every shot in shots { result.has(shot.point) }
+  }
 
-  points = rows.map(read_point)
+  points = shots.map(shot => shot.point)
   is_backward = points[points.size - 1].station < points[0].station
   for at in 1..points.size {
     step = points[at].station - points[at - 1].station
     if step != 0 and (step < 0) != is_backward {
-      refuse_line(rows[at].line, "station {number.show(points[at].station)} is out of order")
+      refuse_line(shots[at].line, "station {number.show(points[at].station)} is out of order")
     }
   }
 
   if is_backward { points.reversed() } else { points }
 }
 
-fn Survey.add_mark(edit self, word: Str, row: Row) {
-  mark = Mark.from_name(word.lower_ascii())
-    else refuse_line(row.line, "the mark \"{word}\" isn't crest, left_bank or right_bank")
-  point = read_point(row)
-  earlier = match mark {
-    :crest => {
-      @crests.push(point)
-      none
+fn marked_station(shots: [Shot], bank: Mark) -> Number? {
+  claim if succeeds {
+    every shot in shots {
+      if shot.marks.has(bank) { result == shot.point.station }
     }
-    :left_bank => replace(edit @left_bank, point.station)
-    :right_bank => replace(edit @right_bank, point.station)
   }
 
-  if earlier is not none {
-    refuse_line(row.line, "the section already has a {mark.name}")
+  var station: Number? = none
+  for shot in shots {
+    if not shot.marks.has(bank) { continue }
+    if station is not none {
+      refuse_line(shot.line, "the section already has a {bank.name}")
+    }
+
+    station = shot.point.station
   }
+
+  station
 }

@@ -24,6 +24,7 @@ test "rows are gathered by section and stretch, whichever way they were walked" 
   expect surveys.get(1) == Survey {
     stretches: [points("0:9 10:11.99"), points("80:7 80:12 90:9")],
     crests: points("80:12 10:11.99"),
+    left_bank: none,
     right_bank: 80,
   }
 }
