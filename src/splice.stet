@@ -2,50 +2,101 @@
 import ./ground { Ground, Point, Points }
 import ./number { Number }
 import ./refusal { refuse }
-import ./survey { Survey }
+import ./rules { has_its_banks, has_no_ground_at, has_point_at, is_bank, is_ground, is_on_end_wall }
+import ./survey { Survey, end_of, start_of }
 
 // A bank stays at its station unless the survey marks a new one. The result has a point at each
 // bank, and at each of the `pinned` stations.
 pub fn splice(old_ground: Ground, surveyed: Survey, pinned: [Number] = []) -> Ground {
-  var points = copy old_ground.points
-  for stretch in surveyed.stretches {
-    check_channel_is_not_skipped(old_ground, stretch)
-    points = replace_stretch(points, stretch)
+  // Every stretch goes in whole, and the old ground that none of them covers stays.
+  claim if succeeds {
+    every point: Point {
+      if is_ground(old_ground, surveyed, point) { result.points.has(point) }
+    }
   }
 
+  // There's nothing else, but the rest of a wall or a point where one is needed and there was none.
+  claim if succeeds {
+    every point in result.points {
+      is_ground(old_ground, surveyed, point)
+        or is_on_end_wall(old_ground, surveyed, point)
+        or ((is_bank(result, point.station) or pinned.has(point.station))
+          and has_no_ground_at(old_ground, surveyed, point.station))
+    }
+  }
+
+  claim if succeeds { has_its_banks(old_ground, surveyed, result) }
+  claim if succeeds {
+    every point in old_ground.points {
+      if pinned.has(point.station) { has_point_at(result.points, point.station) }
+    }
+  }
+
+  for stretch in surveyed.stretches { check_channel_is_not_skipped(old_ground, stretch) }
   spliced = Ground {
-    points,
+    points: replace_stretches(old_ground, surveyed),
     left_bank: surveyed.left_bank else old_ground.left_bank,
     right_bank: surveyed.right_bank else old_ground.right_bank,
   }
 
   if spliced.flaw() is some(flaw) { refuse(flaw) }
 
-  Ground {
-    ..spliced,
-    points: with_points_at(points, pinned + [spliced.left_bank, spliced.right_bank]),
-  }
+  needed = pinned + [spliced.left_bank, spliced.right_bank]
+  Ground { ..spliced, points: with_points_at(spliced.points, needed) }
 }
 
-fn replace_stretch(points: [Point], stretch: Points) -> Points {
-  spec first = stretch[0].station
-  spec last = stretch[stretch.size - 1].station
-
-  // The whole stretch goes in, and the old ground on either side of it stays.
-  claim every point in stretch { result.has(point) }
-  claim every point in points {
-    if point.station < first or point.station > last { result.has(point) }
+fn replace_stretches(old_ground: Ground, surveyed: Survey) -> Points {
+  claim every point: Point {
+    if is_ground(old_ground, surveyed, point) { result.has(point) }
   }
 
-  // No old point is left inside the stretch.
-  claim if first <= last {
-    every point in result {
-      if first < point.station < last { stretch.has(point) }
+  claim every point in result {
+    is_ground(old_ground, surveyed, point) or is_on_end_wall(old_ground, surveyed, point)
+  }
+
+  // The ground gets no narrower.
+  claim every point in old_ground.points { spans(result, point.station) }
+
+  var points = old_ground.points.filter(point => {
+    surveyed.stretches.all(stretch => is_beyond(stretch, point.station))
+  })
+
+  for at, stretch in surveyed.stretches {
+    invariant every point in old_ground.points {
+      if not rules.covers(surveyed, point.station) { points.has(point) }
     }
+
+    invariant every done in 0..at {
+      every point in surveyed.stretches[done] { points.has(point) }
+    }
+
+    points.append(with_end_walls(old_ground.points, stretch))
+  }
+
+  // The sort is stable, so a wall's points stay in their order.
+  points.sorted_by(point => point.station)
+}
+
+fn is_beyond(stretch: Points, station: Number) -> Bool {
+  station < stretch[0].station or station > stretch[stretch.size - 1].station
+}
+
+spec fn spans(points: [Point], station: Number) -> Bool {
+  (any left in points { left.station <= station })
+    and any right in points { right.station >= station }
+}
+
+fn with_end_walls(points: [Point], stretch: Points) -> List<Point> {
+  claim every point in stretch { result.has(point) }
+  claim every point in result {
+    stretch.has(point)
+      or (points.has(point)
+        and points.count(other => other.station == point.station) > 1
+        and (point.station == start_of(stretch) or point.station == end_of(stretch)))
   }
 
   (start, end) = (stretch[0], stretch[stretch.size - 1])
-  var joined = points.filter(point => point.station < start.station)
+  var joined = List<Point>()
   if unsurveyed_wall(points, stretch, start) is some((outer, _)) and outer != start {
     joined.push(outer)
   }
@@ -55,7 +106,7 @@ fn replace_stretch(points: [Point], stretch: Points) -> Points {
     joined.push(outer)
   }
 
-  joined + points.filter(point => point.station > end.station)
+  joined
 }
 
 // If a stretch stops at an old vertical wall, and doesn't go up or down it, the wall has to keep
@@ -69,6 +120,15 @@ fn unsurveyed_wall(points: [Point], stretch: [Point], end: Point) -> (Point, Poi
 // Adds a point at each station that has none. Each is worked out from the ground as it was given,
 // and not from one that was just added, so that their rounding doesn't build up.
 fn with_points_at(points: Points, stations: [Number]) -> Points {
+  claim every point in points { result.has(point) }
+  claim every station in stations {
+    if spans(points, station) { has_point_at(result, station) }
+  }
+
+  claim every point in result {
+    points.has(point) or (stations.has(point.station) and not has_point_at(points, point.station))
+  }
+
   var all = copy points
   for station in stations {
     if point_between(points, station) is some(point) { all.push_unique(point) }
@@ -79,9 +139,12 @@ fn with_points_at(points: Points, stations: [Number]) -> Points {
 
 // A point on the line of the ground, or none if there's one at that station or it's off the end.
 fn point_between(points: [Point], station: Number) -> Point? {
-  left = try points.last_where(point => point.station <= station)
-  right = try points.first_where(point => point.station >= station)
-  if left.station == station or right.station == station { return none }
+  claim (result is not none) == (spans(points, station) and not has_point_at(points, station))
+  claim if result is some(point) { point.station == station }
+
+  if points.any(point => point.station == station) { return none }
+  left = try points.last_where(point => point.station < station)
+  right = try points.first_where(point => point.station > station)
   exact = ground.elevation_between(left, right, station)
   Point { station, elevation: number.round_down_to_hundredths(exact) }
 }
