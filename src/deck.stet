@@ -40,6 +40,10 @@ pub fn read(contents: [u8]) -> Deck {
 
 // Returns the position of the one section that has this number.
 pub fn Deck.find(self, id: Number) -> Size {
+  claim if succeeds {
+    result < @entries.size and every i, entry in @entries { (entry.id == id) == (i == result) }
+  }
+
   at = @entries.find_where(entry => entry.id == id)
     else refuse("the deck has no section {number.show(id)}")
   if @entries[at + 1..].any(entry => entry.id == id) {

@@ -3,6 +3,7 @@
 import ./ground { Ground, Point }
 import ./number { Number }
 import ./survey { Survey, end_of, start_of }
+import ./ties { Ties }
 
 // The ground as it's now known: the survey where there is one, and the old ground elsewhere.
 pub spec fn is_ground(before: Ground, surveyed: Survey, point: Point) -> Bool {
@@ -42,4 +43,70 @@ pub spec fn has_its_banks(before: Ground, surveyed: Survey, after: Ground) -> Bo
     and after.right_bank == (surveyed.right_bank else before.right_bank)
     and has_point_at(after.points, after.left_bank)
     and has_point_at(after.points, after.right_bank)
+}
+
+// Rule 2: the marked crests, the banks and the channel's lowest elevation are all there.
+pub spec fn keeps_landmarks(before: Ground, surveyed: Survey, after: Ground) -> Bool {
+  has_its_banks(before, surveyed, after)
+    and (every crest in surveyed.crests { after.points.has(crest) })
+    and (every point: Point {
+      if is_ground(before, surveyed, point) and is_bank(after, point.station) {
+        after.points.has(point)
+      }
+    })
+    and every point: Point {
+      if is_ground(before, surveyed, point)
+          and after.left_bank <= point.station <= after.right_bank {
+        any kept in after.points {
+          after.left_bank <= kept.station <= after.right_bank and kept.elevation <= point.elevation
+        }
+      }
+    }
+}
+
+// Rule 4: nothing is left out unless the section is at its limit.
+pub spec fn loses_nothing_under(
+  limit: Size,
+  before: Ground,
+  surveyed: Survey,
+  after: Ground,
+) -> Bool {
+  after.points.size == limit
+    or (after.points.size < limit and every point: Point {
+      if is_ground(before, surveyed, point) { after.points.has(point) }
+    })
+}
+
+// Rule 4: there's no other point, but on a wall, or where a bank or a card needs one and had none.
+pub spec fn adds_nothing(before: Ground, surveyed: Survey, tied: Ties, after: Ground) -> Bool {
+  every point in after.points {
+    is_ground(before, surveyed, point)
+      or is_on_end_wall(before, surveyed, point)
+      or ((is_bank(after, point.station) or tied.names(point.station))
+        and has_no_ground_at(before, surveyed, point.station))
+  }
+}
+
+// Each old station that another card names still has a point, and new ground has a roughness.
+pub spec fn suits_other_cards(before: Ground, tied: Ties, after: Ground) -> Bool {
+  not tied.has_extra_points
+    and (every point in before.points {
+      if tied.names(point.station) { has_point_at(after.points, point.station) }
+    })
+    and (after.last_station() <= before.last_station()
+      or tied.has_roughness_to(after.last_station()))
+}
+
+pub spec fn keeps_rules(
+  before: Ground,
+  surveyed: Survey,
+  tied: Ties,
+  limit: Size,
+  after: Ground,
+) -> Bool {
+  opaque
+  keeps_landmarks(before, surveyed, after)
+    and loses_nothing_under(limit, before, surveyed, after)
+    and adds_nothing(before, surveyed, tied, after)
+    and suits_other_cards(before, tied, after)
 }

@@ -37,6 +37,8 @@ pub fn thin(shape: Ground, required: [Point], limit: Size) -> Ground {
     every point in result.points { shape.points.has(point) }
   }
 
+  claim if succeeds and shape.points.size <= limit { result == shape }
+
   // It gives up only if the points that have to stay don't fit.
   claim fails == (essential(shape, required).count(is_kept => is_kept) > limit)
 

@@ -25,8 +25,18 @@ pub type Ties {
   pub readonly has_extra_points: Bool = false,
 }
 
+pub spec fn Ties.names(self, station: Number) -> Bool {
+  @roughness.numbers.has(station) or @bridge.has(station)
+}
+
+pub spec fn Ties.has_roughness_to(self, station: Number) -> Bool {
+  every end in @roughness.ends { end is some(last) and station <= last }
+}
+
 // Returns the ties of each section, in the deck's order.
 pub fn find(original: Deck) -> List<Ties> {
+  claim result.size == original.entries.size
+
   var found = List<Ties>(), previous = Ties {}, previous_header = 0
   for at, entry in original.entries {
     section = original.reach.sections[at]
@@ -83,6 +93,16 @@ pub fn repeats_bridge(cards: [Card]) -> Bool {
 // The stations at which a resurveyed section has to go on having a point. Any number on the cards
 // counts, whatever its field, since a chance match only keeps one more point.
 pub fn Ties.pinned_stations(self, shape: Ground) -> List<Number> {
+  claim if succeeds {
+    every station in result { @names(station) }
+  }
+
+  claim if succeeds {
+    every point in shape.points {
+      if @names(point.station) { result.has(point.station) }
+    }
+  }
+
   if @is_stretched { @check_factor_can_be_cleared() }
   stations = shape.points.map(point => point.station)
   stations.filter(at => @roughness.numbers.has(at) or @bridge.has(at))

@@ -5,6 +5,7 @@ import ./ground { Ground }
 import ./number { Number }
 import ./refusal { Refusal, refuse }
 import ./rewrite
+import ./rules { keeps_rules }
 import ./splice
 import ./survey { Survey }
 import ./thin
@@ -28,20 +29,37 @@ pub fn update(original: Deck, surveys: Map<Number, Survey>, max_points: Size) ->
       }
   }
 
+  // One that a survey names keeps the rules for a resurveyed section.
+  claim if succeeds {
+    deck.read(result.contents) returns written and every at, entry in original.entries {
+      if surveys.get(entry.id) is some(surveyed) {
+        keeps_rules(
+          original.reach.shapes[at],
+          surveyed,
+          result.ties[at],
+          max_points,
+          written.reach.shapes[at],
+        )
+      }
+    }
+  }
+
+  claim if succeeds { identical(result.ties, ties.find(original)) }
+
   all_ties = ties.find(original)
   var changes = List.filled(original.entries.size, Change.unchanged)
   var new_shapes = List<Ground?>.filled(original.entries.size, none)
   for id, surveyed in surveys {
     invariant every i, entry in original.entries { surveys.has(entry.id) or new_shapes[i] is none }
+    invariant every i, entry in original.entries {
+      if surveys.get(entry.id) is some(done) and not _rest.has(entry.id) {
+        new_shapes[i] is some(shape)
+          and keeps_rules(original.reach.shapes[i], done, all_ties[i], max_points, shape)
+      }
+    }
 
     at = original.find(id)
-    resurveyed = {
-      all_ties[at].check_can_be_restated()
-      old_shape = original.reach.shapes[at]
-      made = resurvey(old_shape, surveyed, all_ties[at].pinned_stations(old_shape), max_points)
-      all_ties[at].check_has_roughness(old_shape, made.shape)
-      made
-    } catch e {
+    resurveyed = resurvey(original.reach.shapes[at], surveyed, all_ties[at], max_points) catch e {
       refuse("section {number.show(id)}: {e.reason}")
     }
 
@@ -62,28 +80,35 @@ pub fn update(original: Deck, surveys: Map<Number, Survey>, max_points: Size) ->
   Update { contents: rewritten.contents, changes, ties: all_ties }
 }
 
-fn resurvey(old_shape: Ground, surveyed: Survey, pinned: [Number], max_points: Size) -> Resurveyed {
-  // Each marked crest that was spliced in is still there after thinning.
+fn resurvey(old_shape: Ground, surveyed: Survey, tied: Ties, max_points: Size) -> Resurveyed {
   claim if succeeds {
-    splice.splice(old_shape, surveyed, pinned) returns spliced and every point in surveyed.crests {
-      if spliced.points.has(point) { result.shape.points.has(point) }
-    }
+    keeps_rules(old_shape, surveyed, tied, max_points, result.shape)
   }
 
-  // So is each point that may be an unmarked one.
+  // Each point that may be an unmarked crest is still there after thinning.
   claim if succeeds {
-    splice.splice(old_shape, surveyed, pinned) returns spliced
+    tied.pinned_stations(old_shape) returns pinned
+      and splice.splice(old_shape, surveyed, pinned) returns spliced
       and every point in crest.candidates(spliced, surveyed.crests) {
         if spliced.points.has(point) { result.shape.points.has(point) }
       }
   }
 
+  tied.check_can_be_restated()
+  pinned = tied.pinned_stations(old_shape)
   spliced = splice.splice(old_shape, surveyed, pinned)
   required = crest.candidates(spliced, surveyed.crests)
     + spliced.points.filter(point => pinned.has(point.station))
   shape = thin.thin(spliced, required, max_points) catch e {
     refuse("{e.needed} of its points have to be kept, but --max-points is {max_points}")
   }
+
+  tied.check_has_roughness(old_shape, shape)
+
+  prove rules.keeps_landmarks(old_shape, surveyed, shape)
+  prove rules.loses_nothing_under(max_points, old_shape, surveyed, shape)
+  prove rules.adds_nothing(old_shape, surveyed, tied, shape)
+  prove rules.suits_other_cards(old_shape, tied, shape)
 
   Resurveyed {
     shape,
