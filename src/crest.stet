@@ -7,21 +7,48 @@ pub type Side = left | right
 // A crest is marked if the survey says that it is one, and is otherwise inferred from the ground.
 pub data Crest { side: Side, point: Point, is_marked: Bool }
 
+// The list has every marked point and a crest on each side, and they're all points of the ground.
+pub spec fn are_crests_of(shape: Ground, marked: [Point], found: [Crest]) -> Bool {
+  (every point in marked {
+    any each in found { each.point == point }
+  })
+    and (every side: Side {
+      any each in found { each.side == side }
+    })
+    and every each in found { shape.points.has(each.point) }
+}
+
 // Returns the marked crests, which are points of the ground, and an inferred one for each side that
 // has none.
 pub fn crests(shape: Ground, marked: [Point]) -> List<Crest> {
-  var found = List<Crest>()
-  for side in Side.all {
-    on_side =
-      marked.filter(point => side_of(shape, point) == side).sorted_by(point => point.station)
-    if on_side.is_empty() {
-      found.push(Crest { side, point: inferred(shape, side), is_marked: false })
-    }
-
-    for point in on_side { found.push(Crest { side, point, is_marked: true }) }
+  claim are_crests_of(shape, marked, result)
+  claim every each in result {
+    marked.has(each.point) or each.point == inferred(shape, each.side)
   }
 
-  found
+  crests_on(shape, marked, :left) + crests_on(shape, marked, :right)
+}
+
+fn crests_on(shape: Ground, marked: [Point], side: Side) -> List<Crest> {
+  claim result.size > 0
+  claim every each in result {
+    each.side == side
+      and shape.points.has(each.point)
+      and (marked.has(each.point) or each.point == inferred(shape, side))
+  }
+
+  claim every point in marked {
+    if side_of(shape, point) == side {
+      any each in result { each.point == point }
+    }
+  }
+
+  on_side = marked.filter(point => side_of(shape, point) == side).sorted_by(point => point.station)
+  if on_side.is_empty() {
+    return [Crest { side, point: inferred(shape, side), is_marked: false }]
+  }
+
+  on_side.map(point => Crest { side, point, is_marked: true })
 }
 
 // Every point that is or may be a crest. Inferring can be wrong, and marks can miss an old levee,
@@ -40,6 +67,8 @@ pub fn candidates(shape: Ground, marked: [Point]) -> List<Point> {
 
 // A crest may be inside the banks, so it's the channel's lowest point that divides the sides.
 fn side_of(shape: Ground, point: Point) -> Side {
+  claim shape.points.has(point)
+
   at = shape.points.find(point) else panic("a marked crest is a point of the ground")
   low = shape.channel_low() else panic("a resurveyed section has a point at each bank")
   if at <= low { :left } else { :right }
@@ -48,6 +77,8 @@ fn side_of(shape: Ground, point: Point) -> Side {
 // The point that stands highest above the land behind it, which a bluff at the edge of the valley
 // doesn't. A tie goes to the higher point, so where the ground only rises, this is its top.
 fn inferred(shape: Ground, side: Side) -> Point {
+  claim shape.points.has(result)
+
   points = toward_bank(shape, side)
   var best = points[0], best_height: number.Exact7 = 0, lowest_behind = points[0].elevation
   for point in points {

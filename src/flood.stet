@@ -1,5 +1,5 @@
 // Compares levee crests with flood heights.
-import ./crest { Crest }
+import ./crest { Crest, Side }
 import ./deck { Deck }
 import ./number { Number }
 import ./refusal { refuse, refuse_line }
@@ -8,6 +8,10 @@ import ./update { Update }
 
 // A section's own height comes before the one for everywhere.
 pub data Heights { by_section: Map<Number, Number>, everywhere: Number? }
+
+pub spec fn Heights.of(self, id: Number) -> Number? {
+  if @by_section.has(id) { @by_section.get(id) } else { @everywhere }
+}
 
 pub table Verdict | label: Str {
   above           | "ok"
@@ -45,10 +49,71 @@ pub fn read_heights(text: Str, original: Deck) -> Map<Number, Number> {
   heights
 }
 
+// A section with a flood height is compared on both sides, and at each crest that was found when it
+// was resurveyed, or else it's named as left out.
+pub spec fn is_accounted_for(
+  original: Deck,
+  updated: Update,
+  heights: Heights,
+  at: Size,
+  findings: Findings,
+) -> Bool {
+  require at < original.entries.size, at < updated.changes.size, at < updated.ties.size
+
+  id = original.entries[at].id
+  if heights.of(id) is none { return updated.changes[at] is not :resurveyed(_) }
+  if updated.ties[at].has_extra_points { return findings.with_extra_points.has(id) }
+  if updated.changes[at] is :resurveyed(made) {
+    every found in made.crests {
+      any each in findings.comparisons { each.id == id and each.crest == found }
+    }
+  } else {
+    every side: Side {
+      any each in findings.comparisons { each.id == id and each.crest.side == side }
+    }
+  }
+}
+
+// The crest belongs to a section with that number, and the flood is that section's own.
+pub spec fn is_true_comparison(
+  original: Deck,
+  updated: Update,
+  heights: Heights,
+  each: Comparison,
+) -> Bool {
+  require updated.changes.size == original.entries.size
+
+  heights.of(each.id) == each.flood and any at in 0..original.entries.size {
+    original.entries[at].id == each.id
+      and if updated.changes[at] is :resurveyed(made) {
+        made.crests.has(each.crest)
+      } else {
+        original.reach.shapes[at].points.has(each.crest.point)
+      }
+  }
+}
+
 // Compares the crests of every section that has a flood height. A resurveyed one must have one.
 pub fn compare(original: Deck, updated: Update, heights: Heights) -> Findings {
+  require updated.changes.size == original.entries.size, updated.ties.size == original.entries.size
+
+  claim if succeeds {
+    every at in 0..original.entries.size {
+      is_accounted_for(original, updated, heights, at, result)
+    }
+  }
+
+  claim if succeeds {
+    every each in result.comparisons { is_true_comparison(original, updated, heights, each) }
+  }
+
   var findings = Findings {}
   for at, change in updated.changes {
+    invariant every done in 0..at { is_accounted_for(original, updated, heights, done, findings) }
+    invariant every each in findings.comparisons {
+      is_true_comparison(original, updated, heights, each)
+    }
+
     id = original.entries[at].id
     flood = heights.by_section.get(id) else heights.everywhere else {
       if change is :resurveyed(_) {
@@ -69,9 +134,7 @@ pub fn compare(original: Deck, updated: Update, heights: Heights) -> Findings {
       :expanded | :unchanged => crest.crests(original.reach.shapes[at], [])
     }
 
-    for each in crests {
-      findings.comparisons.push(Comparison { id, crest: each, flood })
-    }
+    findings.comparisons.append(crests.map(each => Comparison { id, crest: each, flood }))
   }
 
   findings

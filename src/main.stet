@@ -7,6 +7,7 @@ import ./flood
 import ./number { Number }
 import ./refusal { Refusal, refuse }
 import ./report
+import ./revision { Revision }
 import ./survey
 import ./update
 
@@ -71,8 +72,7 @@ fn run(options: Options) -> Outcome {
 
   heights = read_heights(options, original)
 
-  updated = update.update(original, surveys, options.max_points)
-  findings = flood.compare(original, updated, heights)
+  Revision { updated, findings } = revision.revise(original, surveys, heights, options.max_points)
   io.save(options.out.path(), updated.contents)
 
   Outcome {

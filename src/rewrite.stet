@@ -27,6 +27,10 @@ pub fn rewrite(original: Deck, resurveyed: [Ground?]) -> Rewritten {
       }
   }
 
+  claim if succeeds {
+    every at in result.expanded { resurveyed.get(at) is some(none) }
+  }
+
   revised = original.reach.revised(resurveyed)
   rewritten = write_changes(original, revised.sections, resurveyed)
   written = deck.read(rewritten.contents) catch e {

@@ -1,5 +1,5 @@
 // Applies the surveys to a deck.
-import ./crest { Crest }
+import ./crest { Crest, are_crests_of }
 import ./deck { Deck }
 import ./ground { Ground }
 import ./number { Number }
@@ -44,6 +44,27 @@ pub fn update(original: Deck, surveys: Map<Number, Survey>, max_points: Size) ->
     }
   }
 
+  claim if succeeds {
+    every id, _ in surveys {
+      any entry in original.entries { entry.id == id }
+    }
+  }
+
+  // Just those are listed as resurveyed, each with its new shape and its crests.
+  claim if succeeds { result.changes.size == original.entries.size }
+  claim if succeeds {
+    deck.read(result.contents) returns written and every at, entry in original.entries {
+      if surveys.get(entry.id) is some(surveyed) {
+        result.changes[at] is :resurveyed(made)
+          and made.shape == written.reach.shapes[at]
+          and are_crests_of(made.shape, surveyed.crests, made.crests)
+          and not result.ties[at].has_extra_points
+      } else {
+        result.changes[at] is not :resurveyed(_)
+      }
+    }
+  }
+
   claim if succeeds { identical(result.ties, ties.find(original)) }
 
   all_ties = ties.find(original)
@@ -58,6 +79,17 @@ pub fn update(original: Deck, surveys: Map<Number, Survey>, max_points: Size) ->
       }
     }
 
+    invariant every i, entry in original.entries {
+      if surveys.get(entry.id) is some(done) and not _rest.has(entry.id) {
+        changes[i] is :resurveyed(made)
+          and new_shapes[i] == made.shape
+          and are_crests_of(made.shape, done.crests, made.crests)
+          and not all_ties[i].has_extra_points
+      } else {
+        changes[i] is :unchanged
+      }
+    }
+
     at = original.find(id)
     resurveyed = resurvey(original.reach.shapes[at], surveyed, all_ties[at], max_points) catch e {
       refuse("section {number.show(id)}: {e.reason}")
@@ -69,7 +101,16 @@ pub fn update(original: Deck, surveys: Map<Number, Survey>, max_points: Size) ->
 
   ties.check_copies(original, all_ties, new_shapes)
   rewritten = rewrite.rewrite(original, new_shapes)
+  spec surveyed_changes = changes
   for at in rewritten.expanded {
+    invariant every i, change in changes {
+      if new_shapes[i] is none {
+        change is not :resurveyed(_)
+      } else {
+        change == surveyed_changes[i]
+      }
+    }
+
     all_ties[at].check_can_be_restated() catch e {
       refuse("section {number.show(original.entries[at].id)} has to be expanded, but {e.reason}")
     }
@@ -84,6 +125,9 @@ fn resurvey(old_shape: Ground, surveyed: Survey, tied: Ties, max_points: Size) -
   claim if succeeds {
     keeps_rules(old_shape, surveyed, tied, max_points, result.shape)
   }
+
+  claim if succeeds { are_crests_of(result.shape, surveyed.crests, result.crests) }
+  claim if succeeds { not tied.has_extra_points }
 
   // Each point that may be an unmarked crest is still there after thinning.
   claim if succeeds {

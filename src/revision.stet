@@ -1,0 +1,64 @@
+// The whole job, apart from its files: the revised deck, and how its crests stand to the flood.
+import ./deck { Deck }
+import ./flood { Findings, Heights }
+import ./crest { Side }
+import ./number { Number }
+import ./survey { Survey }
+import ./update { Update }
+
+pub data Revision { updated: Update, findings: Findings }
+
+pub fn revise(
+  original: Deck,
+  surveys: Map<Number, Survey>,
+  heights: Heights,
+  max_points: Size,
+) -> Revision {
+  // Each section that has a flood height is compared with it on both sides, or is named as left
+  // out.
+  claim if succeeds {
+    every at, entry in original.entries {
+      if heights.of(entry.id) is some(height) {
+        if result.updated.ties[at].has_extra_points {
+          result.findings.with_extra_points.has(entry.id)
+        } else {
+          every side: Side {
+            any each in result.findings.comparisons {
+              each.id == entry.id and each.flood == height and each.crest.side == side
+            }
+          }
+        }
+      }
+    }
+  }
+
+  // Each crest that's reported is a point of that section in the new deck, beside its own height.
+  claim if succeeds {
+    deck.read(result.updated.contents) returns written
+      and every each in result.findings.comparisons {
+        heights.of(each.id) == each.flood and any at in 0..original.entries.size {
+          original.entries[at].id == each.id
+            and written.reach.shapes[at].points.has(each.crest.point)
+        }
+      }
+  }
+
+  // Every crest that a survey marks is reported.
+  claim if succeeds {
+    every id, surveyed in surveys {
+      every point in surveyed.crests {
+        any each in result.findings.comparisons { each.id == id and each.crest.point == point }
+      }
+    }
+  }
+
+  // So there's never an all clear while the water reaches one of those.
+  claim if succeeds and result.findings.at_risk() == 0 {
+    every id, surveyed in surveys {
+      every point in surveyed.crests { heights.of(id) is some(height) and point.elevation > height }
+    }
+  }
+
+  updated = update.update(original, surveys, max_points)
+  Revision { findings: flood.compare(original, updated, heights), updated }
+}
