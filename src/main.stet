@@ -11,12 +11,13 @@ import ./revision { Revision }
 import ./survey
 import ./update
 
-// The only file that's ever written is a deck that `update` returned.
+// The only file that's ever written is a deck that `update` returned, and `run` writes it.
 claim before io.save(_, contents, _) {
   any update.update(_, _, _) returned updated { updated.contents == contents }
 }
 
 claim never uses files except [files.read, io.save]
+claim never uses io.save except [run]
 
 // A header's count has eight columns.
 type PointLimit = Int where 2 <= it <= 99_999_999
@@ -64,6 +65,23 @@ fn read_heights(options: Options, original: deck.Deck) -> flood.Heights {
 
 // The deck is saved last, so that any refusal leaves nothing written.
 fn run(options: Options) -> Outcome {
+  // The deck goes to --out, and only once that's been found to be none of the inputs.
+  claim before io.save(path, _, _) {
+    path == options.out.path()
+      and io.is_same_file(path, options.deck.path()) returned false
+      and io.is_same_file(path, options.survey.path()) returned false
+      and if options.floods is some(floods) { io.is_same_file(path, floods.path()) returned false }
+  }
+
+  // The exit code is about the deck that was saved, and is 0 just when no crest is at risk.
+  claim revision.revise.calls.size <= 1
+  claim if succeeds {
+    any revision.revise(_, _, _, _) returned made {
+      (result.exit_code == 0) == (made.findings.at_risk() == 0)
+        and any io.save(_, contents, _) returned _ { contents == made.updated.contents }
+    }
+  }
+
   check_out_is_no_input(options)
   original = deck.read(io.read(options.deck.path())) catch Refusal(e) { refuse_in(options.deck, e) }
   surveys = survey.read(io.read_text(options.survey.path())) catch Refusal(e) {
@@ -82,6 +100,10 @@ fn run(options: Options) -> Outcome {
 }
 
 fn main() -> u8 {
+  claim if result == 0 {
+    run never failed and every run(_) returned outcome { outcome.exit_code == 0 }
+  }
+
   options = cli.read<Options>("xsupdate") catch e { return cli.report(e) }
   outcome = run(options) catch failure {
     return match failure {
