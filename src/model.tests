@@ -154,3 +154,27 @@ pub fn jumps_channel(before: Slice, stretch: [Spot]) -> Bool {
   2 * width > before.right_bank - before.left_bank
     and 2 * min(from.elevation, to.elevation) > low.elevation + top.elevation
 }
+
+// The lowest spot of the channel divides the sides.
+pub fn Slice.is_on_left(self, spot: Spot) -> Bool {
+  low = @channel().min_by(each => each.elevation) else panic("a bank has a spot")
+  position(@spots, spot) <= position(@spots, low)
+}
+
+// The spot, from one end to the bank, that stands highest above the land behind it.
+pub fn Slice.inferred_crest(self, is_left: Bool) -> Spot {
+  inward = if is_left {
+    @spots.filter(spot => spot.station <= @left_bank)
+  } else {
+    @spots.filter(spot => spot.station >= @right_bank).reversed()
+  }
+
+  ranks = List.filled_by(inward.size, at => {
+    behind = inward[..=at].map(spot => spot.elevation).min() else panic("it has a spot")
+    (inward[at].elevation - behind, inward[at].elevation, at)
+  })
+
+  inward[(ranks.max() else panic("a bank is on the ground")).2]
+}
+
+fn position(spots: [Spot], spot: Spot) -> Size { spots.find(spot) else panic("it's on the ground") }

@@ -181,7 +181,7 @@ pub fn River.loses_factor(self, at: Size) -> Bool {
 // Returns none if the section wasn't resurveyed.
 pub fn Plan.shots(self) -> Shots? {
   if not @is_resurveyed() { return none }
-  rows = @stretches.join([])
+  rows = @listed_rows().map(listed => listed.1)
   Shots {
     stretches: @stretches.map(stretch => stretch.map(row => row.spot)),
     crests: rows.filter(row => row.marks.contains("crest")).map(row => row.spot),
@@ -190,20 +190,27 @@ pub fn Plan.shots(self) -> Shots? {
   }
 }
 
+// The section's rows as the file lists them, each with the number of its stretch.
+pub fn Plan.listed_rows(self) -> List<(Int, Row)> {
+  var walked = List<(Int, Row)>()
+  for name, rows in @stretches {
+    // A stretch that's only a wall has no direction, and is taken as it's listed.
+    is_wall = rows[0].spot.station == rows[rows.size - 1].spot.station
+    for row in if @walks_backward and is_wall { rows.reversed() } else { copy rows } {
+      walked.push((name, row))
+    }
+  }
+
+  if @walks_backward { walked.reversed() } else { walked }
+}
+
 // Returns none if nothing was resurveyed.
 pub fn River.survey_text(self) -> Text? {
   var lines = List<Text>()
   for id, plan in @plans {
-    var walked = List<Text>()
-    for name, rows in plan.stretches {
-      // A stretch that's only a wall has no direction, and is taken as it's listed.
-      is_wall = rows[0].spot.station == rows[rows.size - 1].spot.station
-      for row in if plan.walks_backward and is_wall { rows.reversed() } else { copy rows } {
-        walked.push("{id},{decimal(row.spot.station)},{decimal(row.measured)},{row.marks},{name}")
-      }
+    for (name, row) in plan.listed_rows() {
+      lines.push("{id},{decimal(row.spot.station)},{decimal(row.measured)},{row.marks},{name}")
     }
-
-    lines.append(if plan.walks_backward { walked.reversed() } else { walked })
   }
 
   if lines.is_empty() { return none }

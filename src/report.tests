@@ -1,0 +1,95 @@
+// Checks the printed table of crests against the model, on generated rivers.
+import random
+import ./deck
+import ./flood
+import ./model { Slice, Spot, decimal, hundredth, units }
+import ./revision
+import ./rivers { Plan, River }
+import ./survey
+import ./update
+
+test "the table has each section's crests, and never passes a wet one" (seed: u64) {
+  for river in rivers.draw(seed) { check_report(river, seed) }
+}
+
+fn check_report(river: River, seed: u64) {
+  surveys = survey.read(river.survey_text() else return)
+  before = model.read(river.deck_text())
+  if not before.all(slice => slice.has_sound_banks()) { return }
+  original = deck.read(river.deck_text())
+
+  // update.tests checks which rivers are refused.
+  _ = update.update(original, surveys, 1_000_000) catch _ { return }
+
+  var rng = random.new(seed), floods = "section,elevation", expected = List<List<Text>>()
+  var without_height = 0
+  for id, plan in river.plans {
+    if not plan.is_resurveyed() and rng.chance(0.3) {
+      without_height += 1
+      continue
+    }
+
+    // The water comes within a hundredth of one of the crests.
+    crests = expected_crests(plan, before[id])
+    near = crests[rng.below(crests.size)].spot.elevation
+    water = near + hundredth / 10 * rng.between(-10, 10)
+    floods.add("\n{id},{decimal(water)}")
+    expected.append(crests.map(crest => expected_row(id, crest, water)))
+  }
+
+  heights = flood.Heights { by_section: flood.read_heights(floods, original), everywhere: none }
+  findings = revision.revise(original, surveys, heights, 1_000_000).findings
+  (printed, some(summary)) = list_crests(findings).cut_text("\n\n") else panic("it has a summary")
+  rows = printed.lines()[1..]
+    .map(line => line.replace("NO FREEBOARD", "LEVEL").words().map(word => "{word}"))
+  expect rows == expected
+
+  at_risk = expected.count(row => row[7] != "ok")
+  expect summary.starts_with("Crests at or below the flood: {at_risk} of {expected.size}\n")
+  expect without_height == 0 or summary.ends_with("for lack of a flood height: {without_height}\n")
+
+  for row in rows.filter(each => each[7] == "ok") { check_is_dry(river, row) }
+}
+
+data ModelCrest { side: Text, is_marked: Bool, spot: Spot }
+
+fn expected_crests(plan: Plan, before: Slice) -> List<ModelCrest> {
+  slice = if plan.shots() is some(shots) {
+    model.spliced(before, shots, plan.named_stations())
+  } else {
+    before
+  }
+
+  marked = (plan.shots()?.crests else []).sorted_by(spot => spot.station)
+  var found = List<ModelCrest>()
+  for (side, is_left) in [("left", true), ("right", false)] {
+    on_side = marked.filter(spot => slice.is_on_left(spot) == is_left)
+    for spot in on_side { found.push(ModelCrest { side, is_marked: true, spot }) }
+    if on_side.is_empty() {
+      found.push(ModelCrest { side, is_marked: false, spot: slice.inferred_crest(is_left) })
+    }
+  }
+
+  found
+}
+
+fn expected_row(id: Int, crest: ModelCrest, water: Int) -> List<Text> {
+  freeboard = crest.spot.elevation - water
+  [
+    "{id}",
+    crest.side,
+    if crest.is_marked { "marked" } else { "inferred" },
+    decimal(crest.spot.station),
+    decimal(crest.spot.elevation),
+    decimal(water),
+    decimal(freeboard),
+    if freeboard > 0 { "ok" } else if freeboard == 0 { "LEVEL" } else { "OVERTOPPED" },
+  ]
+}
+
+// If the crew shot that station once, what they read there is above the water, to its last digit.
+fn check_is_dry(river: River, row: [Text]) {
+  plan = river.plans[row[0].to_int() else panic("a section's number is its position")]
+  shots = plan.stretches.join([]).filter(shot => shot.spot.station == units(row[3]))
+  if row[2] == "marked" and shots is [shot] { expect shot.measured > units(row[5]) }
+}
