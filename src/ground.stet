@@ -36,6 +36,18 @@ pub fn Ground.flaw(self) -> Text? {
 pub fn Ground.adjusted(self, factor: Number, offset: Number) -> Ground? {
   claim if factor == 1 and offset == 0 { result == self }
 
+  // Every point is raised by exactly the offset, and only a factor moves a station or a bank.
+  claim if result is some(moved) {
+    moved.points.size == @points.size and every at, point in @points {
+      moved.points[at].elevation == point.elevation + offset
+        and (factor != 1 or moved.points[at].station == point.station)
+    }
+  }
+
+  claim if factor == 1 and result is some(moved) {
+    moved.left_bank == @left_bank and moved.right_bank == @right_bank
+  }
+
   if factor == 1 and offset == 0 { return self }
   origin = @first_station()
   var points = copy @points

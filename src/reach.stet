@@ -24,6 +24,15 @@ fn Section.unadjusted(self, previous: Ground?) -> Ground? {
 }
 
 fn Section.shape(self, previous: Ground?) -> Ground? {
+  // A copy has the points of the section before it, raised by its offset.
+  claim if @source is :copied(_, _) and result is some(shape) {
+    previous is some(original)
+      and shape.points.size == original.points.size
+      and every at, point in original.points {
+        shape.points[at].elevation == point.elevation + @offset
+      }
+  }
+
   (try @unadjusted(previous)).adjusted(@factor, @offset)
 }
 
