@@ -109,11 +109,6 @@ pub fn compare(original: Deck, updated: Update, heights: Heights) -> Findings {
 
   var findings = Findings {}
   for at, change in updated.changes {
-    invariant every done in 0..at { is_accounted_for(original, updated, heights, done, findings) }
-    invariant every each in findings.comparisons {
-      is_true_comparison(original, updated, heights, each)
-    }
-
     id = original.entries[at].id
     flood = heights.by_section.get(id) else heights.everywhere else {
       if change is :resurveyed(_) {

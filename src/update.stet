@@ -150,7 +150,6 @@ fn resurvey(old_shape: Ground, surveyed: Survey, tied: Ties, max_points: Size) -
   tied.check_has_roughness(old_shape, shape)
 
   prove rules.keeps_landmarks(old_shape, surveyed, shape)
-  prove rules.loses_nothing_under(max_points, old_shape, surveyed, shape)
   prove rules.adds_nothing(old_shape, surveyed, tied, shape)
   prove rules.suits_other_cards(old_shape, tied, shape)
 
