@@ -3,6 +3,8 @@
 ## Open questions
 - **Which format is the deck in?** The spec names none. Its description fits HEC-2's X1 and GR cards,
   so that is what's read. No real deck or manual was at hand to check against.
+- **Should a roughness table be extended for me?** A survey that outruns its NH or NK table is refused,
+  since the roughness of the new ground is an engineer's choice.
 - **Do offsets add up?** A copy is taken to repeat the previous section as it stands after that
   section's own offset and width factor, so they add up along a chain of copies.
 - **What is a crest?** A deck doesn't mark them. The survey can, and elsewhere one is inferred on each
@@ -27,15 +29,14 @@
 - Only the first copy after a resurveyed section is expanded, and it's never thinned.
 - Old ground is never rounded. If an elevation is too wide for field 1, such as 5280.25, the section
   is written from a datum that goes in its offset field. A number that still doesn't fit is refused.
-- Surveyed stations are rounded to the nearest hundredth. New elevations are rounded down to one, and
-  a crest is compared as it's written in the deck, so one that's under 0.01 above the flood may be
-  reported as at or below it.
+- A crest is compared as it's written in the deck, rounded down, so one that was surveyed less than
+  0.01 above the flood may be reported as at or below it.
 - A stretch may run either way, but is refused if it turns back, or overlaps or touches another.
 - One step of a survey is refused if it passes over the old lowest point, across more than half of
   the channel's width and above half of its depth. That's usually two levees given as one stretch.
 - A stretch with a single point at an old vertical wall leaves the wall's other end in place.
 - A bank stays at its station unless one is marked. If the new ground has no point there, one is
-  added on its line. The same goes for an old station that an NH, NK or BT card names.
+  added on its line, rounded down. The same goes for an old station that an NH, NK or BT card names.
 - Thinning also keeps those stations, both ends and each side's highest ground, and then the points
   that would be missed most, measured vertically. If what has to stay is over the limit, it refuses.
 - A section with X4 points, or a copy of one, is refused if it has to be rewritten. Otherwise the
@@ -43,7 +44,8 @@
 - A change is refused if it clears a width factor that NH, NK or BT cards depend on, even those of a
   later copy, or changes the offset of a section that repeats a bridge table.
 - A survey is refused if it carries the ground on to the right, past the last station of the NH or NK
-  table in force. A table holds until the next one, or until an NC card that gives a roughness.
+  table in force, or at all if that table can't be read. A table holds until the next one, or until
+  an NC card that gives a roughness.
 - Every section that has a flood height is compared, and a resurveyed one has to have one.
 - A CSV file is refused if it has an unknown column, no rows, or a section that the deck lacks. So is
   a survey of a number that two sections share, and a second flood height for one section.

@@ -54,6 +54,9 @@ It's a CSV file with a row for each point, in the deck's own units and stationin
 | `mark` (optional) | `crest`, `left_bank` or `right_bank`, or several with spaces between. |
 | `stretch` (optional) | A name for one unbroken line of ground, such as the west levee. |
 
+Stations are rounded to the nearest hundredth. Elevations are rounded down to one, so that a crest is
+never lifted above the flood.
+
 Each stretch replaces the old ground from its first station to its last. So if you surveyed both
 levees and not the river between them, give them different names.
 
@@ -62,22 +65,39 @@ outward, that stands highest above the land behind it. That can be the wrong one
 two levees on a side, or where the section ends on top of the levee.
 
 ## How far it's checked
-**Proved**
-- Expanding copies leaves every section that wasn't resurveyed with exactly its old shape, through
-  any chain of copies. That's by the program's own rule for offsets and factors, which is only tested.
-- Thinning keeps the marked crests, the inferred ones, every point at a bank's station, and the
-  channel's lowest elevation. It meets the limit, removes no more than it has to, and makes up no
-  point. Reading the marks and inferring a crest are only tested.
-- Splicing one stretch keeps all of its points and the old ground on either side, and leaves no old
-  point inside it.
-- A crest is judged to be above the flood just when it's higher. Pairing it with its section's flood
-  height, and printing the result, are only tested.
-- The only file that's written is the revised deck.
+**Proved,** of every run that writes a deck. "The saved deck" is the new cards as the program's own
+reader takes them.
+- A section that wasn't resurveyed has exactly its old shape in the saved deck, through any chain of
+  copies. An offset raises each point by just that much. What a width factor does is only tested.
+- A resurveyed section has, in the saved deck, every marked crest, and a point at each bank. A bank is
+  where you marked it, or else where it was. Its channel is as deep as any surveyed point between the
+  banks, and any old one there that no stretch covers.
+- It's within the point limit, and unless it's at the limit, it has every surveyed point and every
+  old one that no stretch covers. It has no other points, but those of an old wall that a stretch
+  stops at, and those added where a bank or another card needs one. The order of a wall's points,
+  which of them stay, and the elevation of an added point are only tested.
+- It keeps a point at each old station that its roughness or bridge cards name, and isn't carried on
+  past its roughness table. Reading those cards, and finding the ones that apply, are only tested.
+- Each section that has a flood height is compared with that height on both sides, or is listed as
+  having X4 points. Every marked crest is compared, and every crest that's compared is a point of its
+  section in the saved deck. Which point is inferred to be a crest is only tested.
+- A crest is judged to be above the flood just when it's higher, and the exit code is 0 only if every
+  one that's compared is. Rounding an elevation to hundredths never raises it.
+- The only file that's written is `--out`, and only after it's been found to be none of the inputs.
+
+The proofs start from the rows and cards once their numbers have been read, and stop before the
+report is printed. They don't say that good input is accepted, or that the program never panics.
 
 **Checked on every run.** The new cards are read back before they're saved. Every count has to match
-its pairs, and every section has to have its intended shape, or nothing is written.
+its pairs, the stations have to be in order, and every section has to have its intended shape, or
+nothing is written. What's proved of the saved deck rests on that check.
 
-**Only tested:** reading and writing the columns, against a separate model on generated rivers;
-several stretches in a section; moving the banks; which other points thinning keeps; that other cards
-are unchanged; and that an input is never overwritten, and a crash never leaves half a deck. It has
-not been run against HEC-2 itself.
+**Only tested**
+- Against a separate model, on generated rivers: reading and writing the columns, the exact ground of
+  each section, which surveys are accepted and which refused, that other cards are unchanged, and the
+  printed table of crests. The rivers have several stretches to a section, marked banks, walls, copies
+  with banks of their own, fractional width factors, and roughness and bridge cards.
+- By examples: damaged input, X4 cards, repeated bridges, which other points thinning keeps, the
+  table of changes, that a link to an input is recognized, and that a crash never leaves half a deck.
+
+It has not been run against HEC-2 itself.

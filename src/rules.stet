@@ -1,5 +1,5 @@
 // What a resurveyed section has to be like, in the words of NOTES.md. Only claims use these, and
-// they call none of the code that they judge.
+// they call none of the splicing or thinning that they judge.
 import ./ground { Ground, Point }
 import ./number { Number }
 import ./survey { Survey, end_of, start_of }
@@ -97,6 +97,7 @@ pub spec fn suits_other_cards(before: Ground, tied: Ties, after: Ground) -> Bool
       or tied.has_roughness_to(after.last_station()))
 }
 
+// All of the above.
 pub spec fn keeps_rules(
   before: Ground,
   surveyed: Survey,

@@ -44,13 +44,14 @@ pub fn update(original: Deck, surveys: Map<Number, Survey>, max_points: Size) ->
     }
   }
 
+  // No survey is passed over.
   claim if succeeds {
     every id, _ in surveys {
       any entry in original.entries { entry.id == id }
     }
   }
 
-  // Just those are listed as resurveyed, each with its new shape and its crests.
+  // Just the surveyed sections are listed as resurveyed, each with its new shape and its crests.
   claim if succeeds { result.changes.size == original.entries.size }
   claim if succeeds {
     deck.read(result.contents) returns written and every at, entry in original.entries {
