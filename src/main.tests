@@ -160,3 +160,17 @@ test "a section whose crest may be on an X4 card is named, and not judged" with 
       .ends_with("0 of 2\nSections not compared, because X4 cards add points to them: 2, 3\n")
   })
 }
+
+test "a levee that has sunk or washed away isn't passed over for the bluff behind it"
+    with scenarios {
+  with_tool(() => {
+    write_file("deck", cards("""
+      X1 1 9 200 300
+      GR 128 0 130 20 105 100 112 130 105 160
+      GR 104 200 95 250 113 300 105 340
+      """))
+    write_file("survey", "section,station,elevation\n1,100,105\n1,130,{each(106, 104)}\n1,160,104")
+    result = run_command("deck survey --flood 111 -o new")
+    expect result.exit_code == 1 and result.stdout.contains("OVERTOPPED")
+  })
+}
