@@ -1,0 +1,55 @@
+// Valleys that are built around a levee, so that the right answer doesn't rest on the program's
+// rules for finding one.
+import random { Rng }
+import ./ground { Point }
+import ./samples { cards, points }
+
+// The land is at 100. The levee that's tested has its old crest at station 200, between toes at 110
+// and 290, and the one across the river is out of any flood's reach. In a mirrored valley, the
+// files measure every station from the other end.
+data Valley { ground: List<Point>, near_bank: Int, hummock: Int, side: Side }
+
+fn draw_valley(edit rng: Rng) -> Valley {
+  // The bluff behind the levee may have a hummock on top, which is smaller than the levee.
+  hummock = rng.between(0, 3)
+  bluff = "0:{150 - hummock} 20:150 100:100"
+  levee = "110:100 200:{100 + rng.between(4, 30)} 290:100"
+  Valley {
+    ground: points("{bluff} {levee} 300:99 400:{rng.between(70, 95)} 500:99 600:140 700:100"),
+    near_bank: rng.choice([200, 290, 300]) else panic("there are choices"),
+    hummock,
+    side: if rng.chance(0.5) { :left } else { :right },
+  }
+}
+
+fn Valley.placed(self, point: Point) -> Point {
+  if @side == :left { point } else { Point { ..point, station: 700 - point.station } }
+}
+
+fn Valley.deck_text(self) -> Text {
+  placed = @ground.map(point => @placed(point)).sorted_by(point => point.station)
+  banks = if @side == :left { "{@near_bank} 600" } else { "100 {700 - @near_bank}" }
+  pairs = placed.map(point => "{number.show(point.elevation)} {number.show(point.station)}")
+  lines = pairs.chunks(5).map(row => "GR {row.join(" ")}")
+  cards("X1 1 {pairs.size} {banks}\n{lines.join("\n")}")
+}
+
+// The shots are one stretch, with no marks.
+fn Valley.resurveyed(self, shots: Str, flood: Int, max_points: Size = 100) -> Revision {
+  rows = points(shots).map(shot => "1,{@placed(shot).station},{shot.elevation}")
+  surveys = survey.read("section,station,elevation\n{rows.join("\n")}")
+  heights = Heights { by_section: Map(), everywhere: number.read("{flood}") }
+  revise(deck.read(@deck_text()), surveys, heights, max_points)
+}
+
+test "however far a levee has sunk, a flood that reaches it is reported" (seed: u64) {
+  var rng = random.new(seed)
+  valley = draw_valley(edit rng)
+  top = 100 + rng.between(0, if rng.chance(0.5) { 3 } else { 30 })
+  bluff = if rng.chance(0.5) { "0:{150 - valley.hummock} 20:150 100:100" } else { "" }
+  shots = "{bluff} 110:100 {rng.between(150, 200)}:{top} 290:{rng.between(99, 100)}"
+
+  wet = valley.resurveyed(shots, top).findings
+  expect wet.comparisons.any(each => each.crest.side == valley.side and each.verdict() != :above)
+  expect valley.resurveyed(shots, top - 1).findings.at_risk() == 0
+}
