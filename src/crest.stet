@@ -1,6 +1,6 @@
 // Finds the levee crests of a section.
 import ./ground { Ground, Point }
-import ./number
+import ./number { Number }
 
 pub type Side = left | right
 
@@ -18,23 +18,23 @@ pub spec fn are_crests_of(shape: Ground, marked: [Point], found: [Crest]) -> Boo
     and every each in found { shape.points.has(each.point) }
 }
 
-// Returns the marked crests, which are points of the ground, and an inferred one for each side that
-// has none.
-pub fn crests(shape: Ground, marked: [Point]) -> List<Crest> {
+// Returns the marked crests, which are points of the ground, and inferred ones for each side that
+// has none. `before` is the ground as it was before any survey.
+pub fn crests(before: Ground, shape: Ground, marked: [Point]) -> List<Crest> {
   claim are_crests_of(shape, marked, result)
   claim every each in result {
-    marked.has(each.point) or each.point == inferred(shape, each.side)
+    marked.has(each.point) or inferred(before, shape, each.side).has(each.point)
   }
 
-  crests_on(shape, marked, :left) + crests_on(shape, marked, :right)
+  crests_on(before, shape, marked, :left) + crests_on(before, shape, marked, :right)
 }
 
-fn crests_on(shape: Ground, marked: [Point], side: Side) -> List<Crest> {
+fn crests_on(before: Ground, shape: Ground, marked: [Point], side: Side) -> List<Crest> {
   claim result.size > 0
   claim every each in result {
     each.side == side
       and shape.points.has(each.point)
-      and (marked.has(each.point) or each.point == inferred(shape, side))
+      and (marked.has(each.point) or inferred(before, shape, side).has(each.point))
   }
 
   claim every point in marked {
@@ -45,7 +45,7 @@ fn crests_on(shape: Ground, marked: [Point], side: Side) -> List<Crest> {
 
   on_side = marked.filter(point => side_of(shape, point) == side).sorted_by(point => point.station)
   if on_side.is_empty() {
-    return [Crest { side, point: inferred(shape, side), is_marked: false }]
+    return inferred(before, shape, side).map(point => Crest { side, point, is_marked: false })
   }
 
   on_side.map(point => Crest { side, point, is_marked: true })
@@ -53,16 +53,15 @@ fn crests_on(shape: Ground, marked: [Point], side: Side) -> List<Crest> {
 
 // Every point that is or may be a crest. Inferring can be wrong, and marks can miss an old levee,
 // so this has both kinds, and the highest ground on each side as well.
-pub fn candidates(shape: Ground, marked: [Point]) -> List<Point> {
+pub fn candidates(before: Ground, shape: Ground, marked: [Point]) -> List<Point> {
   claim every point in marked { result.has(point) }
-  claim result.has(inferred(shape, :left)) and result.has(inferred(shape, :right))
+  claim every point in inferred(before, shape, :left) { result.has(point) }
+  claim every point in inferred(before, shape, :right) { result.has(point) }
 
-  marked + [
-    inferred(shape, :left),
-    inferred(shape, :right),
-    highest(shape, :left),
-    highest(shape, :right),
-  ]
+  marked
+    + inferred(before, shape, :left)
+    + inferred(before, shape, :right)
+    + [highest(shape, :left), highest(shape, :right)]
 }
 
 // A crest may be inside the banks, so it's the channel's lowest point that divides the sides.
@@ -74,12 +73,40 @@ fn side_of(shape: Ground, point: Point) -> Side {
   if at <= low { :left } else { :right }
 }
 
-// The point that stands highest above the land behind it, which a bluff at the edge of the valley
-// doesn't. A tie goes to the higher point, so where the ground only rises, this is its top.
-fn inferred(shape: Ground, side: Side) -> Point {
-  claim shape.points.has(result)
+// A levee that has sunk may no longer stand out. So if something behind it now stands out more, the
+// top of what's left of the levee is a crest too. They're listed from the outside in.
+fn inferred(before: Ground, shape: Ground, side: Side) -> List<Point> {
+  claim result.size > 0 and every point in result { shape.points.has(point) }
 
   points = toward_bank(shape, side)
+  best = most_prominent(points)
+  foot = landward_foot(before, side) else return [best]
+  site = points.filter(point => match side {
+    :left => point.station >= foot
+    :right => point.station <= foot
+  })
+
+  if site.has(best) { return [best] }
+  remains = site.max_by(point => point.elevation) else return [best]
+  [best, remains]
+}
+
+// The first station behind a side's levee at which the ground is at least halfway down to the land.
+// Returns none if the side has no levee.
+fn landward_foot(shape: Ground, side: Side) -> Number? {
+  points = toward_bank(shape, side)
+  top = most_prominent(points)
+  behind = points[..points.find(top) else panic("it's one of the points")]
+  land = try behind.map(point => point.elevation).min()
+  if land >= top.elevation { return none }
+  behind.last_where(point => point.elevation * 2 <= land + top.elevation)?.station
+}
+
+// The point that stands highest above the land behind it, which a bluff at the edge of the valley
+// doesn't. A tie goes to the higher point, so where the ground only rises, this is its top.
+fn most_prominent(points: [Point]) -> Point {
+  claim points.has(result)
+
   var best = points[0], best_height: number.Exact7 = 0, lowest_behind = points[0].elevation
   for point in points {
     lowest_behind = min(lowest_behind, point.elevation)

@@ -124,9 +124,10 @@ pub fn compare(original: Deck, updated: Update, heights: Heights) -> Findings {
       continue
     }
 
+    shape = original.reach.shapes[at]
     crests = match change {
       :resurveyed(resurveyed) => resurveyed.crests
-      :expanded | :unchanged => crest.crests(original.reach.shapes[at], [])
+      :expanded | :unchanged => crest.crests(shape, shape, [])
     }
 
     findings.comparisons.append(crests.map(each => Comparison { id, crest: each, flood }))

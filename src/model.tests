@@ -161,20 +161,39 @@ pub fn Slice.is_on_left(self, spot: Spot) -> Bool {
   position(@spots, spot) <= position(@spots, low)
 }
 
-// The spot, from one end to the bank, that stands highest above the land behind it.
-pub fn Slice.inferred_crest(self, is_left: Bool) -> Spot {
-  inward = if is_left {
+fn Slice.inward(self, is_left: Bool) -> List<Spot> {
+  if is_left {
     @spots.filter(spot => spot.station <= @left_bank)
   } else {
     @spots.filter(spot => spot.station >= @right_bank).reversed()
   }
+}
 
+// The height and position of the spot that stands highest above the land behind it.
+fn tallest(inward: [Spot]) -> (Int, Int) {
   ranks = List.filled_by(inward.size, at => {
     behind = inward[..=at].map(spot => spot.elevation).min() else panic("it has a spot")
     (inward[at].elevation - behind, inward[at].elevation, at)
   })
 
-  inward[(ranks.max() else panic("a bank is on the ground")).2]
+  (height, _, at) = ranks.max() else panic("a bank is on the ground")
+  (height, at)
+}
+
+// The tallest spot on a side. If that's behind the levee that the side had before, there's also the
+// highest spot from that levee's landward foot in.
+pub fn Slice.inferred_crests(self, before: Slice, is_left: Bool) -> List<Spot> {
+  (now, then) = (@inward(is_left), before.inward(is_left))
+  best = now[tallest(now).1]
+  (height, top) = tallest(then)
+  if height == 0 { return [best] }
+
+  var foot = top
+  while 2 * (then[top].elevation - then[foot].elevation) < height { foot -= 1 }
+  sign = if is_left { 1 } else { -1 }
+  site = now.filter(spot => sign * spot.station >= sign * then[foot].station)
+  if site.is_empty() or site.has(best) { return [best] }
+  [best, site.sorted_by(spot => -spot.elevation)[0]]
 }
 
 fn position(spots: [Spot], spot: Spot) -> Size { spots.find(spot) else panic("it's on the ground") }

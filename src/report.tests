@@ -65,8 +65,9 @@ fn expected_crests(plan: Plan, before: Slice) -> List<ModelCrest> {
   for (side, is_left) in [("left", true), ("right", false)] {
     on_side = marked.filter(spot => slice.is_on_left(spot) == is_left)
     for spot in on_side { found.push(ModelCrest { side, is_marked: true, spot }) }
-    if on_side.is_empty() {
-      found.push(ModelCrest { side, is_marked: false, spot: slice.inferred_crest(is_left) })
+    if not on_side.is_empty() { continue }
+    for spot in slice.inferred_crests(before, is_left) {
+      found.push(ModelCrest { side, is_marked: false, spot })
     }
   }
 

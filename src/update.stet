@@ -134,7 +134,7 @@ fn resurvey(old_shape: Ground, surveyed: Survey, tied: Ties, max_points: Size) -
   claim if succeeds {
     tied.pinned_stations(old_shape) returns pinned
       and splice.splice(old_shape, surveyed, pinned) returns spliced
-      and every point in crest.candidates(spliced, surveyed.crests) {
+      and every point in crest.candidates(old_shape, spliced, surveyed.crests) {
         if spliced.points.has(point) { result.shape.points.has(point) }
       }
   }
@@ -142,7 +142,7 @@ fn resurvey(old_shape: Ground, surveyed: Survey, tied: Ties, max_points: Size) -
   tied.check_can_be_restated()
   pinned = tied.pinned_stations(old_shape)
   spliced = splice.splice(old_shape, surveyed, pinned)
-  required = crest.candidates(spliced, surveyed.crests)
+  required = crest.candidates(old_shape, spliced, surveyed.crests)
     + spliced.points.filter(point => pinned.has(point.station))
   shape = thin.thin(spliced, required, max_points) catch e {
     refuse("{e.needed} of its points have to be kept, but --max-points is {max_points}")
@@ -156,7 +156,7 @@ fn resurvey(old_shape: Ground, surveyed: Survey, tied: Ties, max_points: Size) -
 
   Resurveyed {
     shape,
-    crests: crest.crests(spliced, surveyed.crests),
+    crests: crest.crests(old_shape, spliced, surveyed.crests),
     removed: spliced.points.size - shape.points.size,
   }
 }

@@ -116,7 +116,9 @@ fn check_update(river: River, limit: Limit) {
     if river.plans[at].shots() is some(shots) {
       landmarks(
         expected[at],
-        shots.crests,
+        shots.crests
+          + expected[at].inferred_crests(before[at], true)
+          + expected[at].inferred_crests(before[at], false),
         before[at].stations_among(river.plans[at].named_stations()),
       )
     } else {
@@ -125,9 +127,9 @@ fn check_update(river: River, limit: Limit) {
   })
 
   updated = update(original, surveys, limit) catch e {
-    // Besides those, it keeps two ends, the lowest point and four likely crests.
+    // Besides those, it keeps two ends, the lowest point and each side's highest.
     expect e.reason.ends_with("have to be kept, but --max-points is {limit}")
-    expect kept.any(spots => spots.size + 7 > limit)
+    expect kept.any(spots => spots.size + 5 > limit)
     return
   }
 
