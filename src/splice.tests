@@ -57,3 +57,21 @@ test "two levees in one stretch don't fill in the river" {
   ) fails Refusal { .. }
   expect splice(valley(), survey_of(["30:9 50:7 70:9"])).points.size == 9
 }
+
+test "a shot of a wall's top takes the place of its old top" {
+  flume = terrain("0:5 10:9 10:1 20:1 20:9 30:5", 10, 20)
+  expect splice(flume, survey_of(["10:7"])).points == points("0:5 10:7 10:1 20:1 20:9 30:5")
+  expect splice(flume, survey_of(["15:1 20:7"])).points == points("0:5 10:9 10:1 15:1 20:7 30:5")
+}
+
+test "a shot at the foot of a floodwall leaves it standing" {
+  floodwall = terrain("0:5 10:5 10:9 10:5 20:1 30:9", 10, 30)
+  expect splice(floodwall, survey_of(["0:5 10:5.1"])).points
+    == points("0:5 10:5.1 10:9 10:5 20:1 30:9")
+}
+
+test "a wall that's surveyed alone faces the way that it did" {
+  flume = terrain("0:5 10:9 10:1 20:1 20:9 30:5", 10, 20)
+  expect splice(flume, survey_of([each("10:7 10:2", "10:2 10:7")])).points
+    == points("0:5 10:7 10:2 20:1 20:9 30:5")
+}
