@@ -87,6 +87,17 @@ pub spec fn adds_nothing(before: Ground, surveyed: Survey, tied: Ties, after: Gr
   }
 }
 
+// Rule 4: where a crest is marked, the old ground is left no higher.
+pub spec fn stays_under_crests(surveyed: Survey, after: Ground) -> Bool {
+  every crest in surveyed.crests {
+    every point in after.points {
+      if point.station == crest.station and point.elevation > crest.elevation {
+        surveyed.has(point)
+      }
+    }
+  }
+}
+
 // Each old station that another card names still has a point, and new ground has a roughness.
 pub spec fn suits_other_cards(before: Ground, tied: Ties, after: Ground) -> Bool {
   not tied.has_extra_points
@@ -109,5 +120,6 @@ pub spec fn keeps_rules(
   keeps_landmarks(before, surveyed, after)
     and loses_nothing_under(limit, before, surveyed, after)
     and adds_nothing(before, surveyed, tied, after)
+    and stays_under_crests(surveyed, after)
     and suits_other_cards(before, tied, after)
 }

@@ -25,6 +25,7 @@ pub fn splice(old_ground: Ground, surveyed: Survey, pinned: [Number] = []) -> Gr
     }
   }
 
+  claim if succeeds { rules.stays_under_crests(surveyed, result) }
   claim if succeeds { has_its_banks(old_ground, surveyed, result) }
   claim if succeeds {
     every point in old_ground.points {

@@ -75,3 +75,37 @@ test "a wall that's surveyed alone faces the way that it did" {
   expect splice(flume, survey_of([each("10:7 10:2", "10:2 10:7")])).points
     == points("0:5 10:7 10:2 20:1 20:9 30:5")
 }
+
+// A wall at station 10 with its top at 20: a step down, a step up or a floodwall.
+fn walled() -> Ground {
+  terrain(
+    "0:8 {each("10:20 10:8", "10:8 10:20", "10:8 10:20 10:9", "10:9 10:20 10:8")} 20:8",
+    0,
+    20,
+  )
+}
+
+fn top_at_wall(shape: Ground) -> Number? {
+  shape.points.filter(point => point.station == 10).map(point => point.elevation).max()
+}
+
+test "a wall is as high as a shot of its top, and a shot of its foot doesn't lower it" {
+  before = walled()
+  (height, is_top) = each((7, false), (8, false), (10, false), (15, true), (19, true), (22, true))
+  stretch = each("10:{height}", "5:8 10:{height}", "10:{height} 15:8")
+  after = splice(before, survey_of([stretch]))
+
+  // A stretch that comes from the top's side has surveyed the top, wherever it ends.
+  wall = before.points.filter(point => point.station == 10)
+  covers_top = (stretch.starts_with("5:") and wall.first()?.elevation == 20)
+    or (stretch.ends_with(" 15:8") and wall.last()?.elevation == 20)
+  expected = if is_top { height } else if covers_top { max(height, 8) } else { 20 }
+  expect top_at_wall(after) == number.read("{expected}")
+}
+
+test "it makes no difference which way a stretch at a wall was walked" {
+  before = terrain("0:8 {each("10:20 10:8", "10:8 10:20")} 20:8", 0, 20)
+  shots = each("10:7 10:19", "10:7 10:12 10:19", "5:8 10:7 10:19", "10:19 15:8")
+  backward = shots.words().list().reversed().join(" ")
+  expect splice(before, survey_of([shots])) == splice(before, survey_of([backward]))
+}
