@@ -36,7 +36,10 @@
 - A stretch may run either way, but is refused if it turns back, or overlaps or touches another.
 - One step of a survey is refused if it passes over the old lowest point, across more than half of
   the channel's width and above half of its depth. That's usually two levees given as one stretch.
-- A stretch with a single point at an old vertical wall leaves the wall's other end in place.
+- A stretch that ends with a single shot at an old vertical wall leaves the rest of the wall in place.
+  If that shot is marked as a crest, or is at least halfway up, it's the wall's new top.
+- A stretch that's all at one station faces the way that the old wall there did. If there was none,
+  its rows are taken as running from left to right.
 - A bank stays at its station unless one is marked. If the new ground has no point there, one is
   added on its line, rounded down. The same goes for an old station that an NH, NK or BT card names.
 - Thinning also keeps those stations, both ends and each side's highest ground, and then the points

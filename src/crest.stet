@@ -79,7 +79,7 @@ fn inferred(before: Ground, shape: Ground, side: Side) -> List<Point> {
   claim result.size > 0 and every point in result { shape.points.has(point) }
 
   points = toward_bank(shape, side)
-  best = most_prominent(points)
+  best = points[most_prominent(points)]
   foot = landward_foot(before, side) else return [best]
   site = points.filter(point => match side {
     :left => point.station >= foot
@@ -95,24 +95,26 @@ fn inferred(before: Ground, shape: Ground, side: Side) -> List<Point> {
 // Returns none if the side has no levee.
 fn landward_foot(shape: Ground, side: Side) -> Number? {
   points = toward_bank(shape, side)
-  top = most_prominent(points)
-  behind = points[..points.find(top) else panic("it's one of the points")]
+  at = most_prominent(points)
+  (top, behind) = (points[at], points[..at])
   land = try behind.map(point => point.elevation).min()
   if land >= top.elevation { return none }
   behind.last_where(point => point.elevation * 2 <= land + top.elevation)?.station
 }
 
-// The point that stands highest above the land behind it, which a bluff at the edge of the valley
-// doesn't. A tie goes to the higher point, so where the ground only rises, this is its top.
-fn most_prominent(points: [Point]) -> Point {
-  claim points.has(result)
+// The position of the point that stands highest above the land behind it, which a bluff at the edge
+// of the valley doesn't. A tie goes to the higher point, so where the ground only rises, it's the
+// top.
+fn most_prominent(points: [Point]) -> Size {
+  claim result < points.size
 
-  var best = points[0], best_height: number.Exact7 = 0, lowest_behind = points[0].elevation
-  for point in points {
+  var best = 0, best_height: number.Exact7 = 0, lowest_behind = points[0].elevation
+  for at, point in points {
     lowest_behind = min(lowest_behind, point.elevation)
     height = point.elevation - lowest_behind
-    if height > best_height or (height == best_height and point.elevation >= best.elevation) {
-      best = point
+    is_as_high = point.elevation >= points[best].elevation
+    if height > best_height or (height == best_height and is_as_high) {
+      best = at
       best_height = height
     }
   }

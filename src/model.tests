@@ -126,14 +126,36 @@ fn spots_at(before: Slice, shots: Shots, station: Int) -> List<Spot> {
     each => each[0].station <= station <= each[each.size - 1].station
   ) else return had
 
-  // One shot at the end of a stretch leaves an old wall's outer end standing.
-  var spots = at_station(stretch, station)
-  if had.size < 2 or spots.size != 1 { return spots }
-  (shot, first, last) = (spots[0], had[0], had[had.size - 1])
-  if shot == stretch[0] and shot != first { spots.insert(0, first) }
-  if shot == stretch[stretch.size - 1] and shot != last { spots.push(last) }
-  spots
+  spots = at_station(stretch, station)
+  heights = had.map(spot => spot.elevation).sorted()
+  if heights.first() == heights.last() { return spots }
+  if spots.size > 1 {
+    return if spots == stretch and slope(spots) * slope(had) < 0 { spots.reversed() } else { spots }
+  }
+
+  // One shot at the end of a stretch leaves the rest of an old wall standing, but not above its
+  // top.
+  [shot] = spots else return spots
+  (foot, top) = (heights[0], heights[heights.size - 1])
+  is_top = shots.crests.has(shot) or top - shot.elevation <= shot.elevation - foot
+  var wall = copy had
+  wall.dedup()
+  if stretch.size == 1 {
+    wall[position(wall, Spot { station, elevation: if is_top { top } else { foot } })] = shot
+  } else if shot == stretch[0] {
+    wall[wall.size - 1] = shot
+  } else if shot == stretch[stretch.size - 1] {
+    wall[0] = shot
+  } else {
+    return spots
+  }
+
+  if is_top { wall.retain(spot => spot.elevation <= shot.elevation) }
+  wall.dedup()
+  wall
 }
+
+fn slope(wall: [Spot]) -> Int { (wall[wall.size - 1].elevation - wall[0].elevation).sign() }
 
 fn spot_on(line: [Spot], station: Int) -> Spot {
   left = line.last_where(spot => spot.station < station) else panic("it's on the ground")

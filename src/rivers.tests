@@ -73,7 +73,7 @@ fn draw_outline(edit rng: Rng, earlier: [Plan], base: Int, heights: Int) -> Outl
 
   has_walls = rng.chance(0.5)
   stations = if has_walls {
-    [10, 40, 40, 70, 100, 100, 150]
+    one_of(edit rng, [[10, 40, 40, 70, 100, 100, 150], [10, 40, 40, 40, 70, 100, 150]])
   } else {
     [10, 25, 40, 70, 100, 120, 150]
   }
@@ -194,7 +194,7 @@ pub fn Plan.shots(self) -> Shots? {
 pub fn Plan.listed_rows(self) -> List<(Int, Row)> {
   var walked = List<(Int, Row)>()
   for name, rows in @stretches {
-    // A stretch that's only a wall has no direction, and is taken as it's listed.
+    // A stretch that's only a wall has no direction of its own, so it's listed from the left.
     is_wall = rows[0].spot.station == rows[rows.size - 1].spot.station
     for row in if @walks_backward and is_wall { rows.reversed() } else { copy rows } {
       walked.push((name, row))

@@ -88,9 +88,9 @@ pub spec fn adds_nothing(before: Ground, surveyed: Survey, tied: Ties, after: Gr
 }
 
 // Rule 4: where a crest is marked, the old ground is left no higher.
-pub spec fn stays_under_crests(surveyed: Survey, after: Ground) -> Bool {
+pub spec fn stays_under_crests(surveyed: Survey, points: [Point]) -> Bool {
   every crest in surveyed.crests {
-    every point in after.points {
+    every point in points {
       if point.station == crest.station and point.elevation > crest.elevation {
         surveyed.has(point)
       }
@@ -120,6 +120,6 @@ pub spec fn keeps_rules(
   keeps_landmarks(before, surveyed, after)
     and loses_nothing_under(limit, before, surveyed, after)
     and adds_nothing(before, surveyed, tied, after)
-    and stays_under_crests(surveyed, after)
+    and stays_under_crests(surveyed, after.points)
     and suits_other_cards(before, tied, after)
 }

@@ -25,7 +25,7 @@ pub fn splice(old_ground: Ground, surveyed: Survey, pinned: [Number] = []) -> Gr
     }
   }
 
-  claim if succeeds { rules.stays_under_crests(surveyed, result) }
+  claim if succeeds { rules.stays_under_crests(surveyed, result.points) }
   claim if succeeds { has_its_banks(old_ground, surveyed, result) }
   claim if succeeds {
     every point in old_ground.points {
@@ -55,6 +55,8 @@ fn replace_stretches(old_ground: Ground, surveyed: Survey) -> Points {
     is_ground(old_ground, surveyed, point) or is_on_end_wall(old_ground, surveyed, point)
   }
 
+  claim rules.stays_under_crests(surveyed, result)
+
   // The ground gets no narrower.
   claim every point in old_ground.points { spans(result, point.station) }
 
@@ -71,7 +73,9 @@ fn replace_stretches(old_ground: Ground, surveyed: Survey) -> Points {
       every point in surveyed.stretches[done] { points.has(point) }
     }
 
-    points.append(with_end_walls(old_ground.points, stretch))
+    invariant rules.stays_under_crests(surveyed, points)
+
+    points.append(with_end_walls(old_ground.points, stretch, surveyed.crests))
   }
 
   // The sort is stable, so a wall's points stay in their order.
@@ -87,7 +91,7 @@ spec fn spans(points: [Point], station: Number) -> Bool {
     and any right in points { right.station >= station }
 }
 
-fn with_end_walls(points: [Point], stretch: Points) -> List<Point> {
+fn with_end_walls(points: [Point], stretch: Points, crests: [Point]) -> List<Point> {
   claim every point in stretch { result.has(point) }
   claim every point in result {
     stretch.has(point)
@@ -96,26 +100,81 @@ fn with_end_walls(points: [Point], stretch: Points) -> List<Point> {
         and (point.station == start_of(stretch) or point.station == end_of(stretch)))
   }
 
+  claim every crest in crests {
+    every point in result {
+      if stretch.has(crest)
+          and point.station == crest.station
+          and point.elevation > crest.elevation {
+        stretch.has(point)
+      }
+    }
+  }
+
   (start, end) = (stretch[0], stretch[stretch.size - 1])
-  var joined = List<Point>()
-  if unsurveyed_wall(points, stretch, start) is some((outer, _)) and outer != start {
-    joined.push(outer)
+  if start.station == end.station and faces_away(wall_at(points, start.station), stretch) {
+    return stretch.reversed()
   }
 
-  joined.extend(stretch)
-  if unsurveyed_wall(points, stretch, end) is some((_, outer)) and outer != end {
-    joined.push(outer)
-  }
-
-  joined
+  (leading, _) = rest_of_wall(points, stretch, start, crests)
+  (_, trailing) = rest_of_wall(points, stretch, end, crests)
+  leading + stretch + trailing
 }
 
-// If a stretch stops at an old vertical wall, and doesn't go up or down it, the wall has to keep
-// its other end. This returns such a wall's first and last points.
-fn unsurveyed_wall(points: [Point], stretch: [Point], end: Point) -> (Point, Point)? {
-  wall = points.filter(point => point.station == end.station)
-  if wall.size < 2 or stretch.count(point => point.station == end.station) > 1 { return none }
-  (wall[0], wall[wall.size - 1])
+// The points of the old vertical wall at a station, if there is one. A repeated point counts once.
+fn wall_at(points: [Point], station: Number) -> List<Point> {
+  claim every point in result { points.has(point) and point.station == station }
+  claim result.is_empty() or points.count(point => point.station == station) > 1
+
+  var wall = points.filter(point => point.station == station)
+  wall.dedup()
+  if wall.size < 2 { [] } else { wall }
+}
+
+// Shots that are all at one station don't show which way they were walked, but an old wall does.
+fn faces_away(wall: [Point], shots: Points) -> Bool {
+  if wall.is_empty() { return false }
+  old_rise = wall[wall.size - 1].elevation - wall[0].elevation
+  new_rise = shots[shots.size - 1].elevation - shots[0].elevation
+  (old_rise > 0 and new_rise < 0) or (old_rise < 0 and new_rise > 0)
+}
+
+// If a stretch stops at an old wall, and doesn't go up or down it, its shot there takes the place
+// of one of the wall's points. This returns those that stay, before the shot and after it.
+fn rest_of_wall(
+  points: [Point],
+  stretch: Points,
+  shot: Point,
+  crests: [Point],
+) -> (List<Point>, List<Point>) {
+  claim every point in result.0 + result.1 {
+    points.has(point)
+      and point.station == shot.station
+      and points.count(other => other.station == point.station) > 1
+      and stretch.count(other => other.station == point.station) <= 1
+      and (point.elevation < shot.elevation or not crests.has(shot))
+  }
+
+  wall = wall_at(points, shot.station)
+  if wall.is_empty() or stretch.count(point => point.station == shot.station) > 1 {
+    return ([], [])
+  }
+
+  top = wall.find_max_by(point => point.elevation) else panic("a wall has points")
+  foot = wall.find_min_by(point => point.elevation) else panic("a wall has points")
+  is_top = crests.has(shot) or shot.elevation * 2 >= wall[top].elevation + wall[foot].elevation
+  replaced = if stretch.size == 1 {
+    if is_top { top } else { foot }
+  } else {
+    if shot == stretch[0] { wall.size - 1 } else { 0 }
+  }
+
+  // Nothing is left standing above a new top.
+  var leading = wall[..replaced].filter(point => not is_top or point.elevation < shot.elevation)
+  var trailing =
+    wall[replaced + 1..].filter(point => not is_top or point.elevation < shot.elevation)
+  if leading.last() == shot { _ = leading.pop() }
+  if trailing.first() == shot { _ = trailing.remove(0) }
+  (leading, trailing)
 }
 
 // Adds a point at each station that has none. Each is worked out from the ground as it was given,
