@@ -174,3 +174,13 @@ test "a levee that has sunk or washed away isn't passed over for the bluff behin
     expect result.exit_code == 1 and result.stdout.contains("OVERTOPPED")
   })
 }
+
+test "a shot at a station with three decimal places replaces the old point there" with scenarios {
+  with_tool(() => {
+    write_file("deck", cards("X1 1 5 200 300\nGR 105 0 112 130.125 105 200 95 250 113 300"))
+    write_file("survey", "section,station,elevation\n1,130.125,110")
+    result = run_command("deck survey --flood 111 -o new")
+    expect result.exit_code == 1
+    expect read_file("new") == cards("X1 1 5 200 300\nGR 105 0 110 130.125 105 200 95 250 113 300")
+  })
+}
