@@ -1,3 +1,4 @@
+import random
 import ./refusal { Refusal }
 import ./samples { points, terrain }
 
@@ -108,4 +109,21 @@ test "it makes no difference which way a stretch at a wall was walked" {
   shots = each("10:7 10:19", "10:7 10:12 10:19", "5:8 10:7 10:19", "10:19 15:8")
   backward = shots.words().list().reversed().join(" ")
   expect splice(before, survey_of([shots])) == splice(before, survey_of([backward]))
+}
+
+test "no old point outlasts a stretch that was measured over it" (seed: u64) {
+  var rng = random.new(seed)
+
+  // The old station has as many places as a card could give it, and an instrument may read more.
+  places = rng.between(0, 6)
+  whole = rng.below(10.pow(7 - places))
+  station = each(-1, 1) * (10.pow(7) * whole + 10.pow(7 - places) * rng.below(10.pow(places)))
+  (from, to) =
+    (station - rng.below(10.pow(rng.below(7))), station + rng.below(10.pow(rng.below(7))))
+  spell = [station, from, to][..].map(units => number.show(number.Exact7.units(units)))
+  if spell[0].size > 8 { return }
+
+  before = terrain("-99999999:1 {spell[0]}:9 99999999:1", 99999999, 99999999)
+  after = splice(before, survey_of(["{spell[1]}:5 {spell[2]}:5"]))
+  expect after.points.all(point => point.elevation < 9)
 }
