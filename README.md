@@ -54,8 +54,8 @@ It's a CSV file with a row for each point, in the deck's own units and stationin
 | `mark` (optional) | `crest`, `left_bank` or `right_bank`, or several with spaces between. |
 | `stretch` (optional) | A name for one unbroken line of ground, such as the west levee. |
 
-Stations are rounded to the nearest hundredth. Elevations are rounded down to one, so that a crest is
-never lifted above the flood.
+Stations are rounded only if they need more than a card's eight columns. Elevations are rounded down
+to a hundredth, so that a crest is never lifted above the flood.
 
 Each stretch replaces the old ground from its first station to its last. So if you surveyed both
 levees and not the river between them, give them different names.

@@ -12,3 +12,6 @@ pub table Header | field: Field {
 
 // The fields of each pair on a GR card: an elevation, and then its station.
 pub const pair_fields: List<(Field, Field)> = [(1, 2), (3, 4), (5, 6), (7, 8), (9, 10)]
+
+// The columns of any field that holds a station.
+pub const station_width = 8

@@ -6,11 +6,16 @@ pub type Number = Exact7 where -100_000_000 < it < 100_000_000
 
 pub fn read(text: Str) -> Number? { in_range(try Exact7.read(text)) }
 
-type Hundredths = Decimal(2)
+// Reads a station, to as many places as a field has room for. Rounding it any further could take it
+// off an old point that it was meant to replace.
+pub fn read_to_fit(text: Str, width: Size) -> Number? {
+  measured = try Exact7.from_float(try text.to_float(), :half_even)
+  for places in reverse 0..=7 {
+    rounded = try in_range(try measured.round(places, :half_even))
+    if fit(rounded, width) is not none { return rounded }
+  }
 
-pub fn read_to_hundredths(text: Str) -> Number? {
-  rounded = try Hundredths.from_float(try text.to_float(), :half_even)
-  in_range(try Exact7.from_decimal(rounded, :half_even))
+  none
 }
 
 // Reads an elevation, rounded down so that a crest under the water is never lifted above it.
@@ -46,8 +51,10 @@ expect read(".5") == 0.5
 expect read("-12.") == -12
 expect read("1 2") is none
 expect read("100000000") is none
-expect read_to_hundredths("112.34567890123456") == 112.35
-expect read_to_hundredths("nan") is none
+expect read_to_fit("112.34567890123456", 8) == 112.3457
+expect read_to_fit("130.12499999999999", 8) == 130.125
+expect read_to_fit("-99999999", 8) is none
+expect read_to_fit("nan", 8) is none
 expect read_down_to_hundredths("112.009") == 112
 expect read_down_to_hundredths("-3.001") == -3.01
 expect read_down_to_hundredths("112.09999999999999") == 112.1

@@ -1,5 +1,6 @@
 // Reads the CSV files that go with a deck.
 import csv
+import ./layout { station_width }
 import ./number { Number }
 import ./refusal { refuse, refuse_line }
 
@@ -41,9 +42,9 @@ pub fn Row.exact(self, column: Str) -> Number {
   number.read(@text(column)) else @reject_number(column)
 }
 
-// These two read a measurement in hundredths, however many digits the instrument gave.
+// These two read a measurement for a card, however many digits the instrument gave.
 pub fn Row.rounded(self, column: Str) -> Number {
-  number.read_to_hundredths(@text(column)) else @reject_number(column)
+  number.read_to_fit(@text(column), station_width) else @reject_number(column)
 }
 
 pub fn Row.rounded_down(self, column: Str) -> Number {
