@@ -184,3 +184,13 @@ test "a shot at a station with three decimal places replaces the old point there
     expect read_file("new") == cards("X1 1 5 200 300\nGR 105 0 110 130.125 105 200 95 250 113 300")
   })
 }
+
+test "a crest that has moved just inside its bank is compared, and isn't thinned" with scenarios {
+  with_tool(() => {
+    write_file("deck", cards("X1 1 5 130 370\nGR 105 0 112 130 95 250 115 370 105 420"))
+    write_file("survey", "section,station,elevation\n1,100,105\n1,136,113.85\n1,165,106")
+    result = run_command("deck survey --flood 113 -o new --max-points 6")
+    expect result.stdout.contains("inferred  136      113.85")
+    expect (read_file("new") else "").contains("113.85     136")
+  })
+}
