@@ -53,3 +53,25 @@ test "however far a levee has sunk, a flood that reaches it is reported" (seed: 
   expect wet.comparisons.any(each => each.crest.side == valley.side and each.verdict() != :above)
   expect valley.resurveyed(shots, top - 1).findings.at_risk() == 0
 }
+
+test "a levee's top is reported and outlasts thinning, wherever its bank is" (seed: u64) {
+  var rng = random.new(seed)
+  valley = draw_valley(edit rng)
+  top = "{rng.between(150, 250)}:{100 + rng.between(10, 30)}"
+  crest = valley.placed(points(top)[0])
+
+  var accepted = 0
+  for max_points in 2..=14 {
+    made = valley.resurveyed("110:100 140:101 {top} 260:101 290:100", 105, max_points) catch _ {
+      continue
+    }
+
+    accepted += 1
+    expect deck.read(made.updated.contents).reach.shapes[0].points.has(crest)
+    on_side = made.findings.comparisons.filter(each => each.crest.side == valley.side)
+    expect on_side.map(each => each.crest.point) == [crest]
+  }
+
+  // Only two ends, two banks, the lowest point, the bluff and the crest may have to stay.
+  expect accepted >= 8
+}
