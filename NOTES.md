@@ -31,6 +31,7 @@
   is written from a datum that goes in its offset field. A number that still doesn't fit is refused.
 - A crest is compared as it's written in the deck, rounded down, so one that was surveyed less than
   0.01 above the flood may be reported as at or below it.
+- If the ground climbs to a bank and goes on up inside it, a crest may be inferred on that rise.
 - If a survey leaves an unmarked levee standing out less than something behind it, both are compared.
   The levee's crest is then the highest ground from halfway down its old back slope to the bank.
 - A stretch may run either way, but is refused if it turns back, or overlaps or touches another.

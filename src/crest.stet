@@ -78,7 +78,7 @@ fn side_of(shape: Ground, point: Point) -> Side {
 fn inferred(before: Ground, shape: Ground, side: Side) -> List<Point> {
   claim result.size > 0 and every point in result { shape.points.has(point) }
 
-  points = toward_bank(shape, side)
+  points = side_points(shape, side)
   best = points[most_prominent(points)]
   foot = landward_foot(before, side) else return [best]
   site = points.filter(point => match side {
@@ -94,7 +94,7 @@ fn inferred(before: Ground, shape: Ground, side: Side) -> List<Point> {
 // The first station behind a side's levee at which the ground is at least halfway down to the land.
 // Returns none if the side has no levee.
 fn landward_foot(shape: Ground, side: Side) -> Number? {
-  points = toward_bank(shape, side)
+  points = side_points(shape, side)
   at = most_prominent(points)
   (top, behind) = (points[at], points[..at])
   land = try behind.map(point => point.elevation).min()
@@ -123,13 +123,25 @@ fn most_prominent(points: [Point]) -> Size {
 }
 
 fn highest(shape: Ground, side: Side) -> Point {
-  toward_bank(shape, side).max_by(point => point.elevation) else panic("a bank is on the ground")
+  side_points(shape, side).max_by(point => point.elevation) else panic("a bank is on the ground")
 }
 
-// One side's points, from the end of the section to the bank.
-fn toward_bank(shape: Ground, side: Side) -> List<Point> {
-  match side {
-    :left => shape.points.filter(point => point.station <= shape.left_bank)
-    :right => shape.points.filter(point => point.station >= shape.right_bank).reversed()
-  }
+// One side's points, from the end of the section to the bank. If the ground climbs to the bank,
+// that may be on a levee's back, so they go on until the channel falls below it.
+fn side_points(shape: Ground, side: Side) -> List<Point> {
+  claim every point in result { shape.points.has(point) }
+
+  inward = if side == :left { copy shape.points } else { shape.points.reversed() }
+  outside = inward.count(point => match side {
+    :left => point.station <= shape.left_bank
+    :right => point.station >= shape.right_bank
+  })
+
+  level = inward[outside - 1].elevation
+  approach = inward[..outside].last_where(point => point.elevation != level)
+  if approach is some(point) and point.elevation > level { return inward[..outside] }
+
+  fall =
+    inward[outside..].find_where(point => shape.is_in_channel(point) and point.elevation < level)
+  inward[..outside + (fall else 0)]
 }

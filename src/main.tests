@@ -113,8 +113,8 @@ test "rounding never lifts a surveyed crest out of the water" with scenarios {
 
 test "nor does it lift a crest that's added at a bank" with scenarios {
   with_tool(() => {
-    write_file("deck", cards("X1 1 4 20 50\nGR 5 0 9 20 1 40 20 50"))
-    write_file("survey", "section,station,elevation\n1,0,9\n1,30,10")
+    write_file("deck", cards("X1 1 5 20 50\nGR 11 0 5 10 9 20 1 40 20 50"))
+    write_file("survey", "section,station,elevation\n1,0,11\n1,30,9")
     expect run_command("deck survey --flood 9.668 -o new").stdout
       .contains("inferred  20       9.66   9.668  -0.008     OVERTOPPED")
   })

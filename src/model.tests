@@ -183,12 +183,29 @@ pub fn Slice.is_on_left(self, spot: Spot) -> Bool {
   position(@spots, spot) <= position(@spots, low)
 }
 
+// A side's spots, as far as the bank, and on over the top of any rise that the bank is on.
 fn Slice.inward(self, is_left: Bool) -> List<Spot> {
-  if is_left {
-    @spots.filter(spot => spot.station <= @left_bank)
+  (outside, inside) = if is_left {
+    (
+      @spots.filter(spot => spot.station <= @left_bank),
+      @channel().filter(spot => spot.station > @left_bank),
+    )
   } else {
-    @spots.filter(spot => spot.station >= @right_bank).reversed()
+    (
+      @spots.filter(spot => spot.station >= @right_bank).reversed(),
+      @channel().filter(spot => spot.station < @right_bank).reversed(),
+    )
   }
+
+  var levels = outside.map(spot => spot.elevation)
+  levels.dedup()
+  bank = levels.pop() else panic("a bank is on the ground")
+  if levels.last() is some(behind) and behind > bank { return outside }
+  for at, spot in inside {
+    if spot.elevation < bank { return outside + inside[..at] }
+  }
+
+  outside
 }
 
 // The height and position of the spot that stands highest above the land behind it.
