@@ -127,3 +127,11 @@ test "no old point outlasts a stretch that was measured over it" (seed: u64) {
   after = splice(before, survey_of(["{spell[1]}:5 {spell[2]}:5"]))
   expect after.points.all(point => point.elevation < 9)
 }
+
+test "two tall levees in one stretch, with the banks on top, don't fill in the river" {
+  leveed =
+    terrain("70:105 130:125 190:105 200:104 240:95 280:104 290:105 350:125 410:105", 130, 350)
+  expect splice(leveed, survey_of([
+    "70:105 130:125 190:105 290:105 350:125 410:105",
+  ])) fails Refusal { .. }
+}
