@@ -135,3 +135,25 @@ test "two tall levees in one stretch, with the banks on top, don't fill in the r
     "70:105 130:125 190:105 290:105 350:125 410:105",
   ])) fails Refusal { .. }
 }
+
+test "a survey of both levees is accepted just when it has the river bed too" (seed: u64) {
+  var rng = random.new(seed)
+
+  // The levees' slopes are 3 to 1, and their inner toes are at 0 and `width`.
+  (height, depth, width) = (rng.between(3, 25), rng.between(3, 40), 10 * rng.between(5, 100))
+  base = 3 * height
+  west = "{-2 * base}:100 {-base}:{100 + height} 0:100"
+  east = "{width}:100 {width + base}:{100 + height} {width + 2 * base}:100"
+  (left_bank, right_bank) = each((0, width), (-base, width + base))
+  before = terrain(
+    "{west} {width / 2}:{100 - depth} {east}",
+    number.Exact7(left_bank),
+    number.Exact7(right_bank),
+  )
+  expect splice(before, survey_of(["{west} {east}"])) fails Refusal { .. }
+
+  // The deepest water may have moved, and the bed may have silted up.
+  moved = "{width * rng.between(3, 7) / 10}:{100 - depth}"
+  silted = List.filled_by(9, at => "{width * (at + 1) / 10}:99").join(" ")
+  _ = splice(before, survey_of(["{west} {each(moved, silted)} {east}"]))
+}
