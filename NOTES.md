@@ -37,6 +37,8 @@
 - A stretch may run either way, but is refused if it turns back, or overlaps or touches another.
 - One step of a survey is refused if it passes over the old lowest point, across more than half of
   the channel's width and above half of its depth. That's usually two levees given as one stretch.
+  If the stretch has no shot between the banks within a tenth of that depth of the old bed, a step
+  across a fifth of the width and above a tenth of the depth is refused too.
 - A stretch that ends with a single shot at an old vertical wall leaves the rest of the wall in place.
   If that shot is marked as a crest, or is at least halfway up, it's the wall's new top.
 - A stretch that's all at one station faces the way that the old wall there did. If there was none,

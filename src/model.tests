@@ -166,15 +166,19 @@ fn spot_on(line: [Spot], station: Int) -> Spot {
 }
 
 // Whether a step of the survey passes over the lowest point, across more than half of the channel's
-// width and above half of its depth.
+// width and above half of its depth. If no shot in the channel is within a tenth of that depth of
+// the bed, it's a fifth of the width and a tenth of the depth.
 pub fn jumps_channel(before: Slice, stretch: [Spot]) -> Bool {
   low = before.channel().min_by(spot => spot.elevation) else return false
   top = before.channel().max_by(spot => spot.elevation) else return false
   from = stretch.last_where(spot => spot.station <= low.station) else return false
   to = stretch.first_where(spot => spot.station >= low.station) else return false
   width = min(to.station, before.right_bank) - max(from.station, before.left_bank)
-  2 * width > before.right_bank - before.left_bank
-    and 2 * min(from.elevation, to.elevation) > low.elevation + top.elevation
+  bed = low.elevation + (top.elevation - low.elevation) / 10
+  shots = Slice { ..before, spots: stretch }.channel()
+  (across, above) = if shots.any(spot => spot.elevation <= bed) { (2, 2) } else { (5, 10) }
+  across * width > before.right_bank - before.left_bank
+    and above * (min(from.elevation, to.elevation) - low.elevation) > top.elevation - low.elevation
 }
 
 // The lowest spot of the channel divides the sides.

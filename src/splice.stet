@@ -211,17 +211,24 @@ fn point_between(points: [Point], station: Number) -> Point? {
 
 // If the two levees were listed as one stretch, the line that joins them would fill in the river.
 // This refuses one step that passes over the lowest point, across more than half of the channel's
-// width and above half of its depth.
+// width and above half of its depth. Banks on top of tall levees make both much larger than the
+// river's, so a fifth of the width is enough if the stretch never comes near the bed.
 fn check_channel_is_not_skipped(old_ground: Ground, stretch: Points) {
   low = old_ground.points[old_ground.channel_low() else return]
   channel = old_ground.points.filter(point => old_ground.is_in_channel(point))
   top = channel.map(point => point.elevation).max() else panic("the lowest point is in the channel")
+  (width, depth) = (old_ground.right_bank - old_ground.left_bank, top - low.elevation)
+  reaches_bed = stretch.any(point => {
+    old_ground.is_in_channel(point) and (point.elevation - low.elevation) * 10 <= depth
+  })
+
   for at in 1..stretch.size {
     (from, to) = (stretch[at - 1], stretch[at])
+    if not (from.station < low.station < to.station) { continue }
     crossed = min(to.station, old_ground.right_bank) - max(from.station, old_ground.left_bank)
-    is_wide = crossed * 2 > old_ground.right_bank - old_ground.left_bank
-    is_high = min(from.elevation, to.elevation) * 2 > low.elevation + top
-    if from.station < low.station < to.station and is_wide and is_high {
+    clearance = min(from.elevation, to.elevation) - low.elevation
+    if (crossed * 2 > width and clearance * 2 > depth)
+        or (crossed * 5 > width and clearance * 10 > depth and not reaches_bed) {
       refuse(
         "the survey jumps over the channel, from station {number.show(from.station)} to "
           + "{number.show(to.station)}. Name each side in the stretch column, or add the river bed"
