@@ -92,3 +92,10 @@ test "a later section's cards are no obstacle if its own factor or ground stays"
   expect reason_for("{start}\nX1 2 0 _ _ _ _ _ 1.1\nNH 1 .03 100\nX1 3 5 0 100\n{valley}\nX1 4")
     == "accepted"
 }
+
+test "a surveyed station that a roughness table names outlasts thinning too" {
+  original = deck.read(cards("NH 2 .03 120 .06 140\nX1 1 5 0 100\n{valley}"))
+  surveys = survey.read("section,station,elevation\n1,120,8\n1,130,5\n1,140,7")
+  expect deck.read(update.update(original, surveys, 5).contents).reach.shapes[0].points
+    == points("0:9 50:1 100:9 120:8 140:7")
+}
