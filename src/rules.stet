@@ -98,11 +98,13 @@ pub spec fn stays_under_crests(surveyed: Survey, points: [Point]) -> Bool {
   }
 }
 
-// Each old station that another card names still has a point, and new ground has a roughness.
-pub spec fn suits_other_cards(before: Ground, tied: Ties, after: Ground) -> Bool {
+// Each old or surveyed station that another card names has a point, and new ground has a roughness.
+pub spec fn suits_other_cards(before: Ground, surveyed: Survey, tied: Ties, after: Ground) -> Bool {
   not tied.has_extra_points
-    and (every point in before.points {
-      if tied.names(point.station) { has_point_at(after.points, point.station) }
+    and (every point: Point {
+      if (before.points.has(point) or surveyed.has(point)) and tied.names(point.station) {
+        has_point_at(after.points, point.station)
+      }
     })
     and (after.last_station() <= before.last_station()
       or tied.has_roughness_to(after.last_station()))
@@ -121,5 +123,5 @@ pub spec fn keeps_rules(
     and loses_nothing_under(limit, before, surveyed, after)
     and adds_nothing(before, surveyed, tied, after)
     and stays_under_crests(surveyed, after.points)
-    and suits_other_cards(before, tied, after)
+    and suits_other_cards(before, surveyed, tied, after)
 }

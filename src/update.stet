@@ -152,7 +152,7 @@ fn resurvey(old_shape: Ground, surveyed: Survey, tied: Ties, max_points: Size) -
 
   prove rules.keeps_landmarks(old_shape, surveyed, shape)
   prove rules.adds_nothing(old_shape, surveyed, tied, shape)
-  prove rules.suits_other_cards(old_shape, tied, shape)
+  prove rules.suits_other_cards(old_shape, surveyed, tied, shape)
 
   Resurveyed {
     shape,

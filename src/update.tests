@@ -119,7 +119,7 @@ fn check_update(river: River, limit: Limit) {
         shots.crests
           + expected[at].inferred_crests(before[at], true)
           + expected[at].inferred_crests(before[at], false),
-        before[at].stations_among(river.plans[at].named_stations()),
+        river.plans[at].named_stations(),
       )
     } else {
       []
