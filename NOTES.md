@@ -45,8 +45,9 @@
   its rows are taken as running from left to right.
 - A bank stays at its station unless one is marked. If the new ground has no point there, one is
   added on its line, rounded down. The same goes for an old station that an NH, NK or BT card names.
-- Thinning also keeps those stations, both ends and each side's highest ground, and then the points
-  that would be missed most, measured vertically. If what has to stay is over the limit, it refuses.
+- Thinning also keeps any point at a station that those cards name, both ends and each side's highest
+  ground, and then the points that would be missed most, measured vertically. If what has to stay is
+  over the limit, it refuses.
 - A section with X4 points, or a copy of one, is refused if it has to be rewritten. Otherwise the
   report names it as not compared.
 - A change is refused if it clears a width factor that NH, NK or BT cards depend on, even those of a

@@ -142,8 +142,9 @@ fn resurvey(old_shape: Ground, surveyed: Survey, tied: Ties, max_points: Size) -
   tied.check_can_be_restated()
   pinned = tied.pinned_stations(old_shape)
   spliced = splice.splice(old_shape, surveyed, pinned)
+  named = tied.pinned_stations(spliced)
   required = crest.candidates(old_shape, spliced, surveyed.crests)
-    + spliced.points.filter(point => pinned.has(point.station))
+    + spliced.points.filter(point => named.has(point.station))
   shape = thin.thin(spliced, required, max_points) catch e {
     refuse("{e.needed} of its points have to be kept, but --max-points is {max_points}")
   }
