@@ -157,3 +157,8 @@ test "a survey of both levees is accepted just when it has the river bed too" (s
   silted = List.filled_by(9, at => "{width * (at + 1) / 10}:99").join(" ")
   _ = splice(before, survey_of(["{west} {each(moved, silted)} {east}"]))
 }
+
+test "a wall's point that's level with its new top stays" {
+  slot = terrain("0:9 10:9 10:1 10:9 20:9", 0, 20)
+  expect splice(slot, survey_of(["10:9 15:8"])).points == points("0:9 10:9 10:1 10:9 15:8 20:9")
+}
