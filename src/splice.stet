@@ -151,7 +151,7 @@ fn rest_of_wall(
       and point.station == shot.station
       and points.count(other => other.station == point.station) > 1
       and stretch.count(other => other.station == point.station) <= 1
-      and (point.elevation < shot.elevation or not crests.has(shot))
+      and (point.elevation <= shot.elevation or not crests.has(shot))
   }
 
   wall = wall_at(points, shot.station)
@@ -169,9 +169,9 @@ fn rest_of_wall(
   }
 
   // Nothing is left standing above a new top.
-  var leading = wall[..replaced].filter(point => not is_top or point.elevation < shot.elevation)
+  var leading = wall[..replaced].filter(point => not is_top or point.elevation <= shot.elevation)
   var trailing =
-    wall[replaced + 1..].filter(point => not is_top or point.elevation < shot.elevation)
+    wall[replaced + 1..].filter(point => not is_top or point.elevation <= shot.elevation)
   if leading.last() == shot { _ = leading.pop() }
   if trailing.first() == shot { _ = trailing.remove(0) }
   (leading, trailing)
