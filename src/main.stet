@@ -104,6 +104,11 @@ fn main() -> u8 {
     run never failed and every run(_) returned outcome { outcome.exit_code == 0 }
   }
 
+  // Only a request for help ends with 0 without a run.
+  claim if result == 0 {
+    after cli.read<Options>(_, _, _, _, _) returned _ { run returned _ }
+  }
+
   options = cli.read<Options>("xsupdate") catch e { return cli.report(e) }
   outcome = run(options) catch failure {
     return match failure {
