@@ -194,3 +194,11 @@ test "a crest that has moved just inside its bank is compared, and isn't thinned
     expect (read_file("new") else "").contains("113.85     136")
   })
 }
+
+test "sections that share a number are each compared" with scenarios {
+  with_tool(() => {
+    write_file("deck", cards("X1 1 2 0 5\nGR 9 0 9 5\nX1 2\nX1 2 0 _ _ _ _ _ _ -5"))
+    write_file("survey", "section,station,elevation\n1,0,10")
+    expect run_command("deck survey --flood 5 -o new").stdout.ends_with("2 of 6\n")
+  })
+}
