@@ -1,14 +1,31 @@
 # Notes
 
 ## Open questions
+- **How tall must a rise be to count as a levee?** A deck doesn't mark crests. The survey can, and
+  elsewhere the one rise that stands out most on each side is taken. So a ridge that stands 12 feet
+  above the land behind it hides a 6-foot levee: the ridge is "ok", and the exit code is 0, even if
+  the levee is under water. A second levee on a side isn't compared either, and a tight point limit
+  can thin it away. Rules 2 and 5 are only safe for marked crests. Given a least height, every rise
+  that tall could be compared and kept, but natural banks would then be flagged too.
+- **Should a lone crest shot lower the old crest beside it?** A shot of 110 at station 131 leaves an old
+  crest of 112 at station 130 in the deck, and unless the shot is marked, it's the 112 that's compared.
+  The other choice is to refuse a survey that doesn't cross its levee from toe to toe.
+- **Should the stretch column be required?** Two levees given as one stretch fill in the river between
+  them. That's refused by the rule below, but a ditch 20 feet wide and 3 deep between 25-foot levees
+  gets through, and shows only in the report's Channel low.
+- **Should a stretch that's wholly beyond the old ground be refused?** It's joined on by a straight
+  line, so a survey in the wrong stationing widens the section and leaves the old levee as it was.
+- **Should the exit code be 0 when some sections weren't compared?** It is, for those with X4 points or
+  no flood height. Only the report's last lines say so.
 - **Which format is the deck in?** The spec names none. Its description fits HEC-2's X1 and GR cards,
-  so that is what's read. No real deck or manual was at hand to check against.
+  so that is what's read. No real deck or manual was at hand to check against. Only NH, NK and BT cards
+  are known to name stations, so look at any others that do, such as KH or CI, after a run.
+- **May old ground be rounded to fit its card?** It never is, so a width factor that puts a point at
+  10251.408 refuses a survey of that section.
 - **Should a roughness table be extended for me?** A survey that outruns its NH or NK table is refused,
   since the roughness of the new ground is an engineer's choice.
 - **Do offsets add up?** A copy is taken to repeat the previous section as it stands after that
   section's own offset and width factor, so they add up along a chain of copies.
-- **What is a crest?** A deck doesn't mark them. The survey can, and elsewhere one is inferred on each
-  side of the channel. The highest ground won't do, since a bluff would then hide a low levee.
 - **What is the point limit?** It's 100, as in HEC-2, unless the command line gives another.
 
 ## Rules that must always hold

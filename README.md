@@ -57,12 +57,15 @@ It's a CSV file with a row for each point, in the deck's own units and stationin
 Stations are rounded only if they need more than a card's eight columns. Elevations are rounded down
 to a hundredth, so that a crest is never lifted above the flood.
 
-Each stretch replaces the old ground from its first station to its last. So if you surveyed both
-levees and not the river between them, give them different names.
+Each stretch replaces the old ground from its first station to its last, and no further. So survey a
+levee from toe to toe, or its old crest may stay in the deck. If you surveyed both levees and not the
+river between them, give them different names.
 
-Mark your crests. On a side with no mark, the crest is inferred: it's the point, from the bank
-outward, that stands highest above the land behind it. That can be the wrong one, as where there are
-two levees on a side, or where the section ends on top of the levee.
+Mark your crests. On a side with no mark, the crest is inferred: it's the point that stands highest
+above the land behind it. A levee that the survey shows to have sunk is compared as well. An inferred
+crest can be the wrong one, as where there's a ridge or a second levee on a side, or where the section
+ends on top of the levee. **The real crest is then not compared, and can be thinned away,** so check
+the station of each inferred crest. A deck doesn't record marks, so they last for just one run.
 
 ## How far it's checked
 **Proved,** of every run that writes a deck. "The saved deck" is the new cards as the program's own
@@ -71,16 +74,19 @@ reader takes them.
   copies. An offset raises each point by just that much. What a width factor does is only tested.
 - A resurveyed section has, in the saved deck, every marked crest, and a point at each bank. A bank is
   where you marked it, or else where it was. Its channel is as deep as any surveyed point between the
-  banks, and any old one there that no stretch covers.
+  banks, and any old one there that no stretch covers. At a marked crest's station, no old point is
+  left above it.
 - It's within the point limit, and unless it's at the limit, it has every surveyed point and every
   old one that no stretch covers. It has no other points, but those of an old wall that a stretch
   stops at, and those added where a bank or another card needs one. The order of a wall's points,
-  which of them stay, and the elevation of an added point are only tested.
-- It keeps a point at each old station that its roughness or bridge cards name, and isn't carried on
-  past its roughness table. Reading those cards, and finding the ones that apply, are only tested.
+  which others stay, and the elevation of an added point are only tested.
+- It keeps a point at each old or surveyed station that its roughness or bridge cards name, and isn't
+  carried on past its roughness table. Reading those cards, and finding the ones that apply, are only
+  tested.
 - Each section that has a flood height is compared with that height on both sides, or is listed as
   having X4 points. Every marked crest is compared, and every crest that's compared is a point of its
-  section in the saved deck. Which point is inferred to be a crest is only tested.
+  section in the saved deck. Which point is inferred to be a crest is only tested, and so is telling
+  apart sections that share a number.
 - A crest is judged to be above the flood just when it's higher, and the exit code is 0 only if every
   one that's compared is. Rounding an elevation to hundredths never raises it.
 - The only file that's written is `--out`, and only after it's been found to be none of the inputs.
@@ -97,6 +103,9 @@ nothing is written. What's proved of the saved deck rests on that check.
   each section, which surveys are accepted and which refused, that other cards are unchanged, and the
   printed table of crests. The rivers have several stretches to a section, marked banks, walls, copies
   with banks of their own, fractional width factors, and roughness and bridge cards.
+- Against known answers, on generated valleys: that a levee is still compared when it has sunk or moved
+  past its bank, that two levees in one stretch are refused, and that rounding a station never leaves
+  an old point under a stretch.
 - By examples: damaged input, X4 cards, repeated bridges, which other points thinning keeps, the
   table of changes, that a link to an input is recognized, and that a crash never leaves half a deck.
 
