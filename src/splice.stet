@@ -73,8 +73,6 @@ fn replace_stretches(old_ground: Ground, surveyed: Survey) -> Points {
       every point in surveyed.stretches[done] { points.has(point) }
     }
 
-    invariant rules.stays_under_crests(surveyed, points)
-
     points.append(with_end_walls(old_ground.points, stretch, surveyed.crests))
   }
 

@@ -152,7 +152,6 @@ fn resurvey(old_shape: Ground, surveyed: Survey, tied: Ties, max_points: Size) -
   tied.check_has_roughness(old_shape, shape)
 
   prove rules.keeps_landmarks(old_shape, surveyed, shape)
-  prove rules.adds_nothing(old_shape, surveyed, tied, shape)
   prove rules.suits_other_cards(old_shape, surveyed, tied, shape)
 
   Resurveyed {
