@@ -162,3 +162,9 @@ test "a wall's point that's level with its new top stays" {
   slot = terrain("0:9 10:9 10:1 10:9 20:9", 0, 20)
   expect splice(slot, survey_of(["10:9 15:8"])).points == points("0:9 10:9 10:1 10:9 15:8 20:9")
 }
+
+test "a floodwall's landward foot isn't taken for its top, however deep the other is" {
+  quay = terrain("0:18 10:18 10:20 10:1 20:1 30:20", 10, 30)
+  expect splice(quay, survey_of([each("0:18 10:18.2", "10:18.2")])).points
+    == points("0:18 10:18.2 10:20 10:1 20:1 30:20")
+}
