@@ -57,7 +57,8 @@
   If the stretch has no shot between the banks within a tenth of that depth of the old bed, a step
   across a fifth of the width and above a tenth of the depth is refused too.
 - A stretch that ends with a single shot at an old vertical wall leaves the rest of the wall in place.
-  If that shot is marked as a crest, or is at least halfway up, it's the wall's new top.
+  If that shot is marked as a crest, or no point of the wall is nearer to it than the top, it's the
+  wall's new top.
 - A stretch that's all at one station faces the way that the old wall there did. If there was none,
   its rows are taken as running from left to right.
 - A bank stays at its station unless one is marked. If the new ground has no point there, one is

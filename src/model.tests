@@ -136,12 +136,13 @@ fn spots_at(before: Slice, shots: Shots, station: Int) -> List<Spot> {
   // One shot at the end of a stretch leaves the rest of an old wall standing, but not above its
   // top.
   [shot] = spots else return spots
-  (foot, top) = (heights[0], heights[heights.size - 1])
-  is_top = shots.crests.has(shot) or top - shot.elevation <= shot.elevation - foot
+  top = heights[heights.size - 1]
+  likeliest = heights.reversed().sorted_by(height => (height - shot.elevation).abs())[0]
+  is_top = shots.crests.has(shot) or likeliest == top
   var wall = copy had
   wall.dedup()
   if stretch.size == 1 {
-    wall[position(wall, Spot { station, elevation: if is_top { top } else { foot } })] = shot
+    wall[position(wall, Spot { station, elevation: if is_top { top } else { likeliest } })] = shot
   } else if shot == stretch[0] {
     wall[wall.size - 1] = shot
   } else if shot == stretch[stretch.size - 1] {

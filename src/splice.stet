@@ -158,10 +158,11 @@ fn rest_of_wall(
   }
 
   top = wall.find_max_by(point => point.elevation) else panic("a wall has points")
-  foot = wall.find_min_by(point => point.elevation) else panic("a wall has points")
-  is_top = crests.has(shot) or shot.elevation * 2 >= wall[top].elevation + wall[foot].elevation
+  nearest = wall.find_min_by(point => ((point.elevation - shot.elevation).abs(), -point.elevation))
+    else panic("a wall has points")
+  is_top = crests.has(shot) or nearest == top
   replaced = if stretch.size == 1 {
-    if is_top { top } else { foot }
+    if is_top { top } else { nearest }
   } else {
     if shot == stretch[0] { wall.size - 1 } else { 0 }
   }
