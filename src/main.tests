@@ -202,3 +202,87 @@ test "sections that share a number are each compared" with scenarios {
     expect run_command("deck survey --flood 5 -o new").stdout.ends_with("2 of 6\n")
   })
 }
+
+// Section 1 has a ridge at 118 behind an unmarked levee at 112, and section 2 copies it.
+fn write_ridge() {
+  write_file("deck", cards("""
+    X1 1 12 200 300 500 500 500
+    GR 104 -200 118 -100 106 0 105.5 100 112 130
+    GR 106 160 105 200 95 250 105 300 106 340
+    GR 112.5 370 105.5 420
+    X1 2 0 _ _ 500 500 500
+    """))
+  write_file("survey", "section,station,elevation,mark\n1,340,106,\n1,370,114,\n1,420,105.5,")
+}
+
+test "a ridge doesn't hide the levee in front of it" with scenarios {
+  with_tool(() => {
+    write_ridge()
+    expect run_command("deck survey --out new --flood 112.2") == CommandResult {
+      exit_code: 1,
+      stdout: """
+        Section  Change      Points  Thinned  Banks     Channel low
+        1        resurveyed  12      0        200, 300  95
+        2        expanded    12      0        200, 300  95
+
+        Section  Side   Found     Station  Crest  Flood  Freeboard  Result
+        1        left   inferred  -100     118    112.2  5.8        ok
+        1        left   inferred  130      112    112.2  -0.2       OVERTOPPED
+        1        right  inferred  370      114    112.2  1.8        ok
+        2        left   inferred  -100     118    112.2  5.8        ok
+        2        left   inferred  130      112    112.2  -0.2       OVERTOPPED
+        2        right  inferred  370      112.5  112.2  0.3        ok
+
+        Crests at or below the flood: 2 of 6
+
+        """,
+    }
+  })
+}
+
+test "a levee in front of a ridge isn't thinned away" with scenarios {
+  with_tool(() => {
+    write_ridge()
+    expect run_command("deck survey --out new --flood 112.2 --max-points 7")
+      == refused("section 1: 8 of its points have to be kept, but --max-points is 7")
+    expect read_file("new") is none
+  })
+}
+
+// A new levee is marked just short of its top, behind the old one. On the right, there's a rise of
+// 3 with a flat top, and one of 2.99.
+fn write_second_levees() {
+  write_file("deck", cards("""
+    X1 1 16 200 300 500 500 500
+    GR 106 0 105.5 100 112 130 106 160 105 200
+    GR 95 250 105 300 106 340 112.5 370 105.5 420
+    GR 108.5 450 108.5 460 105 480 107.99 500 105 520
+    GR 105 600
+    """))
+  write_file(
+    "survey",
+    "section,station,elevation,mark\n1,20,106,\n1,40,115,crest\n1,46,115.2,\n1,60,106,",
+  )
+}
+
+test "a second levee on a side is compared, even beside a marked one" with scenarios {
+  with_tool(() => {
+    write_second_levees()
+    expect run_command("deck survey --out new --flood 108") == CommandResult {
+      exit_code: 0,
+      stdout: """
+        Section  Change      Points    Thinned  Banks     Channel low
+        1        resurveyed  16 -> 20  0        200, 300  95
+
+        Section  Side   Found     Station  Crest  Flood  Freeboard  Result
+        1        left   marked    40       115    108    7          ok
+        1        left   inferred  130      112    108    4          ok
+        1        right  inferred  370      112.5  108    4.5        ok
+        1        right  inferred  450      108.5  108    0.5        ok
+
+        Crests at or below the flood: 0 of 4
+
+        """,
+    }
+  })
+}
