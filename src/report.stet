@@ -12,8 +12,10 @@ pub fn list_changes(original: Deck, changes: [Change]) -> Text {
   for at, change in changes {
     (id, before) = (show(original.entries[at].id), original.reach.shapes[at])
     match change {
-      :resurveyed(after) =>
-        rows.push(change_row(id, "resurveyed", before, after.shape, after.removed))
+      :resurveyed(after) => {
+        removed = after.unthinned.points.size - after.shape.points.size
+        rows.push(change_row(id, "resurveyed", before, after.shape, removed))
+      }
       :expanded => rows.push(change_row(id, "expanded", before, before, 0))
       :unchanged => {}
     }

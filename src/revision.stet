@@ -3,6 +3,7 @@ import ./deck { Deck }
 import ./flood { Findings, Heights }
 import ./crest { Side }
 import ./number { Number }
+import ./rise { Rise, is_on_rise, is_rise, keeps_peaks, levee_height }
 import ./survey { Survey }
 import ./update { Update }
 
@@ -57,6 +58,46 @@ pub fn revise(
     every id, surveyed in surveys {
       every point in surveyed.crests { heights.of(id) is some(height) and point.elevation > height }
     }
+  }
+
+  // In each section that's compared, every rise of the levee height has a crest that's reported.
+  claim if succeeds {
+    every at, entry in original.entries {
+      shape = result.updated.changes[at].full_ground(original.reach.shapes[at])
+      if heights.of(entry.id) is not none and not result.updated.ties[at].has_extra_points {
+        every levee: Rise {
+          if is_rise(shape, levee_height, levee) {
+            any each in result.findings.comparisons {
+              each.id == entry.id and is_on_rise(shape, levee, each.crest.point)
+            }
+          }
+        }
+      }
+    }
+  }
+
+  // So there's never an all clear while the water reaches the peak of one.
+  claim if succeeds and result.findings.at_risk() == 0 {
+    every at, entry in original.entries {
+      shape = result.updated.changes[at].full_ground(original.reach.shapes[at])
+      if heights.of(entry.id) is some(water) and not result.updated.ties[at].has_extra_points {
+        every levee: Rise {
+          if is_rise(shape, levee_height, levee) { shape.points[levee.peak].elevation > water }
+        }
+      }
+    }
+  }
+
+  // Every such peak is in the new deck, whatever was thinned.
+  claim if succeeds {
+    deck.read(result.updated.contents) returns written
+      and every at, change in result.updated.changes {
+        keeps_peaks(
+          change.full_ground(original.reach.shapes[at]),
+          levee_height,
+          written.reach.shapes[at].points,
+        )
+      }
   }
 
   updated = update.update(original, surveys, max_points)

@@ -11,13 +11,18 @@ import ./survey { Survey }
 import ./thin
 import ./ties { Ties }
 
-// `removed` counts the points that thinning took out.
-pub data Resurveyed { shape: Ground, crests: List<Crest>, removed: Int }
+// `shape` is what's written, and the crests are found on `unthinned`.
+pub data Resurveyed { shape: Ground, unthinned: Ground, crests: List<Crest> }
 
 pub type Change = resurveyed(Resurveyed) | expanded | unchanged
 
 // `changes` and `ties` have an item for each section, in the deck's order.
 pub data Update { contents: List<u8>, changes: List<Change>, ties: List<Ties> }
+
+// A section's ground once any survey is in, and before it's thinned.
+pub spec fn Change.full_ground(self, old_shape: Ground) -> Ground {
+  if self is :resurveyed(made) { made.unthinned } else { old_shape }
+}
 
 pub fn update(original: Deck, surveys: Map<Number, Survey>, max_points: Size) -> Update {
   // Read back from the new cards, a section that no survey names has exactly the shape that it had.
@@ -134,6 +139,7 @@ fn resurvey(old_shape: Ground, surveyed: Survey, tied: Ties, max_points: Size) -
   claim if succeeds {
     tied.pinned_stations(old_shape) returns pinned
       and splice.splice(old_shape, surveyed, pinned) returns spliced
+      and result.unthinned == spliced
       and every point in crest.candidates(old_shape, spliced, surveyed.crests) {
         if spliced.points.has(point) { result.shape.points.has(point) }
       }
@@ -156,7 +162,7 @@ fn resurvey(old_shape: Ground, surveyed: Survey, tied: Ties, max_points: Size) -
 
   Resurveyed {
     shape,
+    unthinned: spliced,
     crests: crest.crests(old_shape, spliced, surveyed.crests),
-    removed: spliced.points.size - shape.points.size,
   }
 }
