@@ -1,12 +1,6 @@
 # Notes
 
 ## Open questions
-- **How tall must a rise be to count as a levee?** A deck doesn't mark crests. The survey can, and
-  elsewhere the one rise that stands out most on each side is taken. So a ridge that stands 12 feet
-  above the land behind it hides a 6-foot levee: the ridge is "ok", and the exit code is 0, even if
-  the levee is under water. A second levee on a side isn't compared either, and a tight point limit
-  can thin it away. Rules 2 and 5 are only safe for marked crests. Given a least height, every rise
-  that tall could be compared and kept, but natural banks would then be flagged too.
 - **Should a lone crest shot lower the old crest beside it?** A shot of 110 at station 131 leaves an old
   crest of 112 at station 130 in the deck, and unless the shot is marked, it's the 112 that's compared.
   The other choice is to refuse a survey that doesn't cross its levee from toe to toe.
@@ -35,6 +29,8 @@
 4. A resurveyed section has my survey where I surveyed, and its old ground elsewhere.
 5. I'm never told that a crest is above the flood when it's at or below it.
 6. My input files are never changed, and I never get half a deck.
+7. Every rise of the levee height is compared in each section that's compared, and thinning never
+   removes its peak.
 
 ## Other rules
 - A blank field is 0, and spaces around a number are ignored. Free-format cards are refused.
@@ -51,6 +47,8 @@
 - If the ground climbs to a bank and goes on up inside it, a crest may be inferred on that rise.
 - If a survey leaves an unmarked levee standing out less than something behind it, both are compared.
   The levee's crest is then the highest ground from halfway down its old back slope to the bank.
+- A rise's fall toward the river may end anywhere across the section, even past the far bank.
+- Thinning keeps a rise's peak even if another crest stands for it in the report.
 - A stretch may run either way, but is refused if it turns back, or overlaps or touches another.
 - One step of a survey is refused if it passes over the old lowest point, across more than half of
   the channel's width and above half of its depth. That's usually two levees given as one stretch.

@@ -61,11 +61,21 @@ Each stretch replaces the old ground from its first station to its last, and no 
 levee from toe to toe, or its old crest may stay in the deck. If you surveyed both levees and not the
 river between them, give them different names.
 
+### The crests
 Mark your crests. On a side with no mark, the crest is inferred: it's the point that stands highest
-above the land behind it. A levee that the survey shows to have sunk is compared as well. An inferred
-crest can be the wrong one, as where there's a ridge or a second levee on a side, or where the section
-ends on top of the levee. **The real crest is then not compared, and can be thinned away,** so check
-the station of each inferred crest. A deck doesn't record marks, so they last for just one run.
+above the land behind it. A levee that the survey shows to have sunk is compared as well. A deck
+doesn't record marks, so they last for just one run.
+
+Besides those, each rise that stands 3 or more above the ground on both sides is listed as inferred,
+even on a side that has a mark. Its peak is a point at or outside a bank, from which the ground falls
+that far toward the river before it's as high again, and away from the river before it's higher. Peaks
+are found before thinning, and are never thinned. A rise gets no row of its own if one of the crests
+above is at its peak, or comes before either fall. A side's rows run from left to right.
+
+### What it can miss
+- **A lower rise.** An unmarked levee that falls by less than the levee height on either side, as where
+  the section ends on top of it, can be hidden by a ridge or another crest. It's then not compared,
+  and can be thinned away. So can a second levee whose top is inside the banks.
 
 ## How far it's checked
 **Proved,** of every run that writes a deck. "The saved deck" is the new cards as the program's own
@@ -85,8 +95,11 @@ reader takes them.
   tested.
 - Each section that has a flood height is compared with that height on both sides, or is listed as
   having X4 points. Every marked crest is compared, and every crest that's compared is a point of its
-  section in the saved deck. Which point is inferred to be a crest is only tested, and so is telling
+  section in the saved deck. Which other points are inferred to be crests is only tested, and so is telling
   apart sections that share a number.
+- In each section that's compared, every rise of the levee height is compared, at its peak or at a
+  crest that's no higher and comes before either fall. Its peak is in the saved deck. Which of those
+  gets the row, and the order of the rows, are only tested.
 - A crest is judged to be above the flood just when it's higher, and the exit code is 0 only if every
   one that's compared is. Rounding an elevation to hundredths never raises it.
 - The only file that's written is `--out`, and only after it's been found to be none of the inputs.

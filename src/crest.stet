@@ -1,6 +1,7 @@
 // Finds the levee crests of a section.
 import ./ground { Ground, Point }
 import ./number { Number }
+import ./rise { Rise, is_on_rise, is_peak, is_rise, keeps_peaks, levee_height, rises }
 
 pub type Side = left | right
 
@@ -18,15 +19,47 @@ pub spec fn are_crests_of(shape: Ground, marked: [Point], found: [Crest]) -> Boo
     and every each in found { shape.points.has(each.point) }
 }
 
+pub spec fn covers_rises(shape: Ground, found: [Crest]) -> Bool {
+  every levee: Rise {
+    if is_rise(shape, levee_height, levee) {
+      any each in found { is_on_rise(shape, levee, each.point) }
+    }
+  }
+}
+
 // Returns the marked crests, which are points of the ground, and inferred ones for each side that
-// has none. `before` is the ground as it was before any survey.
+// has none. To those it adds the peak of each rise that none of them is on. They're listed a side
+// at a time, from left to right. `before` is the ground as it was before any survey.
 pub fn crests(before: Ground, shape: Ground, marked: [Point]) -> List<Crest> {
   claim are_crests_of(shape, marked, result)
+  claim covers_rises(shape, result)
   claim every each in result {
-    marked.has(each.point) or inferred(before, shape, each.side).has(each.point)
+    marked.has(each.point)
+      or inferred(before, shape, each.side).has(each.point)
+      or is_peak(shape, levee_height, each.point)
   }
 
-  crests_on(before, shape, marked, :left) + crests_on(before, shape, marked, :right)
+  chief = crests_on(before, shape, marked, :left) + crests_on(before, shape, marked, :right)
+  prove are_crests_of(shape, marked, chief)
+  in_order(chief + unlisted_rises(shape, chief))
+}
+
+fn in_order(found: [Crest]) -> List<Crest> {
+  claim every each in found { result.has(each) }
+  claim every each in result { found.has(each) }
+
+  found.sorted_by(each => (each.side == :right, each.point.station))
+}
+
+fn unlisted_rises(shape: Ground, listed: [Crest]) -> List<Crest> {
+  claim covers_rises(shape, listed + result)
+  claim every each in result {
+    shape.points.has(each.point) and is_peak(shape, levee_height, each.point)
+  }
+
+  rises(shape, levee_height)
+    .filter(levee => not listed.any(each => levee.has(shape, each.point)))
+    .map(levee => Crest { side: levee.side, point: shape.points[levee.peak], is_marked: false })
 }
 
 fn crests_on(before: Ground, shape: Ground, marked: [Point], side: Side) -> List<Crest> {
@@ -43,7 +76,7 @@ fn crests_on(before: Ground, shape: Ground, marked: [Point], side: Side) -> List
     }
   }
 
-  on_side = marked.filter(point => side_of(shape, point) == side).sorted_by(point => point.station)
+  on_side = marked.filter(point => side_of(shape, point) == side)
   if on_side.is_empty() {
     return inferred(before, shape, side).map(point => Crest { side, point, is_marked: false })
   }
@@ -52,15 +85,17 @@ fn crests_on(before: Ground, shape: Ground, marked: [Point], side: Side) -> List
 }
 
 // Every point that is or may be a crest. Inferring can be wrong, and marks can miss an old levee,
-// so this has both kinds, and the highest ground on each side as well.
+// so this has both kinds, every rise's peak, and the highest ground on each side as well.
 pub fn candidates(before: Ground, shape: Ground, marked: [Point]) -> List<Point> {
   claim every point in marked { result.has(point) }
   claim every point in inferred(before, shape, :left) { result.has(point) }
   claim every point in inferred(before, shape, :right) { result.has(point) }
+  claim keeps_peaks(shape, levee_height, result)
 
   marked
     + inferred(before, shape, :left)
     + inferred(before, shape, :right)
+    + rises(shape, levee_height).map(levee => shape.points[levee.peak])
     + [highest(shape, :left), highest(shape, :right)]
 }
 
@@ -74,7 +109,7 @@ fn side_of(shape: Ground, point: Point) -> Side {
 }
 
 // A levee that has sunk may no longer stand out. So if something behind it now stands out more, the
-// top of what's left of the levee is a crest too. They're listed from the outside in.
+// top of what's left of the levee is a crest too.
 fn inferred(before: Ground, shape: Ground, side: Side) -> List<Point> {
   claim result.size > 0 and every point in result { shape.points.has(point) }
 

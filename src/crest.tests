@@ -16,7 +16,7 @@ test "where the ground only rises, its top is the crest" {
 }
 
 test "marks replace the inferred crest on their own side alone" {
-  valley = terrain("0:8 10:11 20:8 40:12 45:9 47:10 50:1 55:9 60:13 70:8", 45, 55)
+  valley = terrain("0:8 10:11 20:8 40:12 45:9.5 47:10 50:1 55:9 60:13 70:8", 45, 55)
   expect crests(valley, valley, points("47:10 10:11")) == [
     Crest { side: :left, point: Point { station: 10, elevation: 11 }, is_marked: true },
     Crest { side: :left, point: Point { station: 47, elevation: 10 }, is_marked: true },
@@ -40,4 +40,18 @@ test "an island isn't taken for a levee, and nor is the far side of the river" {
   expect crest_points(terrain("0:5 10:9 15:3 20:12 25:1 30:9", 10, 30)) == points("10:9 30:9")
   expect crest_points(terrain("0:9 10:2 15:12 20:1 30:9", 10, 30)) == points("0:9 30:9")
   expect crest_points(terrain("0:1 10:2 20:9 30:1", 10, 20)) == points("10:2 20:9")
+}
+
+test "a rise has a row of its own unless another comes before one of its falls" {
+  valley = terrain("0:8 10:9 20:9.01 30:12 35:9.01 40:9 45:8 50:1 55:9", 45, 55)
+  expect crest_points(valley, "10:9") == points("10:9 30:12 55:9")
+  expect crest_points(valley, "40:9") == points("30:12 40:9 55:9")
+  on_rise = each("20:9.01", "30:12", "35:9.01")
+  expect crest_points(valley, on_rise) == points("{on_rise} 55:9")
+}
+
+test "a side's crests run from left to right" {
+  before = terrain("0:9 5:1 10:8 15:12 20:8 50:42 55:40", 0, 10)
+  after = terrain("0:9 5:1 10:8 15:9 20:8 50:42 55:40", 0, 10)
+  expect crests(before, after, []).map(crest => crest.point) == points("0:9 15:9 50:42")
 }

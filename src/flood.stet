@@ -3,6 +3,7 @@ import ./crest { Crest, Side }
 import ./deck { Deck }
 import ./number { Number }
 import ./refusal { refuse, refuse_line }
+import ./rise { Rise, is_on_rise, is_rise, levee_height }
 import ./sheet
 import ./update { Update }
 
@@ -49,8 +50,8 @@ pub fn read_heights(text: Str, original: Deck) -> Map<Number, Number> {
   heights
 }
 
-// A section with a flood height is compared on both sides, and at each crest that was found when it
-// was resurveyed, or else it's named as left out.
+// A section with a flood height is compared on both sides and on each rise, or at each crest that
+// was found when it was resurveyed, or else it's named as left out.
 pub spec fn is_accounted_for(
   original: Deck,
   updated: Update,
@@ -68,9 +69,17 @@ pub spec fn is_accounted_for(
       any each in findings.comparisons { each.id == id and each.crest == found }
     }
   } else {
-    every side: Side {
+    shape = original.reach.shapes[at]
+    (every side: Side {
       any each in findings.comparisons { each.id == id and each.crest.side == side }
-    }
+    })
+      and every levee: Rise {
+        if is_rise(shape, levee_height, levee) {
+          any each in findings.comparisons {
+            each.id == id and is_on_rise(shape, levee, each.crest.point)
+          }
+        }
+      }
   }
 }
 

@@ -240,4 +240,33 @@ pub fn Slice.inferred_crests(self, before: Slice, is_left: Bool) -> List<Spot> {
   [best, site.sorted_by(spot => -spot.elevation)[0]]
 }
 
+// The spots that the ground passes from `at`, a step at a time, before it has fallen by `height`.
+// Returns none if it never falls that far.
+fn Slice.before_fall(self, at: Int, step: Int, height: Int) -> List<Spot>? {
+  var passed = List<Spot>()
+  loop {
+    next = try @spots.get(at + step * (passed.size + 1))
+    if next.elevation <= @spots[at].elevation - height { return passed }
+    passed.push(next)
+  }
+}
+
+// `slopes` has the peak, and the spots that come before either fall.
+pub data Mound { peak: Spot, slopes: List<Spot> }
+
+// A side's rises that stand `height` or more above the ground on both sides.
+pub fn Slice.mounds(self, is_left: Bool, height: Int) -> List<Mound> {
+  var found = List<Mound>()
+  for at, peak in @spots {
+    if (if is_left { peak.station > @left_bank } else { peak.station < @right_bank }) { continue }
+    toward = @before_fall(at, if is_left { 1 } else { -1 }, height) else continue
+    away = @before_fall(at, if is_left { -1 } else { 1 }, height) else continue
+    if toward.any(spot => spot.elevation >= peak.elevation) { continue }
+    if away.any(spot => spot.elevation > peak.elevation) { continue }
+    found.push(Mound { peak, slopes: toward + away + [peak] })
+  }
+
+  found
+}
+
 fn position(spots: [Spot], spot: Spot) -> Size { spots.find(spot) else panic("it's on the ground") }

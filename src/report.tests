@@ -2,7 +2,7 @@
 import random
 import ./deck
 import ./flood
-import ./model { Slice, Spot, decimal, hundredth, units }
+import ./model { Slice, Spot, decimal, hundredth, unit, units }
 import ./revision
 import ./rivers { Plan, River }
 import ./survey
@@ -71,7 +71,15 @@ fn expected_crests(plan: Plan, before: Slice) -> List<ModelCrest> {
     }
   }
 
-  found
+  listed = found.map(crest => crest.spot)
+  for (side, is_left) in [("left", true), ("right", false)] {
+    for mound in slice.mounds(is_left, 3 * unit) {
+      if mound.slopes.any(spot => listed.has(spot)) { continue }
+      found.push(ModelCrest { side, is_marked: false, spot: mound.peak })
+    }
+  }
+
+  found.sorted_by(crest => (crest.side[..], crest.spot.station))
 }
 
 fn expected_row(id: Int, crest: ModelCrest, water: Int) -> List<Text> {

@@ -60,6 +60,11 @@ test "a levee's top is reported and outlasts thinning, wherever its bank is" (se
   top = "{rng.between(150, 250)}:{100 + rng.between(10, 30)}"
   crest = valley.placed(points(top)[0])
 
+  // A hummock of the levee height is a crest too.
+  hummocks =
+    points(if valley.hummock == 3 { "20:150" } else { "" }).map(each => valley.placed(each))
+  expected = (hummocks + [crest]).sorted_by(point => point.station)
+
   var accepted = 0
   for max_points in 2..=14 {
     made = valley.resurveyed("110:100 140:101 {top} 260:101 290:100", 105, max_points) catch _ {
@@ -69,7 +74,7 @@ test "a levee's top is reported and outlasts thinning, wherever its bank is" (se
     accepted += 1
     expect deck.read(made.updated.contents).reach.shapes[0].points.has(crest)
     on_side = made.findings.comparisons.filter(each => each.crest.side == valley.side)
-    expect on_side.map(each => each.crest.point) == [crest]
+    expect on_side.map(each => each.crest.point) == expected
   }
 
   // Only two ends, two banks, the lowest point, the bluff and the crest may have to stay.

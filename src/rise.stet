@@ -41,8 +41,87 @@ pub spec fn is_on_rise(shape: Ground, rise: Rise, point: Point) -> Bool {
   any at in rise.left_foot + 1..rise.right_foot { shape.points.get(at) == point }
 }
 
+pub spec fn is_peak(shape: Ground, height: LeveeHeight, point: Point) -> Bool {
+  any rise: Rise {
+    is_rise(shape, height, rise) and shape.points[rise.peak] == point
+  }
+}
+
 pub spec fn keeps_peaks(shape: Ground, height: LeveeHeight, kept: [Point]) -> Bool {
   every rise: Rise {
     if is_rise(shape, height, rise) { kept.has(shape.points[rise.peak]) }
   }
+}
+
+pub fn Rise.has(self, shape: Ground, point: Point) -> Bool {
+  require @left_foot < @right_foot < shape.points.size
+  claim result == is_on_rise(shape, self, point)
+
+  shape.points[@left_foot + 1..@right_foot].has(point)
+}
+
+pub fn rises(shape: Ground, height: LeveeHeight) -> List<Rise> {
+  claim every rise in result { is_rise(shape, height, rise) }
+  claim every rise: Rise {
+    if is_rise(shape, height, rise) { result.has(rise) }
+  }
+
+  var found = List<Rise>()
+  for peak in 0..shape.points.size {
+    invariant every rise: Rise {
+      if is_rise(shape, height, rise) and rise.peak < peak { found.has(rise) }
+    }
+
+    if rise_at(shape, height, :left, peak) is some(rise) { found.push(rise) }
+    if rise_at(shape, height, :right, peak) is some(rise) { found.push(rise) }
+  }
+
+  found
+}
+
+// It looks toward the river first. Level ground stops that at once, so a long plain is no slower.
+fn rise_at(shape: Ground, height: LeveeHeight, side: Side, peak: Size) -> Rise? {
+  require peak < shape.points.size
+  claim if result is some(rise) { is_rise(shape, height, rise) }
+  claim every rise: Rise {
+    if is_rise(shape, height, rise) and rise.side == side and rise.peak == peak { result == rise }
+  }
+
+  station = shape.points[peak].station
+  is_inside = if side == :left { station > shape.left_bank } else { station < shape.right_bank }
+  if is_inside { return none }
+
+  inner = try foot(shape.points, height, side, peak, is_toward_river: true)
+  outer = try foot(shape.points, height, side, peak, is_toward_river: false)
+  Rise { side, left_foot: min(inner, outer), peak, right_foot: max(inner, outer) }
+}
+
+// Returns none if the ground climbs again, or ends, before it has fallen by the levee height.
+fn foot(
+  points: [Point],
+  height: LeveeHeight,
+  side: Side,
+  peak: Size,
+  is_toward_river: Bool,
+) -> Size? {
+  require peak < points.size
+
+  top = points[peak].elevation
+  at = if (side == :left) == is_toward_river {
+    peak
+      + 1
+      + (try points[peak + 1..].find_where(
+        point => ends_slope(top - point.elevation, height, is_toward_river)
+      ))
+  } else {
+    try points[..peak].find_last_where(
+      point => ends_slope(top - point.elevation, height, is_toward_river)
+    )
+  }
+
+  if top - points[at].elevation >= height { at } else { none }
+}
+
+fn ends_slope(fall: Exact7, height: LeveeHeight, is_toward_river: Bool) -> Bool {
+  fall >= height or fall < 0 or (fall == 0 and is_toward_river)
 }

@@ -1,10 +1,11 @@
 // Applies the surveys to a deck.
-import ./crest { Crest, are_crests_of }
+import ./crest { Crest, are_crests_of, covers_rises }
 import ./deck { Deck }
 import ./ground { Ground }
 import ./number { Number }
 import ./refusal { Refusal, refuse }
 import ./rewrite
+import ./rise { keeps_peaks, levee_height }
 import ./rules { keeps_rules }
 import ./splice
 import ./survey { Survey }
@@ -13,6 +14,11 @@ import ./ties { Ties }
 
 // `shape` is what's written, and the crests are found on `unthinned`.
 pub data Resurveyed { shape: Ground, unthinned: Ground, crests: List<Crest> }
+
+// Each rise has a crest, and its peak wasn't thinned.
+pub spec fn Resurveyed.minds_rises(self) -> Bool {
+  covers_rises(@unthinned, @crests) and keeps_peaks(@unthinned, levee_height, @shape.points)
+}
 
 pub type Change = resurveyed(Resurveyed) | expanded | unchanged
 
@@ -64,6 +70,7 @@ pub fn update(original: Deck, surveys: Map<Number, Survey>, max_points: Size) ->
         result.changes[at] is :resurveyed(made)
           and made.shape == written.reach.shapes[at]
           and are_crests_of(made.shape, surveyed.crests, made.crests)
+          and made.minds_rises()
           and not result.ties[at].has_extra_points
       } else {
         result.changes[at] is not :resurveyed(_)
@@ -90,6 +97,7 @@ pub fn update(original: Deck, surveys: Map<Number, Survey>, max_points: Size) ->
         changes[i] is :resurveyed(made)
           and new_shapes[i] == made.shape
           and are_crests_of(made.shape, done.crests, made.crests)
+          and made.minds_rises()
           and not all_ties[i].has_extra_points
       } else {
         changes[i] is :unchanged
@@ -133,6 +141,7 @@ fn resurvey(old_shape: Ground, surveyed: Survey, tied: Ties, max_points: Size) -
   }
 
   claim if succeeds { are_crests_of(result.shape, surveyed.crests, result.crests) }
+  claim if succeeds { result.minds_rises() }
   claim if succeeds { not tied.has_extra_points }
 
   // Each point that may be an unmarked crest is still there after thinning.

@@ -1,5 +1,5 @@
 // Checks whole updates of generated rivers against the model.
-import ./model { Slice, Spot }
+import ./model { Slice, Spot, unit }
 import ./rivers { River }
 
 type Limit = Int where 2 <= it <= 20
@@ -118,7 +118,9 @@ fn check_update(river: River, limit: Limit) {
         expected[at],
         shots.crests
           + expected[at].inferred_crests(before[at], true)
-          + expected[at].inferred_crests(before[at], false),
+          + expected[at].inferred_crests(before[at], false)
+          + expected[at].mounds(true, 3 * unit).map(mound => mound.peak)
+          + expected[at].mounds(false, 3 * unit).map(mound => mound.peak),
         river.plans[at].named_stations(),
       )
     } else {
