@@ -47,6 +47,7 @@
 - If the ground climbs to a bank and goes on up inside it, a crest may be inferred on that rise.
 - If a survey leaves an unmarked levee standing out less than something behind it, both are compared.
   The levee's crest is then the highest ground from halfway down its old back slope to the bank.
+- A levee height, like a flood height, is refused if it has more than seven decimal places.
 - A rise's fall toward the river may end anywhere across the section, even past the far bank.
 - Thinning keeps a rise's peak even if another crest stands for it in the report.
 - A stretch may run either way, but is refused if it turns back, or overlaps or touches another.

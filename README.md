@@ -29,6 +29,8 @@ Crests at or below the flood: 2 of 6
 - `--floods FILE` is a CSV of `section,elevation`, and `--flood HEIGHT` is one height for every
   section that it doesn't list. Give either or both.
 - `--max-points N` thins each resurveyed section to N points. It's 100 by default.
+- `--levee-height H` is how tall a rise has to be to count as a levee. It's 3 by default, and has to
+  be above 0.
 
 | Exit code | Meaning |
 |-|-|
@@ -66,11 +68,11 @@ Mark your crests. On a side with no mark, the crest is inferred: it's the point 
 above the land behind it. A levee that the survey shows to have sunk is compared as well. A deck
 doesn't record marks, so they last for just one run.
 
-Besides those, each rise that stands 3 or more above the ground on both sides is listed as inferred,
-even on a side that has a mark. Its peak is a point at or outside a bank, from which the ground falls
-that far toward the river before it's as high again, and away from the river before it's higher. Peaks
-are found before thinning, and are never thinned. A rise gets no row of its own if one of the crests
-above is at its peak, or comes before either fall. A side's rows run from left to right.
+Besides those, each rise that stands the levee height or more above the ground on both sides is listed
+as inferred, even on a side that has a mark. Its peak is a point at or outside a bank, from which the
+ground falls that far toward the river before it's as high again, and away from the river before it's
+higher. Peaks are found before thinning, and are never thinned. A rise gets no row of its own if one
+of the crests above is at its peak, or comes before either fall. A side's rows run from left to right.
 
 ### What it can miss
 - **A lower rise.** An unmarked levee that falls by less than the levee height on either side, as where

@@ -1,7 +1,7 @@
 // Finds the levee crests of a section.
 import ./ground { Ground, Point }
 import ./number { Number }
-import ./rise { Rise, is_on_rise, is_peak, is_rise, keeps_peaks, levee_height, rises }
+import ./rise { LeveeHeight, Rise, is_on_rise, is_peak, is_rise, keeps_peaks, rises }
 
 pub type Side = left | right
 
@@ -19,7 +19,7 @@ pub spec fn are_crests_of(shape: Ground, marked: [Point], found: [Crest]) -> Boo
     and every each in found { shape.points.has(each.point) }
 }
 
-pub spec fn covers_rises(shape: Ground, found: [Crest]) -> Bool {
+pub spec fn covers_rises(shape: Ground, levee_height: LeveeHeight, found: [Crest]) -> Bool {
   every levee: Rise {
     if is_rise(shape, levee_height, levee) {
       any each in found { is_on_rise(shape, levee, each.point) }
@@ -30,9 +30,14 @@ pub spec fn covers_rises(shape: Ground, found: [Crest]) -> Bool {
 // Returns the marked crests, which are points of the ground, and inferred ones for each side that
 // has none. To those it adds the peak of each rise that none of them is on. They're listed a side
 // at a time, from left to right. `before` is the ground as it was before any survey.
-pub fn crests(before: Ground, shape: Ground, marked: [Point]) -> List<Crest> {
+pub fn crests(
+  before: Ground,
+  shape: Ground,
+  marked: [Point],
+  levee_height: LeveeHeight,
+) -> List<Crest> {
   claim are_crests_of(shape, marked, result)
-  claim covers_rises(shape, result)
+  claim covers_rises(shape, levee_height, result)
   claim every each in result {
     marked.has(each.point)
       or inferred(before, shape, each.side).has(each.point)
@@ -41,7 +46,7 @@ pub fn crests(before: Ground, shape: Ground, marked: [Point]) -> List<Crest> {
 
   chief = crests_on(before, shape, marked, :left) + crests_on(before, shape, marked, :right)
   prove are_crests_of(shape, marked, chief)
-  in_order(chief + unlisted_rises(shape, chief))
+  in_order(chief + unlisted_rises(shape, levee_height, chief))
 }
 
 fn in_order(found: [Crest]) -> List<Crest> {
@@ -51,8 +56,8 @@ fn in_order(found: [Crest]) -> List<Crest> {
   found.sorted_by(each => (each.side == :right, each.point.station))
 }
 
-fn unlisted_rises(shape: Ground, listed: [Crest]) -> List<Crest> {
-  claim covers_rises(shape, listed + result)
+fn unlisted_rises(shape: Ground, levee_height: LeveeHeight, listed: [Crest]) -> List<Crest> {
+  claim covers_rises(shape, levee_height, listed + result)
   claim every each in result {
     shape.points.has(each.point) and is_peak(shape, levee_height, each.point)
   }
@@ -86,7 +91,12 @@ fn crests_on(before: Ground, shape: Ground, marked: [Point], side: Side) -> List
 
 // Every point that is or may be a crest. Inferring can be wrong, and marks can miss an old levee,
 // so this has both kinds, every rise's peak, and the highest ground on each side as well.
-pub fn candidates(before: Ground, shape: Ground, marked: [Point]) -> List<Point> {
+pub fn candidates(
+  before: Ground,
+  shape: Ground,
+  marked: [Point],
+  levee_height: LeveeHeight,
+) -> List<Point> {
   claim every point in marked { result.has(point) }
   claim every point in inferred(before, shape, :left) { result.has(point) }
   claim every point in inferred(before, shape, :right) { result.has(point) }

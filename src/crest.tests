@@ -1,13 +1,13 @@
 import ./samples { points, terrain }
 
 fn crest_points(shape: Ground, marked: Str = "") -> List<Point> {
-  crests(shape, shape, points(marked)).map(crest => crest.point)
+  crests(shape, shape, points(marked), 3).map(crest => crest.point)
 }
 
 test "a bluff doesn't hide the levee in front of it" {
   valley = terrain("0:40 5:41 30:8 40:12 45:9 50:1 55:9 60:13 70:8 99:30", 45, 55)
   expect crest_points(valley) == points("40:12 60:13")
-  expect candidates(valley, valley, []).has(Point { station: 5, elevation: 41 })
+  expect candidates(valley, valley, [], 3).has(Point { station: 5, elevation: 41 })
 }
 
 test "where the ground only rises, its top is the crest" {
@@ -17,7 +17,7 @@ test "where the ground only rises, its top is the crest" {
 
 test "marks replace the inferred crest on their own side alone" {
   valley = terrain("0:8 10:11 20:8 40:12 45:9.5 47:10 50:1 55:9 60:13 70:8", 45, 55)
-  expect crests(valley, valley, points("47:10 10:11")) == [
+  expect crests(valley, valley, points("47:10 10:11"), 3) == [
     Crest { side: :left, point: Point { station: 10, elevation: 11 }, is_marked: true },
     Crest { side: :left, point: Point { station: 47, elevation: 10 }, is_marked: true },
     Crest { side: :right, point: Point { station: 60, elevation: 13 }, is_marked: false },
@@ -26,14 +26,14 @@ test "marks replace the inferred crest on their own side alone" {
 
 test "the top of a wall that stands at the lowest point is on its own side" {
   flume = terrain("0:9 0:1 20:1 20:8", 0, 20)
-  expect crests(flume, flume, points("20:8 0:9")).map(crest => crest.side) == [:left, :right]
+  expect crests(flume, flume, points("20:8 0:9"), 3).map(crest => crest.side) == [:left, :right]
 }
 
 test "what's left of a levee is a crest, unless it was moved and marked" {
   before = terrain("0:40 5:42 10:8 20:8 30:8 40:12 45:8 50:1 55:9", 45, 55)
   after = terrain("0:40 5:42 10:8 20:8 30:8 40:9 45:8 50:1 55:9", 45, 55)
-  expect crests(before, after, []).map(crest => crest.point) == points("5:42 40:9 55:9")
-  expect crests(before, after, points("20:8")).map(crest => crest.point) == points("20:8 55:9")
+  expect crests(before, after, [], 3).map(crest => crest.point) == points("5:42 40:9 55:9")
+  expect crests(before, after, points("20:8"), 3).map(crest => crest.point) == points("20:8 55:9")
 }
 
 test "an island isn't taken for a levee, and nor is the far side of the river" {
@@ -53,5 +53,5 @@ test "a rise has a row of its own unless another comes before one of its falls" 
 test "a side's crests run from left to right" {
   before = terrain("0:9 5:1 10:8 15:12 20:8 50:42 55:40", 0, 10)
   after = terrain("0:9 5:1 10:8 15:9 20:8 50:42 55:40", 0, 10)
-  expect crests(before, after, []).map(crest => crest.point) == points("0:9 15:9 50:42")
+  expect crests(before, after, [], 3).map(crest => crest.point) == points("0:9 15:9 50:42")
 }

@@ -3,7 +3,7 @@ import ./crest { Crest, Side }
 import ./deck { Deck }
 import ./number { Number }
 import ./refusal { refuse, refuse_line }
-import ./rise { Rise, is_on_rise, is_rise, levee_height }
+import ./rise { LeveeHeight, Rise, is_on_rise, is_rise }
 import ./sheet
 import ./update { Update }
 
@@ -56,6 +56,7 @@ pub spec fn is_accounted_for(
   original: Deck,
   updated: Update,
   heights: Heights,
+  levee_height: LeveeHeight,
   at: Size,
   findings: Findings,
 ) -> Bool {
@@ -103,12 +104,17 @@ pub spec fn is_true_comparison(
 }
 
 // Compares the crests of every section that has a flood height. A resurveyed one must have one.
-pub fn compare(original: Deck, updated: Update, heights: Heights) -> Findings {
+pub fn compare(
+  original: Deck,
+  updated: Update,
+  heights: Heights,
+  levee_height: LeveeHeight,
+) -> Findings {
   require updated.changes.size == original.entries.size, updated.ties.size == original.entries.size
 
   claim if succeeds {
     every at in 0..original.entries.size {
-      is_accounted_for(original, updated, heights, at, result)
+      is_accounted_for(original, updated, heights, levee_height, at, result)
     }
   }
 
@@ -136,7 +142,7 @@ pub fn compare(original: Deck, updated: Update, heights: Heights) -> Findings {
     shape = original.reach.shapes[at]
     crests = match change {
       :resurveyed(resurveyed) => resurveyed.crests
-      :expanded | :unchanged => crest.crests(shape, shape, [])
+      :expanded | :unchanged => crest.crests(shape, shape, [], levee_height)
     }
 
     findings.comparisons.append(crests.map(each => Comparison { id, crest: each, flood }))

@@ -8,12 +8,13 @@ import ./number { Number }
 import ./refusal { Refusal, refuse }
 import ./report
 import ./revision { Revision }
+import ./rise { LeveeHeight }
 import ./survey
 import ./update
 
 // The only file that's ever written is a deck that `update` returned, and `run` writes it.
 claim before io.save(_, contents, _) {
-  any update.update(_, _, _) returned updated { updated.contents == contents }
+  any update.update(_, _, _, _) returned updated { updated.contents == contents }
 }
 
 claim never uses files except [files.read, io.save]
@@ -24,16 +25,21 @@ type PointLimit = Int where 2 <= it <= 99_999_999
 
 // Splices new levee surveys into a HEC-2 deck, and compares each crest with a flood height.
 data Options {
-  deck: cli.File,                // the model to revise
-  survey: cli.File,              // CSV of section, station, elevation, and perhaps mark and stretch
-  out: cli.File,                 // where to write the revised deck
-  floods: cli.File?,             // CSV of section and elevation, with a flood height for each
-  flood: Number?,                // the flood height wherever --floods gives none
+  deck: cli.File,  // the model to revise
+  survey: cli.File,  // CSV of section, station, elevation, and perhaps mark and stretch
+  out: cli.File,  // where to write the revised deck
+  floods: cli.File?,  // CSV of section and elevation, with a flood height for each
+  flood: Number?,  // the flood height wherever --floods gives none
   max_points: PointLimit = 100,  // thin each resurveyed section to N points
+  levee_height: LeveeHeight = 3,  // count each rise of H or more as a levee
 } where flood is not none or floods is not none, "give a flood height, with --flood or --floods"
 
 Options is cli.Cli {
-  deck as "DECK", survey as "SURVEY", out as "-o --out FILE", flood as "--flood HEIGHT"
+  deck as "DECK",
+  survey as "SURVEY",
+  out as "-o --out FILE",
+  flood as "--flood HEIGHT",
+  levee_height as "--levee-height H"
 }
 
 const exit_crest_at_risk: u8 = 1
@@ -76,11 +82,13 @@ fn run(options: Options) -> Outcome {
   // The exit code is about the deck that was saved, and is 0 just when no crest is at risk.
   claim revision.revise.calls.size <= 1
   claim if succeeds {
-    any revision.revise(_, _, _, _) returned made {
+    any revision.revise(_, _, _, _, _) returned made {
       (result.exit_code == 0) == (made.findings.at_risk() == 0)
         and any io.save(_, contents, _) returned _ { contents == made.updated.contents }
     }
   }
+
+  claim before revision.revise(_, _, _, _, levee_height) { levee_height == options.levee_height }
 
   check_out_is_no_input(options)
   original = deck.read(io.read(options.deck.path())) catch Refusal(e) { refuse_in(options.deck, e) }
@@ -90,7 +98,8 @@ fn run(options: Options) -> Outcome {
 
   heights = read_heights(options, original)
 
-  Revision { updated, findings } = revision.revise(original, surveys, heights, options.max_points)
+  Revision { updated, findings } =
+    revision.revise(original, surveys, heights, options.max_points, options.levee_height)
   io.save(options.out.path(), updated.contents)
 
   Outcome {

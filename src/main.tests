@@ -286,3 +286,31 @@ test "a second levee on a side is compared, even beside a marked one" with scena
     }
   })
 }
+
+test "--levee-height sets how tall a rise has to be" with scenarios {
+  with_tool(() => {
+    write_second_levees()
+    result = run_command("deck survey --out new --flood 108 --levee-height 2.5")
+    expect result.exit_code == 1
+    expect result.stdout.ends_with("""
+      Section  Side   Found     Station  Crest   Flood  Freeboard  Result
+      1        left   marked    40       115     108    7          ok
+      1        left   inferred  130      112     108    4          ok
+      1        right  inferred  370      112.5   108    4.5        ok
+      1        right  inferred  450      108.5   108    0.5        ok
+      1        right  inferred  500      107.99  108    -0.01      OVERTOPPED
+
+      Crests at or below the flood: 1 of 5
+
+      """)
+  })
+}
+
+test "a levee height that isn't a number above 0 is refused" with scenarios {
+  with_tool(() => {
+    height = each("0", "-1", "tall", "nan", "inf")
+    result = run_command("deck survey --flood 100 -o new --levee-height {height}")
+    expect result.exit_code == 2 and result.stderr.contains("--levee-height")
+    expect read_file("new") is none
+  })
+}

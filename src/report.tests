@@ -4,22 +4,25 @@ import ./deck
 import ./flood
 import ./model { Slice, Spot, decimal, hundredth, unit, units }
 import ./revision
-import ./rivers { Plan, River }
+import ./rivers { Feet, Plan, River }
 import ./survey
 import ./update
 
-test "the table has each section's crests, and never passes a wet one" (seed: u64) {
-  for river in rivers.draw(seed) { check_report(river, seed) }
+test "the table has each section's crests, and never passes a wet one" (
+  seed: u64,
+  levee_height: Feet,
+) {
+  for river in rivers.draw(seed) { check_report(river, seed, levee_height) }
 }
 
-fn check_report(river: River, seed: u64) {
+fn check_report(river: River, seed: u64, levee_height: Feet) {
   surveys = survey.read(river.survey_text() else return)
   before = model.read(river.deck_text())
   if not before.all(slice => slice.has_sound_banks()) { return }
   original = deck.read(river.deck_text())
 
   // update.tests checks which rivers are refused.
-  _ = update.update(original, surveys, 1_000_000) catch _ { return }
+  _ = update.update(original, surveys, 1_000_000, number.Exact7(levee_height)) catch _ { return }
 
   var rng = random.new(seed), floods = "section,elevation", expected = List<List<Text>>()
   var without_height = 0
@@ -30,7 +33,7 @@ fn check_report(river: River, seed: u64) {
     }
 
     // The water comes within a hundredth of one of the crests.
-    crests = expected_crests(plan, before[id])
+    crests = expected_crests(plan, before[id], levee_height)
     near = crests[rng.below(crests.size)].spot.elevation
     water = near + hundredth / 10 * rng.between(-10, 10)
     floods.add("\n{id},{decimal(water)}")
@@ -38,7 +41,8 @@ fn check_report(river: River, seed: u64) {
   }
 
   heights = flood.Heights { by_section: flood.read_heights(floods, original), everywhere: none }
-  findings = revision.revise(original, surveys, heights, 1_000_000).findings
+  findings =
+    revision.revise(original, surveys, heights, 1_000_000, number.Exact7(levee_height)).findings
   (printed, some(summary)) = list_crests(findings).cut_text("\n\n") else panic("it has a summary")
   rows = printed.lines()[1..]
     .map(line => line.replace("NO FREEBOARD", "LEVEL").words().map(word => "{word}"))
@@ -53,7 +57,7 @@ fn check_report(river: River, seed: u64) {
 
 data ModelCrest { side: Text, is_marked: Bool, spot: Spot }
 
-fn expected_crests(plan: Plan, before: Slice) -> List<ModelCrest> {
+fn expected_crests(plan: Plan, before: Slice, levee_height: Feet) -> List<ModelCrest> {
   slice = if plan.shots() is some(shots) {
     model.spliced(before, shots, plan.named_stations())
   } else {
@@ -73,7 +77,7 @@ fn expected_crests(plan: Plan, before: Slice) -> List<ModelCrest> {
 
   listed = found.map(crest => crest.spot)
   for (side, is_left) in [("left", true), ("right", false)] {
-    for mound in slice.mounds(is_left, 3 * unit) {
+    for mound in slice.mounds(is_left, levee_height * unit) {
       if mound.slopes.any(spot => listed.has(spot)) { continue }
       found.push(ModelCrest { side, is_marked: false, spot: mound.peak })
     }

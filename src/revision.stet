@@ -3,7 +3,7 @@ import ./deck { Deck }
 import ./flood { Findings, Heights }
 import ./crest { Side }
 import ./number { Number }
-import ./rise { Rise, is_on_rise, is_rise, keeps_peaks, levee_height }
+import ./rise { LeveeHeight, Rise, is_on_rise, is_rise, keeps_peaks }
 import ./survey { Survey }
 import ./update { Update }
 
@@ -14,6 +14,7 @@ pub fn revise(
   surveys: Map<Number, Survey>,
   heights: Heights,
   max_points: Size,
+  levee_height: LeveeHeight,
 ) -> Revision {
   // Each section that has a flood height is compared with it on both sides, or is named as left
   // out.
@@ -100,6 +101,6 @@ pub fn revise(
       }
   }
 
-  updated = update.update(original, surveys, max_points)
-  Revision { findings: flood.compare(original, updated, heights), updated }
+  updated = update.update(original, surveys, max_points, levee_height)
+  Revision { findings: flood.compare(original, updated, heights, levee_height), updated }
 }

@@ -39,7 +39,7 @@ fn Valley.resurveyed(self, shots: Str, flood: Int, max_points: Size = 100) -> Re
   rows = points(shots).map(shot => "1,{@placed(shot).station},{shot.elevation}")
   surveys = survey.read("section,station,elevation\n{rows.join("\n")}")
   heights = Heights { by_section: Map(), everywhere: number.read("{flood}") }
-  revise(deck.read(@deck_text()), surveys, heights, max_points)
+  revise(deck.read(@deck_text()), surveys, heights, max_points, 3)
 }
 
 test "however far a levee has sunk, a flood that reaches it is reported" (seed: u64) {

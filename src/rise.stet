@@ -3,9 +3,7 @@ import ./crest { Side }
 import ./ground { Ground, Point }
 import ./number { Exact7 }
 
-pub type LeveeHeight = Exact7 where it > 0
-
-pub const levee_height: LeveeHeight = 3
+pub type LeveeHeight = Exact7 where it > 0, "has to be above 0"
 
 // These are positions among a section's points. Each foot is the first point, going that way from
 // the peak, that's lower by the levee height or more.

@@ -21,6 +21,9 @@ pub data Plan { outline: Outline, tables: Tables, stretches: List<List<Row>>, wa
 // Each section's number is its position.
 pub data River { plans: List<Plan>, newline: Text }
 
+// A levee height. The rivers' ground may vary by 2 feet, or by 255.
+pub type Feet = Int where 1 <= it <= 100
+
 fn one_of<T: Copy>(edit rng: Rng, items: [T]) -> T { items[rng.below(items.size)] }
 
 // Generated seeds often repeat, so each gives several rivers, and a short run meets the rare kinds.

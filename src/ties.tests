@@ -7,7 +7,7 @@ const valley = "GR 9 0 8 20 8 30 1 50 9 100"
 // Resurveys the left of section 2, and returns its points, thinned as far as `max_points`.
 fn resurveyed(text: Str, max_points: Size = 100) -> List<ground.Point> {
   surveys = survey.read("section,station,elevation\n2,0,10\n2,10,9\n2,40,6")
-  updated = update.update(deck.read(cards(text)), surveys, max_points)
+  updated = update.update(deck.read(cards(text)), surveys, max_points, 3)
   deck.read(updated.contents).reach.shapes[1].points
 }
 
@@ -31,7 +31,7 @@ test "a station that a roughness or bridge card names outlasts splicing and thin
 fn extended(roughness: Str, station: Int) -> Number {
   original = deck.read(cards("{roughness}\nX1 1 5 0 100\n{valley}\nX1 2"))
   surveys = survey.read("section,station,elevation\n2,{station},10")
-  deck.read(update.update(original, surveys, 100).contents).reach.shapes[1].last_station()
+  deck.read(update.update(original, surveys, 100, 3).contents).reach.shapes[1].last_station()
 }
 
 test "new ground that no roughness covers is refused" {
@@ -96,6 +96,6 @@ test "a later section's cards are no obstacle if its own factor or ground stays"
 test "a surveyed station that a roughness table names outlasts thinning too" {
   original = deck.read(cards("NH 2 .03 120 .06 140\nX1 1 5 0 100\n{valley}"))
   surveys = survey.read("section,station,elevation\n1,120,8\n1,130,5\n1,140,7")
-  expect deck.read(update.update(original, surveys, 5).contents).reach.shapes[0].points
+  expect deck.read(update.update(original, surveys, 5, 3).contents).reach.shapes[0].points
     == points("0:9 50:1 100:9 120:8 140:7")
 }

@@ -5,7 +5,7 @@ import ./ground { Ground }
 import ./number { Number }
 import ./refusal { Refusal, refuse }
 import ./rewrite
-import ./rise { keeps_peaks, levee_height }
+import ./rise { LeveeHeight, keeps_peaks }
 import ./rules { keeps_rules }
 import ./splice
 import ./survey { Survey }
@@ -16,8 +16,9 @@ import ./ties { Ties }
 pub data Resurveyed { shape: Ground, unthinned: Ground, crests: List<Crest> }
 
 // Each rise has a crest, and its peak wasn't thinned.
-pub spec fn Resurveyed.minds_rises(self) -> Bool {
-  covers_rises(@unthinned, @crests) and keeps_peaks(@unthinned, levee_height, @shape.points)
+pub spec fn Resurveyed.minds_rises(self, levee_height: LeveeHeight) -> Bool {
+  covers_rises(@unthinned, levee_height, @crests)
+    and keeps_peaks(@unthinned, levee_height, @shape.points)
 }
 
 pub type Change = resurveyed(Resurveyed) | expanded | unchanged
@@ -30,7 +31,12 @@ pub spec fn Change.full_ground(self, old_shape: Ground) -> Ground {
   if self is :resurveyed(made) { made.unthinned } else { old_shape }
 }
 
-pub fn update(original: Deck, surveys: Map<Number, Survey>, max_points: Size) -> Update {
+pub fn update(
+  original: Deck,
+  surveys: Map<Number, Survey>,
+  max_points: Size,
+  levee_height: LeveeHeight,
+) -> Update {
   // Read back from the new cards, a section that no survey names has exactly the shape that it had.
   claim if succeeds {
     deck.read(result.contents) returns written
@@ -70,7 +76,7 @@ pub fn update(original: Deck, surveys: Map<Number, Survey>, max_points: Size) ->
         result.changes[at] is :resurveyed(made)
           and made.shape == written.reach.shapes[at]
           and are_crests_of(made.shape, surveyed.crests, made.crests)
-          and made.minds_rises()
+          and made.minds_rises(levee_height)
           and not result.ties[at].has_extra_points
       } else {
         result.changes[at] is not :resurveyed(_)
@@ -97,7 +103,7 @@ pub fn update(original: Deck, surveys: Map<Number, Survey>, max_points: Size) ->
         changes[i] is :resurveyed(made)
           and new_shapes[i] == made.shape
           and are_crests_of(made.shape, done.crests, made.crests)
-          and made.minds_rises()
+          and made.minds_rises(levee_height)
           and not all_ties[i].has_extra_points
       } else {
         changes[i] is :unchanged
@@ -105,7 +111,13 @@ pub fn update(original: Deck, surveys: Map<Number, Survey>, max_points: Size) ->
     }
 
     at = original.find(id)
-    resurveyed = resurvey(original.reach.shapes[at], surveyed, all_ties[at], max_points) catch e {
+    resurveyed = resurvey(
+      original.reach.shapes[at],
+      surveyed,
+      all_ties[at],
+      max_points,
+      levee_height,
+    ) catch e {
       refuse("section {number.show(id)}: {e.reason}")
     }
 
@@ -135,13 +147,19 @@ pub fn update(original: Deck, surveys: Map<Number, Survey>, max_points: Size) ->
   Update { contents: rewritten.contents, changes, ties: all_ties }
 }
 
-fn resurvey(old_shape: Ground, surveyed: Survey, tied: Ties, max_points: Size) -> Resurveyed {
+fn resurvey(
+  old_shape: Ground,
+  surveyed: Survey,
+  tied: Ties,
+  max_points: Size,
+  levee_height: LeveeHeight,
+) -> Resurveyed {
   claim if succeeds {
     keeps_rules(old_shape, surveyed, tied, max_points, result.shape)
   }
 
   claim if succeeds { are_crests_of(result.shape, surveyed.crests, result.crests) }
-  claim if succeeds { result.minds_rises() }
+  claim if succeeds { result.minds_rises(levee_height) }
   claim if succeeds { not tied.has_extra_points }
 
   // Each point that may be an unmarked crest is still there after thinning.
@@ -149,7 +167,7 @@ fn resurvey(old_shape: Ground, surveyed: Survey, tied: Ties, max_points: Size) -
     tied.pinned_stations(old_shape) returns pinned
       and splice.splice(old_shape, surveyed, pinned) returns spliced
       and result.unthinned == spliced
-      and every point in crest.candidates(old_shape, spliced, surveyed.crests) {
+      and every point in crest.candidates(old_shape, spliced, surveyed.crests, levee_height) {
         if spliced.points.has(point) { result.shape.points.has(point) }
       }
   }
@@ -158,7 +176,7 @@ fn resurvey(old_shape: Ground, surveyed: Survey, tied: Ties, max_points: Size) -
   pinned = tied.pinned_stations(old_shape)
   spliced = splice.splice(old_shape, surveyed, pinned)
   named = tied.pinned_stations(spliced)
-  required = crest.candidates(old_shape, spliced, surveyed.crests)
+  required = crest.candidates(old_shape, spliced, surveyed.crests, levee_height)
     + spliced.points.filter(point => named.has(point.station))
   shape = thin.thin(spliced, required, max_points) catch e {
     refuse("{e.needed} of its points have to be kept, but --max-points is {max_points}")
@@ -172,6 +190,6 @@ fn resurvey(old_shape: Ground, surveyed: Survey, tied: Ties, max_points: Size) -
   Resurveyed {
     shape,
     unthinned: spliced,
-    crests: crest.crests(old_shape, spliced, surveyed.crests),
+    crests: crest.crests(old_shape, spliced, surveyed.crests, levee_height),
   }
 }

@@ -1,6 +1,6 @@
 // Checks whole updates of generated rivers against the model.
 import ./model { Slice, Spot, unit }
-import ./rivers { River }
+import ./rivers { Feet, River }
 
 type Limit = Int where 2 <= it <= 20
 
@@ -78,11 +78,11 @@ fn check_thinned(whole: Slice, kept: [Spot], limit: Int, thinned: Slice) {
   expect lowest_in_channel(thinned) == lowest_in_channel(whole)
 }
 
-test "an update agrees with the model" (seed: u64, limit: Limit) {
-  for river in rivers.draw(seed) { check_update(river, limit) }
+test "an update agrees with the model" (seed: u64, limit: Limit, levee_height: Feet) {
+  for river in rivers.draw(seed) { check_update(river, limit, levee_height) }
 }
 
-fn check_update(river: River, limit: Limit) {
+fn check_update(river: River, limit: Limit, levee_height: Feet) {
   surveys = survey.read(river.survey_text() else return)
   text = river.deck_text()
   before = model.read(text)
@@ -101,7 +101,7 @@ fn check_update(river: River, limit: Limit) {
   })
 
   reasons = List.filled_by(before.size, at => objections(river, at, before, expected[at]))
-  whole = update(original, surveys, 1_000_000) catch e {
+  whole = update(original, surveys, 1_000_000, number.Exact7(levee_height)) catch e {
     at = e.reason.words().get(1)?.trim_suffix(":").to_int()
       else panic("a refusal names its section")
     expect reasons[at].any(reason => e.reason.contains(reason))
@@ -119,8 +119,8 @@ fn check_update(river: River, limit: Limit) {
         shots.crests
           + expected[at].inferred_crests(before[at], true)
           + expected[at].inferred_crests(before[at], false)
-          + expected[at].mounds(true, 3 * unit).map(mound => mound.peak)
-          + expected[at].mounds(false, 3 * unit).map(mound => mound.peak),
+          + expected[at].mounds(true, levee_height * unit).map(mound => mound.peak)
+          + expected[at].mounds(false, levee_height * unit).map(mound => mound.peak),
         river.plans[at].named_stations(),
       )
     } else {
@@ -128,7 +128,7 @@ fn check_update(river: River, limit: Limit) {
     }
   })
 
-  updated = update(original, surveys, limit) catch e {
+  updated = update(original, surveys, limit, number.Exact7(levee_height)) catch e {
     // Besides those, it keeps two ends, the lowest point and each side's highest.
     expect e.reason.ends_with("have to be kept, but --max-points is {limit}")
     expect kept.any(spots => spots.size + 5 > limit)
