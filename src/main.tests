@@ -314,3 +314,16 @@ test "a levee height that isn't a number above 0 is refused" with scenarios {
     expect read_file("new") is none
   })
 }
+
+test "a survey in the wrong stationing is refused" with scenarios {
+  with_tool(() => {
+    write_file(
+      "survey",
+      "section,station,elevation,mark\n1,1100,105.5,\n1,1130,114,crest\n1,1160,106,",
+    )
+    expect run_command("deck survey --out new --flood 111") == refused(
+      "section 1: the stretch from station 1100 to 1160 lies beyond the old ground, which runs from 0 to 420"
+    )
+    expect read_file("new") is none
+  })
+}
