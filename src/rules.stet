@@ -110,6 +110,13 @@ pub spec fn suits_other_cards(before: Ground, surveyed: Survey, tied: Ties, afte
       or tied.has_roughness_to(after.last_station()))
 }
 
+// Each stretch has at least one station in common with the old ground.
+pub spec fn meets_old_ground(before: Ground, surveyed: Survey) -> Bool {
+  every stretch in surveyed.stretches {
+    start_of(stretch) <= before.last_station() and before.first_station() <= end_of(stretch)
+  }
+}
+
 // All of the above.
 pub spec fn keeps_rules(
   before: Ground,
@@ -124,4 +131,5 @@ pub spec fn keeps_rules(
     and adds_nothing(before, surveyed, tied, after)
     and stays_under_crests(surveyed, after.points)
     and suits_other_cards(before, surveyed, tied, after)
+    and meets_old_ground(before, surveyed)
 }

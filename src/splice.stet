@@ -26,6 +26,7 @@ pub fn splice(old_ground: Ground, surveyed: Survey, pinned: [Number] = []) -> Gr
   }
 
   claim if succeeds { rules.stays_under_crests(surveyed, result.points) }
+  claim if succeeds { rules.meets_old_ground(old_ground, surveyed) }
   claim if succeeds { has_its_banks(old_ground, surveyed, result) }
   claim if succeeds {
     every point in old_ground.points {
