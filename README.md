@@ -61,7 +61,8 @@ to a hundredth, so that a crest is never lifted above the flood.
 
 Each stretch replaces the old ground from its first station to its last, and no further. So survey a
 levee from toe to toe, or its old crest may stay in the deck. If you surveyed both levees and not the
-river between them, give them different names.
+river between them, give them different names. A stretch that lies wholly beyond either end of the
+old ground is refused. To widen a section, start at its end station or inside it.
 
 ### The crests
 Mark your crests. On a side with no mark, the crest is inferred: it's the point that stands highest
@@ -92,6 +93,7 @@ reader takes them.
   old one that no stretch covers. It has no other points, but those of an old wall that a stretch
   stops at, and those added where a bank or another card needs one. The order of a wall's points,
   which others stay, and the elevation of an added point are only tested.
+- None of its stretches lies wholly beyond the old ground.
 - It keeps a point at each old or surveyed station that its roughness or bridge cards name, and isn't
   carried on past its roughness table. Reading those cards, and finding the ones that apply, are only
   tested.

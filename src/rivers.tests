@@ -151,7 +151,14 @@ fn draw_stretches(edit rng: Rng, base: Int, heights: Int) -> List<List<Row>> {
     rows[rng.between(middle, rows.size - 1)].marks.add(" right_bank")
   }
 
-  List.filled_by(ends.size, index => copy rows[(ends.get(index - 1) else 0)..ends[index]])
+  stretches =
+    List.filled_by(ends.size, index => copy rows[(ends.get(index - 1) else 0)..ends[index]])
+
+  // One stretch beyond the old ground refuses the whole river, so most surveys have none.
+  if rng.chance(0.1) { return stretches }
+  stretches.filter(stretch => {
+    stretch[0].spot.station <= 150 * unit and stretch[stretch.size - 1].spot.station >= 10 * unit
+  })
 }
 
 pub fn River.deck_text(self) -> Text {

@@ -34,7 +34,11 @@ pub fn splice(old_ground: Ground, surveyed: Survey, pinned: [Number] = []) -> Gr
     }
   }
 
-  for stretch in surveyed.stretches { check_channel_is_not_skipped(old_ground, stretch) }
+  for stretch in surveyed.stretches {
+    check_meets_old_ground(old_ground, stretch)
+    check_channel_is_not_skipped(old_ground, stretch)
+  }
+
   spliced = Ground {
     points: replace_stretches(old_ground, surveyed),
     left_bank: surveyed.left_bank else old_ground.left_bank,
@@ -207,6 +211,19 @@ fn point_between(points: [Point], station: Number) -> Point? {
   right = try points.first_where(point => point.station > station)
   exact = ground.elevation_between(left, right, station)
   Point { station, elevation: number.round_down_to_hundredths(exact) }
+}
+
+// A survey in the wrong stationing would otherwise be joined on, and leave the real levee as it
+// was.
+fn check_meets_old_ground(old_ground: Ground, stretch: Points) {
+  (start, end) = (stretch[0].station, stretch[stretch.size - 1].station)
+  (first, last) = (old_ground.first_station(), old_ground.last_station())
+  if end < first or start > last {
+    refuse(
+      "the stretch from station {number.show(start)} to {number.show(end)} lies beyond the old "
+        + "ground, which runs from {number.show(first)} to {number.show(last)}"
+    )
+  }
 }
 
 // If the two levees were listed as one stretch, the line that joins them would fill in the river.

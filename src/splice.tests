@@ -168,3 +168,10 @@ test "a floodwall's landward foot isn't taken for its top, however deep the othe
   expect splice(quay, survey_of([each("0:18 10:18.2", "10:18.2")])).points
     == points("0:18 10:18.2 10:20 10:1 20:1 30:20")
 }
+
+test "a stretch may touch or cross an end of the old ground, but not lie beyond it" {
+  stretch = each("-9:7 0:8", "-9:7 5:8", "0:7", "100:7", "100:8 109:7", "95:8 109:7")
+  _ = splice(valley(), survey_of([stretch]))
+  expect splice(valley(), survey_of([stretch, each("-20:7 -10:8", "110:7")])) fails Refusal { .. }
+  expect splice(valley(), survey_of([each("-9:7 -0.01:8", "100.01:8 109:7")])) fails Refusal { .. }
+}

@@ -27,10 +27,11 @@ test "a station that a roughness or bridge card names outlasts splicing and thin
   expect resurveyed(text, 4) == points("0:10 20:8 50:1 100:9")
 }
 
-// Surveys one point of section 2, whose ground ends at 100, and returns its new last station.
+// Surveys section 2, whose ground runs from 0 to 100, from its nearer end to `station`. Returns its
+// new last station.
 fn extended(roughness: Str, station: Int) -> Number {
   original = deck.read(cards("{roughness}\nX1 1 5 0 100\n{valley}\nX1 2"))
-  surveys = survey.read("section,station,elevation\n2,{station},10")
+  surveys = survey.read("section,station,elevation\n2,{station.clamp(0, 100)},9\n2,{station},10")
   deck.read(update.update(original, surveys, 100, 3).contents).reach.shapes[1].last_station()
 }
 
@@ -95,7 +96,7 @@ test "a later section's cards are no obstacle if its own factor or ground stays"
 
 test "a surveyed station that a roughness table names outlasts thinning too" {
   original = deck.read(cards("NH 2 .03 120 .06 140\nX1 1 5 0 100\n{valley}"))
-  surveys = survey.read("section,station,elevation\n1,120,8\n1,130,5\n1,140,7")
+  surveys = survey.read("section,station,elevation\n1,100,9\n1,120,8\n1,130,5\n1,140,7")
   expect deck.read(update.update(original, surveys, 5, 3).contents).reach.shapes[0].points
     == points("0:9 50:1 100:9 120:8 140:7")
 }

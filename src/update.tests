@@ -24,6 +24,13 @@ fn objections(river: River, at: Size, before: [Slice], expected: Slice) -> List<
     found.push("the survey jumps over the channel")
   }
 
+  for stretch in shots.stretches {
+    if stretch.all(spot => spot.station < before[at].spots[0].station)
+        or stretch.all(spot => spot.station > before[at].end()) {
+      found.push("lies beyond")
+    }
+  }
+
   if plan.tables.roughness.last() is some(end) and expected.end() > max(end, before[at].end()) {
     found.push("don't reach")
   }
