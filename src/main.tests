@@ -327,3 +327,13 @@ test "a survey in the wrong stationing is refused" with scenarios {
     expect read_file("new") is none
   })
 }
+
+test "a marked crest isn't left in the lee of the old one" with scenarios {
+  with_tool(() => {
+    write_file("survey", "section,station,elevation,mark\n1,131,110,crest")
+    expect run_command("deck survey --out new --flood 111") == refused(
+      "section 1: the ground climbs from a marked crest to the old point at station 130. Survey the levee from toe to toe"
+    )
+    expect read_file("new") is none
+  })
+}
