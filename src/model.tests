@@ -106,10 +106,7 @@ fn at_station(spots: [Spot], station: Int) -> List<Spot> {
 // The section as it should be before any thinning, worked out one station at a time.
 // `named` has the stations that its other cards name.
 pub fn spliced(before: Slice, shots: Shots, named: [Int]) -> Slice {
-  var stations = (before.spots + shots.stretches.join([])).map(spot => spot.station).sorted()
-  stations.dedup()
-  line = stations.flat_map(station => spots_at(before, shots, station))
-
+  line = joined(before, shots)
   (left_bank, right_bank) =
     (shots.left_bank else before.left_bank, shots.right_bank else before.right_bank)
   var spots = copy line
@@ -118,6 +115,30 @@ pub fn spliced(before: Slice, shots: Shots, named: [Int]) -> Slice {
   }
 
   Slice { spots: spots.sorted_by(spot => spot.station), left_bank, right_bank }
+}
+
+// The old and the surveyed spots, with none added between them.
+fn joined(before: Slice, shots: Shots) -> List<Spot> {
+  var stations = (before.spots + shots.stretches.join([])).map(spot => spot.station).sorted()
+  stations.dedup()
+  stations.flat_map(station => spots_at(before, shots, station))
+}
+
+// The old spots that the ground climbs straight to, from a marked crest at an end of its stretch.
+pub fn spots_over_crests(before: Slice, shots: Shots) -> List<Spot> {
+  line = joined(before, shots)
+  ends = shots.stretches.flat_map(stretch => [stretch[0], stretch[stretch.size - 1]])
+  var found = List<Spot>()
+  for at, spot in line {
+    if not (ends.has(spot) and shots.crests.has(spot)) { continue }
+    for step in [-1, 1] {
+      next = line.get(at + step) else continue
+      is_old = not shots.stretches.any(stretch => stretch.has(next))
+      if is_old and next.elevation > spot.elevation { found.push(next) }
+    }
+  }
+
+  found
 }
 
 fn spots_at(before: Slice, shots: Shots, station: Int) -> List<Spot> {

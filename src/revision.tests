@@ -2,6 +2,7 @@
 // rules for finding one.
 import random { Rng }
 import ./ground { Point }
+import ./refusal { Refusal }
 import ./samples { cards, points }
 
 // The land is at 100. The levee that's tested has its old crest at station 200, between toes at 110
@@ -34,10 +35,20 @@ fn Valley.deck_text(self) -> Text {
   cards("X1 1 {pairs.size} {banks}\n{lines.join("\n")}")
 }
 
-// The shots are one stretch, with no marks.
-fn Valley.resurveyed(self, shots: Str, flood: Int, max_points: Size = 100) -> Revision {
-  rows = points(shots).map(shot => "1,{@placed(shot).station},{shot.elevation}")
-  surveys = survey.read("section,station,elevation\n{rows.join("\n")}")
+// The shots are one stretch, and those that are also in `marked` are marked as crests.
+fn Valley.resurveyed(
+  self,
+  shots: Str,
+  flood: Int,
+  max_points: Size = 100,
+  marked: Str = "",
+) -> Revision {
+  rows = points(shots).map(shot => {
+    mark = if points(marked).has(shot) { "crest" } else { "" }
+    "1,{@placed(shot).station},{shot.elevation},{mark}"
+  })
+
+  surveys = survey.read("section,station,elevation,mark\n{rows.join("\n")}")
   heights = Heights { by_section: Map(), everywhere: number.read("{flood}") }
   revise(deck.read(@deck_text()), surveys, heights, max_points, 3)
 }
@@ -79,4 +90,24 @@ test "a levee's top is reported and outlasts thinning, wherever its bank is" (se
 
   // Only two ends, two banks, the lowest point, the bluff and the crest may have to stay.
   expect accepted >= 8
+}
+
+test "a sunken crest that's marked is accepted just when the old one goes" (seed: u64) {
+  var rng = random.new(seed)
+  valley = draw_valley(edit rng)
+  station = if rng.chance(0.2) { 200 } else { rng.between(150, 250) }
+  crest = "{station}:{rng.between(101, 103)}"
+  (from_land, to_river) = (each(false, true), each(false, true))
+  shots = "{if from_land { "110:100" } else { "" }} {crest} {if to_river { "290:100" } else { "" }}"
+
+  if (station > 200 and not from_land) or (station < 200 and not to_river) {
+    old_crest = number.show(valley.placed(points("200:0")[0]).station)
+    expect valley.resurveyed(shots, 100, marked: crest) fails Refusal { reason, .. }
+      and reason.contains("station {old_crest}.")
+  } else {
+    made = valley.resurveyed(shots, 100, marked: crest)
+    levee = deck.read(made.updated.contents).reach.shapes[0].points
+      .filter(point => 110 <= valley.placed(point).station <= 290)
+    expect levee.all(point => point.elevation <= points(crest)[0].elevation)
+  }
 }

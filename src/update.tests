@@ -1,5 +1,5 @@
 // Checks whole updates of generated rivers against the model.
-import ./model { Slice, Spot, unit }
+import ./model { Slice, Spot, decimal, unit }
 import ./rivers { Feet, River }
 
 type Limit = Int where 2 <= it <= 20
@@ -29,6 +29,10 @@ fn objections(river: River, at: Size, before: [Slice], expected: Slice) -> List<
         or stretch.all(spot => spot.station > before[at].end()) {
       found.push("lies beyond")
     }
+  }
+
+  for spot in model.spots_over_crests(before[at], shots) {
+    found.push("the old point at station {decimal(spot.station)}. ")
   }
 
   if plan.tables.roughness.last() is some(end) and expected.end() > max(end, before[at].end()) {
