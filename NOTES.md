@@ -1,9 +1,6 @@
 # Notes
 
 ## Open questions
-- **Should a lone crest shot lower the old crest beside it?** A shot of 110 at station 131 leaves an old
-  crest of 112 at station 130 in the deck, and unless the shot is marked, it's the 112 that's compared.
-  The other choice is to refuse a survey that doesn't cross its levee from toe to toe.
 - **Should the stretch column be required?** Two levees given as one stretch fill in the river between
   them. That's refused by the rule below, but a ditch 20 feet wide and 3 deep between 25-foot levees
   gets through, and shows only in the report's Channel low.
@@ -49,6 +46,8 @@
 - A rise's fall toward the river may end anywhere across the section, even past the far bank.
 - Thinning keeps a rise's peak even if another crest stands for it in the report.
 - A stretch may run either way, but is refused if it turns back, or overlaps or touches another.
+- The climb from a marked crest is judged by the next old point alone, however far away it is. A point
+  that's added on the way, as at a bank, makes no difference.
 - One step of a survey is refused if it passes over the old lowest point, across more than half of
   the channel's width and above half of its depth. That's usually two levees given as one stretch.
   If the stretch has no shot between the banks within a tenth of that depth of the old bed, a step

@@ -62,7 +62,8 @@ to a hundredth, so that a crest is never lifted above the flood.
 Each stretch replaces the old ground from its first station to its last, and no further. So survey a
 levee from toe to toe, or its old crest may stay in the deck. If you surveyed both levees and not the
 river between them, give them different names. A stretch that lies wholly beyond either end of the
-old ground is refused. To widen a section, start at its end station or inside it.
+old ground is refused. To widen a section, start at its end station or inside it. A marked crest at
+either end of its stretch is refused if the ground then climbs straight to an old point.
 
 ### The crests
 Mark your crests. On a side with no mark, the crest is inferred: it's the point that stands highest
@@ -79,6 +80,8 @@ of the crests above is at its peak, or comes before either fall. A side's rows r
 - **A lower rise.** An unmarked levee that falls by less than the levee height on either side, as where
   the section ends on top of it, can be hidden by a ridge or another crest. It's then not compared,
   and can be thinned away. So can a second levee whose top is inside the banks.
+- **An unmarked lone shot beside an old crest.** It leaves the old crest in the deck, and it's the old
+  one that's compared. A marked shot leaves it too, if a lower or level old point lies between them.
 
 ## How far it's checked
 **Proved,** of every run that writes a deck. "The saved deck" is the new cards as the program's own
@@ -121,7 +124,7 @@ nothing is written. What's proved of the saved deck rests on that check.
   printed table of crests. The rivers have several stretches to a section, marked banks, walls, copies
   with banks of their own, fractional width factors, and roughness and bridge cards.
 - Against known answers, on generated valleys: that a levee is still compared when it has sunk or moved
-  past its bank, that two levees in one stretch are refused, and that rounding a station never leaves
+  past its bank, that a sunken crest that's marked is refused unless the old one goes, that two levees in one stretch are refused, and that rounding a station never leaves
   an old point under a stretch.
 - By examples: damaged input, X4 cards, repeated bridges, which other points thinning keeps, the
   table of changes, that a link to an input is recognized, and that a crash never leaves half a deck.

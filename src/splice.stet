@@ -47,6 +47,9 @@ pub fn splice(old_ground: Ground, surveyed: Survey, pinned: [Number] = []) -> Gr
 
   if spliced.flaw() is some(flaw) { refuse(flaw) }
 
+  // This comes before any point is added, since one on the slope would hide the old point above it.
+  check_no_climb_from_crests(spliced.points, surveyed)
+
   needed = pinned + [spliced.left_bank, spliced.right_bank]
   Ground { ..spliced, points: with_points_at(spliced.points, needed) }
 }
@@ -223,6 +226,22 @@ fn check_meets_old_ground(old_ground: Ground, stretch: Points) {
       "the stretch from station {number.show(start)} to {number.show(end)} lies beyond the old "
         + "ground, which runs from {number.show(first)} to {number.show(last)}"
     )
+  }
+}
+
+// Old ground that's higher than the marked crest beside it is likely to be the old crest, which
+// would hold back water in the model. Only the ends of a stretch have an old point beside them.
+fn check_no_climb_from_crests(points: [Point], surveyed: Survey) {
+  for at in 1..points.size {
+    (left, right) = (points[at - 1], points[at])
+    if left.elevation == right.elevation { continue }
+    (low, high) = if left.elevation < right.elevation { (left, right) } else { (right, left) }
+    if surveyed.crests.has(low) and not surveyed.stretches.any(stretch => stretch.has(high)) {
+      refuse(
+        "the ground climbs from a marked crest to the old point at station "
+          + "{number.show(high.station)}. Survey the levee from toe to toe"
+      )
+    }
   }
 }
 

@@ -6,12 +6,14 @@ fn valley() -> Ground {
   terrain("0:8 10:12 20:9 30:9 50:1 70:9 80:9 90:12 100:8", 30, 70)
 }
 
-// Each stretch is written as `points` takes it. The point at `left_bank` is marked as that bank.
-fn survey_of(stretches: [Text], left_bank: Number? = none) -> Survey {
+// Each stretch is written as `points` takes it. The point at `left_bank` is marked as that bank,
+// and the one at `crest` as a crest.
+fn survey_of(stretches: [Text], left_bank: Number? = none, crest: Number? = none) -> Survey {
   var text = "section,station,elevation,mark,stretch\n"
   for name, stretch in stretches {
     for point in points(stretch) {
-      mark = if point.station == left_bank { "left_bank" } else { "" }
+      var mark = if point.station == left_bank { "left_bank" } else { "" }
+      if point.station == crest { mark.add(" crest") }
       text.add("1,{point.station},{point.elevation},{mark},{name}\n")
     }
   }
@@ -174,4 +176,15 @@ test "a stretch may touch or cross an end of the old ground, but not lie beyond 
   _ = splice(valley(), survey_of([stretch]))
   expect splice(valley(), survey_of([stretch, each("-20:7 -10:8", "110:7")])) fails Refusal { .. }
   expect splice(valley(), survey_of([each("-9:7 -0.01:8", "100.01:8 109:7")])) fails Refusal { .. }
+}
+
+test "a point that's added at a bank doesn't hide a climb to the old crest" {
+  levee = terrain("0:8 10:12 20:9 50:1 70:9", 12, 70)
+  expect splice(levee, survey_of(["15:10"], crest: 15)) fails Refusal { reason }
+    and reason.contains("old point at station 10.")
+}
+
+test "a marked crest may be level with an old point, or below a surveyed one" {
+  _ = splice(valley(), survey_of(["11:12"], crest: 11))
+  _ = splice(valley(), survey_of(each(["10:12 11:10"], ["10:12", "11:10"]), crest: 11))
 }
