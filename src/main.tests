@@ -337,3 +337,38 @@ test "a marked crest isn't left in the lee of the old one" with scenarios {
     expect read_file("new") is none
   })
 }
+
+// Section 2 is a copy whose width factor puts a point at 10344.379. `rest` comes after it.
+fn write_narrowed(rest: Str = "") {
+  write_file("deck", cards("""
+    X1 1 10 10200 10300 500 500 500
+    GR 106 10000 105.5 10100 112 10130 106 10160 105 10200
+    GR 95 10250 105 10300 106 10340 112.5 10370.3 105.5 10420
+    X1 2 0 _ _ 500 500 500 .93
+    {rest}
+    """))
+  write_file(
+    "survey",
+    "section,station,elevation,mark\n2,10090,105.5,\n2,10123,114,crest\n2,10160,106,",
+  )
+}
+
+test "a narrowed section can be resurveyed, and is reported as it's written" with scenarios {
+  with_tool(() => {
+    write_narrowed()
+    result = run_command("deck survey --out new --flood 111")
+    expect result.exit_code == 0 and result.stdout.contains("right  inferred  10344.38  112.5")
+    expect (read_file("new") else "").contains("112.510344.38")
+  })
+}
+
+test "a shot at an old station that's too long for a card replaces that point" with scenarios {
+  with_tool(() => {
+    write_narrowed()
+    write_file("survey", "section,station,elevation\n2,10344.379,110")
+    expect run_command("deck survey --out new --flood 111").exit_code == 1
+    expect (read_file("new") else "").ends_with(
+      cards("GR 95 10232.5 105 10279 106 10316.2 110 10344.38 105.5 10390.6\n\n")
+    )
+  })
+}
