@@ -95,6 +95,21 @@ pub fn Slice.fits_cards(self) -> Bool {
   stations.all(station => decimal(station).size <= 8)
 }
 
+// The nearest station that has no more digits than eight columns hold. The rivers' are all above 1.
+fn rounded(station: Int) -> Int {
+  step = 10.pow("{station / unit}".size)
+  share(station, 1, step) * step
+}
+
+// The old ground, as a resurveyed section takes it.
+pub fn Slice.rounded(self) -> Slice {
+  Slice {
+    spots: @spots.map(spot => Spot { ..spot, station: rounded(spot.station) }),
+    left_bank: rounded(@left_bank),
+    right_bank: rounded(@right_bank),
+  }
+}
+
 pub fn Slice.channel(self) -> List<Spot> {
   @spots.filter(spot => @left_bank <= spot.station <= @right_bank)
 }

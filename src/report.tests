@@ -33,7 +33,8 @@ fn check_report(river: River, seed: u64, levee_height: Feet) {
     }
 
     // The water comes within a hundredth of one of the crests.
-    crests = expected_crests(plan, before[id], levee_height)
+    old_ground = if plan.is_resurveyed() { before[id].rounded() } else { before[id] }
+    crests = expected_crests(plan, old_ground, levee_height)
     near = crests[rng.below(crests.size)].spot.elevation
     water = near + hundredth / 10 * rng.between(-10, 10)
     floods.add("\n{id},{decimal(water)}")

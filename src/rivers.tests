@@ -56,7 +56,7 @@ fn draw_river(edit rng: Rng) -> River {
 fn draw_outline(edit rng: Rng, earlier: [Plan], base: Int, heights: Int) -> Outline {
   offset = if rng.chance(0.5) { decimal(hundredth * rng.between(-128, 127)) } else { "_" }
   factor = if rng.chance(0.4) {
-    one_of(edit rng, ["0", "1", "2", "1.5", "1.125", ".93"])
+    one_of(edit rng, ["0", "1", "2", "1.5", "1.125", ".93", ".933333"])
   } else {
     "_"
   }

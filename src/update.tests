@@ -18,24 +18,24 @@ fn objections(river: River, at: Size, before: [Slice], expected: Slice) -> List<
   }
 
   shots = plan.shots() else return found
-  if not expected.fits_cards() { found.push("can't be written exactly") }
+  old_ground = before[at].rounded()
   if expected.left_bank > expected.right_bank { found.push("the left bank is to the right") }
-  if shots.stretches.any(stretch => model.jumps_channel(before[at], stretch)) {
+  if shots.stretches.any(stretch => model.jumps_channel(old_ground, stretch)) {
     found.push("the survey jumps over the channel")
   }
 
   for stretch in shots.stretches {
-    if stretch.all(spot => spot.station < before[at].spots[0].station)
-        or stretch.all(spot => spot.station > before[at].end()) {
+    if stretch.all(spot => spot.station < old_ground.spots[0].station)
+        or stretch.all(spot => spot.station > old_ground.end()) {
       found.push("lies beyond")
     }
   }
 
-  for spot in model.spots_over_crests(before[at], shots) {
+  for spot in model.spots_over_crests(old_ground, shots) {
     found.push("the old point at station {decimal(spot.station)}. ")
   }
 
-  if plan.tables.roughness.last() is some(end) and expected.end() > max(end, before[at].end()) {
+  if plan.tables.roughness.last() is some(end) and expected.end() > max(end, old_ground.end()) {
     found.push("don't reach")
   }
 
@@ -105,7 +105,7 @@ fn check_update(river: River, limit: Limit, levee_height: Feet) {
   original = deck.read(text)
   expected = List.filled_by(before.size, at => {
     if river.plans[at].shots() is some(shots) {
-      model.spliced(before[at], shots, river.plans[at].named_stations())
+      model.spliced(before[at].rounded(), shots, river.plans[at].named_stations())
     } else {
       before[at]
     }
@@ -128,8 +128,8 @@ fn check_update(river: River, limit: Limit, levee_height: Feet) {
       landmarks(
         expected[at],
         shots.crests
-          + expected[at].inferred_crests(before[at], true)
-          + expected[at].inferred_crests(before[at], false)
+          + expected[at].inferred_crests(before[at].rounded(), true)
+          + expected[at].inferred_crests(before[at].rounded(), false)
           + expected[at].mounds(true, levee_height * unit).map(mound => mound.peak)
           + expected[at].mounds(false, levee_height * unit).map(mound => mound.peak),
         river.plans[at].named_stations(),
