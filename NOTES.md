@@ -9,8 +9,6 @@
 - **Which format is the deck in?** The spec names none. Its description fits HEC-2's X1 and GR cards,
   so that is what's read. No real deck or manual was at hand to check against. Only NH, NK and BT cards
   are known to name stations, so look at any others that do, such as KH or CI, after a run.
-- **May old ground be rounded to fit its card?** It never is, so a width factor that puts a point at
-  10251.408 refuses a survey of that section.
 - **Should a roughness table be extended for me?** A survey that outruns its NH or NK table is refused,
   since the roughness of the new ground is an engineer's choice.
 - **Do offsets add up?** A copy is taken to repeat the previous section as it stands after that
@@ -35,7 +33,9 @@
 - A width factor stretches a section about its first point, worked to seven decimal places.
 - A resurveyed section's factor and offset are folded into its points. An expanded one keeps its own.
 - Only the first copy after a resurveyed section is expanded, and it's never thinned.
-- Old ground is never rounded. If an elevation is too wide for field 1, such as 5280.25, the section
+- A resurveyed section's old stations and banks are rounded before the survey goes in, so a shot at
+  10344.379 replaces an old point there. A bank that's rounded is listed as having moved.
+- An old elevation is never rounded. If one is too wide for field 1, such as 5280.25, the section
   is written from a datum that goes in its offset field. A number that still doesn't fit is refused.
 - A crest is compared as it's written in the deck, rounded down, so one that was surveyed less than
   0.01 above the flood may be reported as at or below it.

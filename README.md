@@ -56,8 +56,9 @@ It's a CSV file with a row for each point, in the deck's own units and stationin
 | `mark` (optional) | `crest`, `left_bank` or `right_bank`, or several with spaces between. |
 | `stretch` (optional) | A name for one unbroken line of ground, such as the west levee. |
 
-Stations are rounded only if they need more than a card's eight columns. Elevations are rounded down
-to a hundredth, so that a crest is never lifted above the flood.
+Stations are rounded only if they need more than a card's eight columns. That goes for a resurveyed
+section's old stations and banks too, which a width factor can lengthen. Surveyed elevations are
+rounded down to a hundredth, so that a crest is never lifted above the flood.
 
 Each stretch replaces the old ground from its first station to its last, and no further. So survey a
 levee from toe to toe, or its old crest may stay in the deck. If you surveyed both levees and not the
@@ -88,6 +89,9 @@ of the crests above is at its peak, or comes before either fall. A side's rows r
 reader takes them.
 - A section that wasn't resurveyed has exactly its old shape in the saved deck, through any chain of
   copies. An offset raises each point by just that much. What a width factor does is only tested.
+- Rounding a resurveyed section's old ground changes no elevation and no station that fits its field,
+  and moves no other by more than a half. That it's the nearest that fits is only tested. Below, "old"
+  means after that rounding.
 - A resurveyed section has, in the saved deck, every marked crest, and a point at each bank. A bank is
   where you marked it, or else where it was. Its channel is as deep as any surveyed point between the
   banks, and any old one there that no stretch covers. At a marked crest's station, no old point is

@@ -1,4 +1,5 @@
 // The shape of one slice across the river.
+import ./layout { station_width }
 import ./number { Number }
 
 // A station is a distance across the slice, from its left.
@@ -66,6 +67,35 @@ pub fn Ground.adjusted(self, factor: Number, offset: Number) -> Ground? {
 fn stretched(station: Number, origin: Number, factor: Number) -> Number? {
   distance = try (station - origin).mul(factor, :half_even)
   number.in_range(try distance.checked_add(origin))
+}
+
+// Rounds each station and bank that's too long for its field, as a surveyed station is rounded.
+pub fn Ground.rounded(self) -> Ground {
+  claim result.points.size == @points.size and every at, point in @points {
+    result.points[at].elevation == point.elevation
+      and is_rounding_of(point.station, result.points[at].station)
+  }
+
+  claim is_rounding_of(@left_bank, result.left_bank)
+  claim is_rounding_of(@right_bank, result.right_bank)
+
+  Ground {
+    points: @points.map(point => Point { ..point, station: rounded_station(point.station) }),
+    left_bank: rounded_station(@left_bank),
+    right_bank: rounded_station(@right_bank),
+  }
+}
+
+// A station that fits its field stays as it is, and no other moves by more than a half.
+pub spec fn is_rounding_of(exact: Number, rounded: Number) -> Bool {
+  -0.5 <= rounded - exact <= 0.5 and (rounded == exact or number.fit(exact, station_width) is none)
+}
+
+// One that no rounding would fit is left as it is, and is refused when the cards are written.
+fn rounded_station(station: Number) -> Number {
+  claim is_rounding_of(station, result)
+
+  number.round_to_fit(station, station_width) else station
 }
 
 pub fn Ground.is_in_channel(self, point: Point) -> Bool {

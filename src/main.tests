@@ -368,7 +368,18 @@ test "a shot at an old station that's too long for a card replaces that point" w
     write_file("survey", "section,station,elevation\n2,10344.379,110")
     expect run_command("deck survey --out new --flood 111").exit_code == 1
     expect (read_file("new") else "").ends_with(
-      cards("GR 95 10232.5 105 10279 106 10316.2 110 10344.38 105.5 10390.6\n\n")
+      cards("GR 95 10232.5 105 10279 106 10316.2 110 10344.38 105.5 10390.6")
     )
+  })
+}
+
+test "a bank and an end are rounded too, and a survey may touch that end" with scenarios {
+  with_tool(() => {
+    write_file("deck", cards("X1 1 3 10000 10370.3 _ _ _ .93\nGR 9 10000 1 10100 9 10370.3"))
+    write_file("survey", "section,station,elevation\n1,10344.379,9\n1,10400,8")
+    expect run_command("deck survey --out new --flood 5").stdout
+      .contains("10000, 10344.379 -> 10000, 10344.38")
+    expect read_file("new")
+      == cards("X1 1 4 10000 10344.38 _ _ _ 0\nGR 9 10000 1 10093 9 10344.38 8 10400")
   })
 }

@@ -6,12 +6,18 @@ pub type Number = Exact7 where -100_000_000 < it < 100_000_000
 
 pub fn read(text: Str) -> Number? { in_range(try Exact7.read(text)) }
 
-// Reads a station, to as many places as a field has room for. Rounding it any further could take it
-// off an old point that it was meant to replace.
+// Reads a station, to as many places as a field has room for.
 pub fn read_to_fit(text: Str, width: Size) -> Number? {
-  measured = try Exact7.from_float(try text.to_float(), :half_even)
+  round_to_fit(try Exact7.from_float(try text.to_float(), :half_even), width)
+}
+
+// Rounds no further than the field needs, since that could take a surveyed station off an old point
+// that it was meant to replace. Returns none if even a whole number is too long.
+pub fn round_to_fit(value: Exact7, width: Size) -> Number? {
+  claim if result is some(rounded) { -0.5 <= rounded - value <= 0.5 }
+
   for places in reverse 0..=7 {
-    rounded = try in_range(try measured.round(places, :half_even))
+    rounded = try in_range(try value.round(places, :half_even))
     if fit(rounded, width) is not none { return rounded }
   }
 

@@ -46,12 +46,13 @@ pub fn update(
       }
   }
 
-  // One that a survey names keeps the rules for a resurveyed section.
+  // One that a survey names keeps the rules for a resurveyed section, once its old stations are
+  // rounded.
   claim if succeeds {
     deck.read(result.contents) returns written and every at, entry in original.entries {
       if surveys.get(entry.id) is some(surveyed) {
         keeps_rules(
-          original.reach.shapes[at],
+          original.reach.shapes[at].rounded(),
           surveyed,
           result.ties[at],
           max_points,
@@ -94,7 +95,7 @@ pub fn update(
     invariant every i, entry in original.entries {
       if surveys.get(entry.id) is some(done) and not _rest.has(entry.id) {
         new_shapes[i] is some(shape)
-          and keeps_rules(original.reach.shapes[i], done, all_ties[i], max_points, shape)
+          and keeps_rules(original.reach.shapes[i].rounded(), done, all_ties[i], max_points, shape)
       }
     }
 
@@ -111,13 +112,10 @@ pub fn update(
     }
 
     at = original.find(id)
-    resurveyed = resurvey(
-      original.reach.shapes[at],
-      surveyed,
-      all_ties[at],
-      max_points,
-      levee_height,
-    ) catch e {
+
+    // Rounding comes first, so that a shot at an old station still replaces the point there.
+    old_shape = original.reach.shapes[at].rounded()
+    resurveyed = resurvey(old_shape, surveyed, all_ties[at], max_points, levee_height) catch e {
       refuse("section {number.show(id)}: {e.reason}")
     }
 
