@@ -383,3 +383,34 @@ test "a bank and an end are rounded too, and a survey may touch that end" with s
       == cards("X1 1 4 10000 10344.38 _ _ _ 0\nGR 9 10000 1 10093 9 10344.38 8 10400")
   })
 }
+
+test "a copy of a narrowed section is expanded with that factor, and isn't rounded" with scenarios {
+  with_tool(() => {
+    write_narrowed("X1 3 0 _ _ 500 500 500 _ 0.4")
+    expect run_command("deck survey --out new --flood 111") == CommandResult {
+      exit_code: 0,
+      stdout: """
+        Section  Change      Points  Thinned  Banks         Channel low
+        2        resurveyed  10      0        10186, 10279  95
+        3        expanded    10      0        10186, 10279  95.4
+
+        Section  Side   Found     Station    Crest  Flood  Freeboard  Result
+        1        left   inferred  10130      112    111    1          ok
+        1        right  inferred  10370.3    112.5  111    1.5        ok
+        2        left   marked    10123      114    111    3          ok
+        2        right  inferred  10344.38   112.5  111    1.5        ok
+        3        left   inferred  10120.9    112.4  111    1.4        ok
+        3        right  inferred  10344.379  112.9  111    1.9        ok
+
+        Crests at or below the flood: 0 of 6
+
+        """,
+    }
+
+    expect (read_file("new") else "").ends_with(cards("""
+      X1 3 10 10200 10300 500 500 500 0.93 0.4
+      GR 106 10000 105.5 10100 112 10130 106 10160 105 10200
+      GR 95 10250 105 10300 106 10340 112.5 10370.3 105.5 10420
+      """))
+  })
+}
