@@ -89,10 +89,14 @@ pub fn Slice.has_sound_banks(self) -> Bool {
   @spots[0].station <= @left_bank <= @right_bank <= @end()
 }
 
-// Whether every station can be written in eight columns, without rounding.
-pub fn Slice.fits_cards(self) -> Bool {
+// Whether cards with this width factor could state every station exactly.
+pub fn Slice.fits_cards(self, factor: Int) -> Bool {
+  origin = @spots[0].station
   stations = @spots.map(spot => spot.station) + [@left_bank, @right_bank]
-  stations.all(station => decimal(station).size <= 8)
+  stations.all(station => {
+    written = rounded(origin + share(station - origin, unit, factor))
+    origin + share(written - origin, factor, unit) == station
+  })
 }
 
 // The nearest station that has no more digits than eight columns hold. The rivers' are all above 1.

@@ -1,3 +1,4 @@
+import random
 import ./samples { cards, terrain }
 
 fn rewritten(text: Str, resurveyed: [Ground?]) -> Text {
@@ -56,4 +57,44 @@ test "a copy whose stations would have to be rounded is refused" {
   expect rewritten(before, [new_ground(), none]) fails Refusal {
     reason: "section 2 can't be written exactly: 138.88125 doesn't fit a field of 8 columns",
   }
+}
+
+// Resurveys every section but the last, and expects that one to be written with its old shape.
+fn check_last_is_kept(text: Str) {
+  before = deck.read(cards(text)).reach.shapes
+  resurveyed =
+    List.filled_by(before.size, at => if at < before.size - 1 { some(new_ground()) } else { none })
+  expect deck.read(rewritten(cards(text), resurveyed)).reach.shapes.last() == before.last()
+}
+
+fn decimal(digits: Int, places: Int) -> Text {
+  number.show(number.Exact7.units(digits * 10.pow(7 - places))).trim_prefix("0")
+}
+
+test "a copy of a stretched section can always be expanded" (seed: u64) {
+  var rng = random.new(seed)
+  (first, places) = (each(-500, 1, 10000), rng.between(1, 7))
+  stations = List.filled_by(3, _ => 100 * first + rng.between(1, 49999)).sorted()
+  [a, b, c] = stations.map(station => decimal(station, 2)) else panic("there are three")
+  factor = decimal(rng.between(1, 9_999_999) % 10.pow(places) + 1, places)
+  check_last_is_kept("X1 1 4 {a} {b} _ _ _ {factor}\nGR 9 {first} 8 {a} 1 {b} 9 {c}\nX1 2\nX1 3")
+}
+
+// The deck is made from an answer: whole stations times `part`, and a factor of `p` times `q`.
+test "a copy is expanded if some factor is exact, even one that the deck doesn't have" (seed: u64) {
+  var rng = random.new(seed)
+  (p, q, part) = (rng.between(11, 999), rng.between(11, 9999), rng.between(11, 99))
+  (a, b) = (rng.between(1, 400), rng.between(401, 999))
+  factors = [decimal(p * part, 5), decimal(q, 3)]
+  (first, second) = each((factors[0], factors[1]), (factors[1], factors[0]))
+  check_last_is_kept("""
+    X1 1 3 10000 {10000 + b} _ _ _ {first}
+    GR 9 10000 1 {10000 + a} 9 {10000 + b}
+    X1 2 0 _ _ _ _ _ {second}
+    X1 3
+    """)
+}
+
+test "a copy with a bank of its own is expanded, though its factor doesn't divide that" {
+  check_last_is_kept("X1 1 2 10000 10370.3 _ _ _ .93\nGR 9 10000 9 10370.3\nX1 2 0 10190")
 }

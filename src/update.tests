@@ -12,11 +12,6 @@ fn objections(river: River, at: Size, before: [Slice], expected: Slice) -> List<
     found.push("depend on a width factor")
   }
 
-  if river.is_expanded(at) {
-    copied = before[at - 1].with_banks(plan.outline.left_bank, plan.outline.right_bank)
-    if not copied.fits_cards() { found.push("can't be written exactly") }
-  }
-
   shots = plan.shots() else return found
   old_ground = before[at].rounded()
   if expected.left_bank > expected.right_bank { found.push("the left bank is to the right") }
@@ -40,6 +35,12 @@ fn objections(river: River, at: Size, before: [Slice], expected: Slice) -> List<
   }
 
   found
+}
+
+// Tries each factor of up to three places below 10, and the rivers' longest.
+fn has_plain_factor(slice: Slice) -> Bool {
+  factors = List.filled_by(9999, at => (at + 1) * unit / 1000) + [model.units(".933333")]
+  factors.any(factor => slice.fits_cards(factor))
 }
 
 // The deck without what may change: the GR cards of each section that has to be rewritten, and its
@@ -115,7 +116,12 @@ fn check_update(river: River, limit: Limit, levee_height: Feet) {
   whole = update(original, surveys, 1_000_000, number.Exact7(levee_height)) catch e {
     at = e.reason.words().get(1)?.trim_suffix(":").to_int()
       else panic("a refusal names its section")
-    expect reasons[at].any(reason => e.reason.contains(reason))
+    if river.is_expanded(at) and e.reason.contains("can't be written exactly") {
+      expect not has_plain_factor(before[at])
+    } else {
+      expect reasons[at].any(reason => e.reason.contains(reason))
+    }
+
     return
   }
 
