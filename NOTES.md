@@ -31,7 +31,9 @@
 - A wrong count, stations out of order, or a bank off the ground refuses the deck, in any section.
 - A bank of 0 on a copy means that it inherits that bank.
 - A width factor stretches a section about its first point, worked to seven decimal places.
-- A resurveyed section's factor and offset are folded into its points. An expanded one keeps its own.
+- A resurveyed section's factor and offset are folded into its points. An expanded one keeps its own,
+  unless its stations then wouldn't fit. It gets the exact factor that's nearest to the one it inherited.
+  A factor that would only match by a chance rounding in the seventh place isn't looked for.
 - Only the first copy after a resurveyed section is expanded, and it's never thinned.
 - A resurveyed section's old stations and banks are rounded before the survey goes in, so a shot at
   10344.379 replaces an old point there. A bank that's rounded is listed as having moved.

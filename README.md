@@ -46,6 +46,10 @@ card starts a section, with its number (field 1), its count of points (2), its b
 and station each. A count of 0 copies the previous section. All other cards, and the sections that
 needn't change, are written back as they were.
 
+A section that wasn't resurveyed is never rounded. If an expanded copy's stations are too long for
+their fields, it's written with another width factor that gives exactly its shape. If there's none,
+or its roughness or bridge cards depend on the old one, the run is refused.
+
 ### The survey
 It's a CSV file with a row for each point, in the deck's own units and stationing.
 
@@ -130,6 +134,7 @@ nothing is written. What's proved of the saved deck rests on that check.
 - Against known answers, on generated valleys: that a levee is still compared when it has sunk or moved
   past its bank, that a sunken crest that's marked is refused unless the old one goes, that two levees in one stretch are refused, and that rounding a station never leaves
   an old point under a stretch.
+- On generated decks that are known to have an exact width factor: that an expanded copy gets one.
 - By examples: damaged input, X4 cards, repeated bridges, which other points thinning keeps, the
   table of changes, that a link to an input is recognized, and that a crash never leaves half a deck.
 

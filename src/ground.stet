@@ -69,6 +69,30 @@ fn stretched(station: Number, origin: Number, factor: Number) -> Number? {
   number.in_range(try distance.checked_add(origin))
 }
 
+// The ground that `factor` would stretch to exactly this, or none if its stations don't fit a card.
+pub fn Ground.unstretched(self, factor: Number) -> Ground? {
+  // No factor moves the first station, so that has to fit as it is.
+  origin = @first_station()
+  if number.fit(origin, station_width) is none { return none }
+
+  var points = copy @points
+  for edit point in points {
+    point.station = try unstretched(point.station, origin, factor)
+  }
+
+  Ground {
+    points,
+    left_bank: try unstretched(@left_bank, origin, factor),
+    right_bank: try unstretched(@right_bank, origin, factor),
+  }
+}
+
+fn unstretched(station: Number, origin: Number, factor: Number) -> Number? {
+  distance = try (station - origin).mul_div_decimal(number.Exact7(1), factor, :half_even)
+  stated = try number.round_to_fit(try distance.checked_add(origin), station_width)
+  if stretched(stated, origin, factor) == station { stated } else { none }
+}
+
 // Rounds each station and bank that's too long for its field, as a surveyed station is rounded.
 pub fn Ground.rounded(self) -> Ground {
   claim result.points.size == @points.size and every at, point in @points {

@@ -5,6 +5,7 @@ import ./ground { Ground, Point }
 import ./layout { Header, pair_fields }
 import ./number { Number }
 import ./reach { Section }
+import ./refit
 import ./refusal { Refusal, refuse }
 import ./ties
 
@@ -46,10 +47,14 @@ fn write_changes(original: Deck, sections: [Section], resurveyed: [Ground?]) -> 
   var cards = List<Card>(), expanded = List<Size>(), copied_to = 0
   for at, entry in original.entries {
     if sections[at] == original.reach.sections[at] { continue }
-    if resurveyed[at] is none { expanded.push(at) }
+    var section = sections[at]
+    if resurveyed[at] is none {
+      expanded.push(at)
+      section = refit.refitted(section, original.reach.sections[..=at])
+    }
 
     cards.extend(original.cards[copied_to..entry.header])
-    restated = restate(original.cards[entry.header..entry.end], sections[at], newline) catch e {
+    restated = restate(original.cards[entry.header..entry.end], section, newline) catch e {
       refuse("section {number.show(entry.id)} can't be written exactly: {e.reason}")
     }
 
@@ -76,8 +81,8 @@ fn restate(old_cards: [Card], section: Section, newline: Str) -> List<Card> {
   }
 
   update_field(edit header, :offset, offset)
-  if section.factor == 1 and header.number(Header.factor.field) != 1 {
-    update_field(edit header, :factor, 0)
+  if header.number(Header.factor.field) != section.factor {
+    update_field(edit header, :factor, if section.factor == 1 { 0 } else { section.factor })
   }
 
   at = ground_position(old_cards)

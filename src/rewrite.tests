@@ -52,10 +52,16 @@ test "elevations too wide for the first field are written from a datum, and not 
     """)
 }
 
-test "a copy whose stations would have to be rounded is refused" {
+test "a copy whose stations are too long is written with the factor that it inherited" {
   before = cards("X1 1 2 0 0 _ _ _ 1.125\nGR 9 0 9 123.45\nX1 2")
+  expect rewritten(before, [new_ground(), none])
+    .ends_with(cards("X1 2 2 _ _ _ _ _ 1.125\nGR 9 0 9 123.45"))
+}
+
+test "a copy that no factor can state exactly is refused" {
+  before = cards("X1 1 3 0 0 _ _ _ .999983\nGR 9 0 1 123.4567 9 987.6543\nX1 2 0 _ _ _ _ _ .999979")
   expect rewritten(before, [new_ground(), none]) fails Refusal {
-    reason: "section 2 can't be written exactly: 138.88125 doesn't fit a field of 8 columns",
+    reason: "section 2 can't be written exactly: 123.4546012 doesn't fit a field of 8 columns",
   }
 }
 
@@ -97,4 +103,19 @@ test "a copy is expanded if some factor is exact, even one that the deck doesn't
 
 test "a copy with a bank of its own is expanded, though its factor doesn't divide that" {
   check_last_is_kept("X1 1 2 10000 10370.3 _ _ _ .93\nGR 9 10000 9 10370.3\nX1 2 0 10190")
+}
+
+test "a copy is expanded if a factor is exact for its stations as they were worked out" {
+  check_last_is_kept("""
+    X1 1 3 100 480 _ _ _ .9333333
+    GR 9 0 9 100 9 480
+    X1 2 0 _ _ _ _ _ .9333333
+    X1 3 0 _ _ _ _ _ .9333333
+    X1 4
+    """)
+}
+
+test "a copy whose first station is too long is refused, since no factor moves that" {
+  before = cards("X1 1 1 -1e-7 -1e-7\nGR 9 -1e-7\nX1 2")
+  expect rewritten(before, [new_ground(), none]) fails Refusal { .. }
 }

@@ -100,3 +100,9 @@ test "a surveyed station that a roughness table names outlasts thinning too" {
   expect deck.read(update.update(original, surveys, 5, 3).contents).reach.shapes[0].points
     == points("0:9 50:1 100:9 120:8 140:7")
 }
+
+test "a copy isn't given another width factor from under its cards, or a later copy's" {
+  copies = each("NH 1 .03 100\nX1 3", "X1 3\nBT 1 20 12 11", "X1 2.5\nNH 1 .03 100\nX1 3")
+  expect reason_for("X1 1 5 0 100\n{valley}\nX1 2 0 _ _ _ _ _ .9333333\n{copies}")
+    .starts_with("section 3 copies a resurveyed one, and its NH, NK or BT cards depend")
+}
