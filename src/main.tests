@@ -414,3 +414,37 @@ test "a copy of a narrowed section is expanded with that factor, and isn't round
       """))
   })
 }
+
+test "a comparison that X4 points prevent makes the exit code 4, in place of 0" with scenarios {
+  with_tool(() => {
+    ground = """
+      GR 106 0 105.5 100 112 130 106 160 105 200
+      GR 95 250 105 300 106 340 112.5 370 105.5 420
+      """
+    write_file("deck", cards("X1 1 10 200 300\n{ground}\nX1 2 10 200 300\nX4 1 109 135\n{ground}"))
+    write_file(
+      "survey",
+      "section,station,elevation,mark\n1,100,105.5,\n1,130,114,crest\n1,160,106,",
+    )
+    expect run_command("deck survey --out new --flood 111") == CommandResult {
+      exit_code: 4,
+      stdout: """
+        Section  Change      Points  Thinned  Banks     Channel low
+        1        resurveyed  10      0        200, 300  95
+
+        Section  Side   Found     Station  Crest  Flood  Freeboard  Result
+        1        left   marked    130      114    111    3          ok
+        1        right  inferred  370      112.5  111    1.5        ok
+
+        Crests at or below the flood: 0 of 2
+        Sections not compared, because X4 cards add points to them: 2
+
+        """,
+    }
+
+    expect read_file("new") is not none
+    expect run_command("deck survey --out new --flood 113").exit_code == 1
+    write_file("floods", "section,elevation\n1,111")
+    expect run_command("deck survey --out new --floods floods").exit_code == 0
+  })
+}
