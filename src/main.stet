@@ -2,6 +2,7 @@
 import cli
 import io
 import system
+import ./crest { Side }
 import ./deck
 import ./flood
 import ./number { Number }
@@ -85,6 +86,21 @@ fn run(options: Options) -> Outcome {
     any revision.revise(_, _, _, _, _) returned made {
       (result.exit_code == 0) == (made.findings.at_risk() == 0)
         and any io.save(_, contents, _) returned _ { contents == made.updated.contents }
+    }
+  }
+
+  // An all clear means that every section with a flood height was compared on both sides.
+  claim if succeeds and result.exit_code == 0 {
+    any revision.revise(original, _, heights, _, _) returned made {
+      every entry in original.entries {
+        if heights.of(entry.id) is not none {
+          every side: Side {
+            any each in made.findings.comparisons {
+              each.id == entry.id and each.crest.side == side
+            }
+          }
+        }
+      }
     }
   }
 
