@@ -4,8 +4,6 @@
 - **Should the stretch column be required?** Two levees given as one stretch fill in the river between
   them. That's refused by the rule below, but a ditch 20 feet wide and 3 deep between 25-foot levees
   gets through, and shows only in the report's Channel low.
-- **Should the exit code be 0 when some sections weren't compared?** It is, for those with X4 points or
-  no flood height. Only the report's last lines say so.
 - **Which format is the deck in?** The spec names none. Its description fits HEC-2's X1 and GR cards,
   so that is what's read. No real deck or manual was at hand to check against. Only NH, NK and BT cards
   are known to name stations, so look at any others that do, such as KH or CI, after a run.

@@ -34,10 +34,11 @@ Crests at or below the flood: 2 of 6
 
 | Exit code | Meaning |
 |-|-|
-| 0 | The deck was written, and every crest that was compared is above the flood. |
+| 0 | The deck was written, each section with a flood height was compared, and every crest is above it. |
 | 1 | The deck was written, and a crest is at or below the flood. |
 | 2 | Something was refused or failed, and the message says what. |
 | 3 | The deck was written, but the report couldn't be printed. |
+| 4 | As 0, but a section with a flood height wasn't compared, because it has X4 points. |
 
 ### The deck
 Columns 1 and 2 name a card, field 1 has the next six, and fields 2 to 10 have eight each. An `X1`
@@ -116,7 +117,8 @@ reader takes them.
   crest that's no higher and comes before either fall. Its peak is in the saved deck. Which of those
   gets the row, and the order of the rows, are only tested.
 - A crest is judged to be above the flood just when it's higher, and the exit code is 0 only if every
-  one that's compared is. Rounding an elevation to hundredths never raises it.
+  one that's compared is, and no section with a flood height was left out. Rounding an elevation to
+  hundredths never raises it.
 - The only file that's written is `--out`, and only after it's been found to be none of the inputs.
 
 The proofs start from the rows and cards once their numbers have been read, and stop before the

@@ -46,6 +46,7 @@ Options is cli.Cli {
 const exit_crest_at_risk: u8 = 1
 const exit_refused: u8 = 2
 const exit_report_lost: u8 = 3
+const exit_not_compared: u8 = 4
 
 data Outcome { report: Text, exit_code: u8 }
 
@@ -70,6 +71,11 @@ fn read_heights(options: Options, original: deck.Deck) -> flood.Heights {
   flood.Heights { by_section, everywhere: options.flood }
 }
 
+fn exit_code_for(findings: flood.Findings) -> u8 {
+  if findings.at_risk() > 0 { return exit_crest_at_risk }
+  if findings.with_extra_points.is_empty() { 0 } else { exit_not_compared }
+}
+
 // The deck is saved last, so that any refusal leaves nothing written.
 fn run(options: Options) -> Outcome {
   // The deck goes to --out, and only once that's been found to be none of the inputs.
@@ -80,11 +86,13 @@ fn run(options: Options) -> Outcome {
       and if options.floods is some(floods) { io.is_same_file(path, floods.path()) returned false }
   }
 
-  // The exit code is about the deck that was saved, and is 0 just when no crest is at risk.
+  // The exit code is about the deck that was saved, and a crest at risk comes before anything else.
   claim revision.revise.calls.size <= 1
   claim if succeeds {
     any revision.revise(_, _, _, _, _) returned made {
-      (result.exit_code == 0) == (made.findings.at_risk() == 0)
+      (result.exit_code == 1) == (made.findings.at_risk() > 0)
+        and (result.exit_code == 0)
+          == (made.findings.at_risk() == 0 and made.findings.with_extra_points.is_empty())
         and any io.save(_, contents, _) returned _ { contents == made.updated.contents }
     }
   }
@@ -120,7 +128,7 @@ fn run(options: Options) -> Outcome {
 
   Outcome {
     report: "{report.list_changes(original, updated.changes)}\n{report.list_crests(findings)}",
-    exit_code: if findings.at_risk() > 0 { exit_crest_at_risk } else { 0 },
+    exit_code: exit_code_for(findings),
   }
 }
 
