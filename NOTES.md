@@ -22,6 +22,7 @@
 6. My input files are never changed, and I never get half a deck.
 7. Every rise of the levee height is compared in each section that's compared, and thinning never
    removes its peak.
+8. A refused run writes nothing.
 
 ## Other rules
 - A blank field is 0, and spaces around a number are ignored. Free-format cards are refused.

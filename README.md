@@ -90,7 +90,7 @@ of the crests above is at its peak, or comes before either fall. A side's rows r
   one that's compared. A marked shot leaves it too, if a lower or level old point lies between them.
 
 ## How far it's checked
-**Proved,** of every run that writes a deck. "The saved deck" is the new cards as the program's own
+**Proved,** of every run. "The saved deck" is the new cards as the program's own
 reader takes them.
 - A section that wasn't resurveyed has exactly its old shape in the saved deck, through any chain of
   copies. An offset raises each point by just that much. What a width factor does is only tested.
@@ -120,6 +120,7 @@ reader takes them.
   one that's compared is, and no section with a flood height was left out. Rounding an elevation to
   hundredths never raises it.
 - The only file that's written is `--out`, and only after it's been found to be none of the inputs.
+  A run whose input is refused writes nothing.
 
 The proofs start from the rows and cards once their numbers have been read, and stop before the
 report is printed. They don't say that good input is accepted, or that the program never panics.

@@ -112,6 +112,10 @@ fn run(options: Options) -> Outcome {
     }
   }
 
+  // A refused run writes nothing.
+  claim if (fails Refusal) { io.save never called }
+
+  // The rises that count are those of the height that was asked for.
   claim before revision.revise(_, _, _, _, levee_height) { levee_height == options.levee_height }
 
   check_out_is_no_input(options)
