@@ -1,17 +1,7 @@
 # Notes
 
 ## Open questions
-- **Should the stretch column be required?** Two levees given as one stretch fill in the river between
-  them. That's refused by the rule below, but a ditch 20 feet wide and 3 deep between 25-foot levees
-  gets through, and shows only in the report's Channel low.
-- **Which format is the deck in?** The spec names none. Its description fits HEC-2's X1 and GR cards,
-  so that is what's read. No real deck or manual was at hand to check against. Only NH, NK and BT cards
-  are known to name stations, so look at any others that do, such as KH or CI, after a run.
-- **Should a roughness table be extended for me?** A survey that outruns its NH or NK table is refused,
-  since the roughness of the new ground is an engineer's choice.
-- **Do offsets add up?** A copy is taken to repeat the previous section as it stands after that
-  section's own offset and width factor, so they add up along a chain of copies.
-- **What is the point limit?** It's 100, as in HEC-2, unless the command line gives another.
+None.
 
 ## Rules that must always hold
 1. A section that I didn't resurvey keeps exactly its shape, even if it copied one that changed.
@@ -30,9 +20,11 @@
 - A wrong count, stations out of order, or a bank off the ground refuses the deck, in any section.
 - A bank of 0 on a copy means that it inherits that bank.
 - A width factor stretches a section about its first point, worked to seven decimal places.
+- A copy repeats the previous section as it stands after that section's own offset and width factor,
+  so offsets add up along a chain of copies.
 - A resurveyed section's factor and offset are folded into its points. An expanded one keeps its own,
-  unless its stations then wouldn't fit. It gets the exact factor that's nearest to the one it inherited.
-  A factor that would only match by a chance rounding in the seventh place isn't looked for.
+  unless its stations then wouldn't fit. It then gets the exact factor that's nearest to those of its
+  chain multiplied together. One that would match only by a chance rounding isn't looked for.
 - Only the first copy after a resurveyed section is expanded, and it's never thinned.
 - A resurveyed section's old stations and banks are rounded before the survey goes in, so a shot at
   10344.379 replaces an old point there. A bank that's rounded is listed as having moved.
@@ -65,6 +57,8 @@
   over the limit, it refuses.
 - A section with X4 points, or a copy of one, is refused if it has to be rewritten. Otherwise the
   report names it as not compared.
+- Only NH, NK and BT cards are taken to name stations, so look at any others that do, such as KH or
+  CI, after a run.
 - A change is refused if it clears a width factor that NH, NK or BT cards depend on, even those of a
   later copy, or changes the offset of a section that repeats a bridge table.
 - A survey is refused if it carries the ground on to the right, past the last station of the NH or NK

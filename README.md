@@ -88,6 +88,9 @@ of the crests above is at its peak, or comes before either fall. A side's rows r
   and can be thinned away. So can a second levee whose top is inside the banks.
 - **An unmarked lone shot beside an old crest.** It leaves the old crest in the deck, and it's the old
   one that's compared. A marked shot leaves it too, if a lower or level old point lies between them.
+- **A narrow ditch inside one stretch.** Two levees given as one stretch are usually refused, since the
+  line between them would fill in the river. But a ditch 20 feet wide and 3 deep between 25-foot
+  levees gets through, and shows only in the report's Channel low.
 
 ## How far it's checked
 **Proved,** of every run. "The saved deck" is the new cards as the program's own
@@ -111,8 +114,8 @@ reader takes them.
   tested.
 - Each section that has a flood height is compared with that height on both sides, or is listed as
   having X4 points. Every marked crest is compared, and every crest that's compared is a point of its
-  section in the saved deck. Which other points are inferred to be crests is only tested, and so is telling
-  apart sections that share a number.
+  section in the saved deck. Which other points are inferred to be crests is only tested, and so is
+  telling apart sections that share a number.
 - In each section that's compared, every rise of the levee height is compared, at its peak or at a
   crest that's no higher and comes before either fall. Its peak is in the saved deck. Which of those
   gets the row, and the order of the rows, are only tested.
@@ -133,10 +136,11 @@ nothing is written. What's proved of the saved deck rests on that check.
 - Against a separate model, on generated rivers: reading and writing the columns, the exact ground of
   each section, which surveys are accepted and which refused, that other cards are unchanged, and the
   printed table of crests. The rivers have several stretches to a section, marked banks, walls, copies
-  with banks of their own, fractional width factors, and roughness and bridge cards.
+  with banks of their own, fractional width factors, roughness and bridge cards, and levee heights
+  from 1 to 100.
 - Against known answers, on generated valleys: that a levee is still compared when it has sunk or moved
-  past its bank, that a sunken crest that's marked is refused unless the old one goes, that two levees in one stretch are refused, and that rounding a station never leaves
-  an old point under a stretch.
+  past its bank, that a sunken crest that's marked is refused unless the old one goes, that two levees
+  in one stretch are refused, and that rounding a station never leaves an old point under a stretch.
 - On generated decks that are known to have an exact width factor: that an expanded copy gets one.
 - By examples: damaged input, X4 cards, repeated bridges, which other points thinning keeps, the
   table of changes, that a link to an input is recognized, and that a crash never leaves half a deck.
