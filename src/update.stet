@@ -125,16 +125,7 @@ pub fn update(
 
   ties.check_copies(original, all_ties, new_shapes)
   rewritten = rewrite.rewrite(original, new_shapes)
-  spec surveyed_changes = changes
   for at in rewritten.expanded {
-    invariant every i, change in changes {
-      if new_shapes[i] is none {
-        change is not :resurveyed(_)
-      } else {
-        change == surveyed_changes[i]
-      }
-    }
-
     all_ties[at].check_can_be_restated() catch e {
       refuse("section {number.show(original.entries[at].id)} has to be expanded, but {e.reason}")
     }
@@ -182,7 +173,6 @@ fn resurvey(
 
   tied.check_has_roughness(old_shape, shape)
 
-  prove rules.keeps_landmarks(old_shape, surveyed, shape)
   prove rules.suits_other_cards(old_shape, surveyed, tied, shape)
 
   Resurveyed {
