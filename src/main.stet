@@ -113,7 +113,7 @@ fn run(options: Options) -> Outcome {
   }
 
   // A refused run writes nothing.
-  claim if (fails Refusal) { io.save never called }
+  claim io.save never called or not fails Refusal
 
   // The rises that count are those of the height that was asked for.
   claim before revision.revise(_, _, _, _, levee_height) { levee_height == options.levee_height }
