@@ -1,18 +1,25 @@
 # Notes
 
 ## Open questions
-None.
+- With `--split-gap`, does "for every rule" cover the way that a stretch runs? I took it that it
+  does, so each part goes by its own first and last rows, just as if it had a name of its own. In a
+  survey by station, the parts may then come in any order. But one that leaves a part and comes back
+  to it, as 100, 310, 160 does with a gap of 100, is still refused as out of order. That's what a
+  mistyped station looks like.
 
 ## Rules that must always hold
 1. A section that I didn't resurvey keeps exactly its shape, even if it copied one that changed.
 2. Thinning never removes a crest, a bank marker or the channel's lowest point.
 3. The count on each header is the number of pairs written under it.
 4. A resurveyed section has my survey where I surveyed, and its old ground elsewhere.
-5. I'm never told that a crest is above the flood when it's at or below it.
+5. I'm never told that a crest is above the flood when it's at or below it, with any datum shift.
 6. My input files are never changed, and I never get half a deck.
 7. Every rise of the levee height is compared in each section that's compared, and thinning never
    removes its peak.
 8. A refused run writes nothing.
+9. Every shot is placed at the nearest place on its line, within the allowed distance, or the run is
+   refused. None is silently left out.
+10. Shots given by coordinates make the same deck and crests as they would given by station.
 
 ## Other rules
 - A blank field is 0, and spaces around a number are ignored. Free-format cards are refused.
@@ -38,7 +45,17 @@ None.
 - A levee height, like a flood height, is refused if it has more than seven decimal places.
 - A rise's fall toward the river may end anywhere across the section, even past the far bank.
 - Thinning keeps a rise's peak even if another crest stands for it in the report.
-- A stretch may run either way, but is refused if it turns back, or overlaps or touches another.
+- A stretch may run either way, but is refused if it overlaps or touches another, or if it's given
+  by station and turns back.
+- A line's stations are rounded to fit a card, as a survey's are. Its rows needn't be together in the
+  file. Every line is checked, even one that no shot is on.
+- A shot with no section is measured against the whole of each line, including where it runs on past
+  its ends. One that names its section is measured against that line alone.
+- `--max-distance` does nothing without `--lines`.
+- Shots are sorted, and gaps are measured, by their stations as they're written in the deck.
+- A step is measured from the old ground with its offset and width factor applied, and its stations
+  rounded. At an old point, that point's elevation isn't rounded.
+- A shot is refused if its station, or its shifted elevation, is too large for a card.
 - The climb from a marked crest is judged by the next old point alone, however far away it is. A point
   that's added on the way, as at a bank, makes no difference.
 - One step of a survey is refused if it passes over the old lowest point, across more than half of
