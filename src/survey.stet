@@ -36,13 +36,16 @@ pub spec fn Survey.has(self, point: Point) -> Bool {
 
 type Mark = crest | left_bank | right_bank
 
+// The last two are the crew's own, and are ignored.
+const optional_columns: List<Text> = ["mark", "stretch", "point", "description"]
+
 // One row of the file.
 data Shot { line: Size, point: Point, stretch: Text, marks: List<Mark> }
 
 // Returns each section's survey, by the section's number.
 pub fn read(text: Str) -> Map<Number, Survey> {
   var shots_by_section = Map<Number, List<Shot>>()
-  for row in sheet.rows(text, ["section", "station", "elevation"], ["mark", "stretch"]) {
+  for row in sheet.rows(text, ["section", "station", "elevation"], optional_columns) {
     shots_by_section.get_or_insert(row.exact("section"), []).push(read_shot(row))
   }
 

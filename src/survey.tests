@@ -29,10 +29,15 @@ test "rows are gathered by section and stretch, whichever way they were walked" 
   }
 }
 
+test "a point's number and its description are ignored" {
+  expect read("Point,section,station,elevation,Description\nA1,1,0,9,crest\nA1,1,5,8,\"TOE, WET\"")
+    == read("section,station,elevation\n1,0,9\n1,5,8")
+}
+
 test "a file with the wrong columns is refused" {
   expect reason_for("section,station\n1,2") == "the first line has no column called elevation"
   expect reason_for("section,station,elevation,marks\n1,2,3,crest")
-    == "the column \"marks\" isn't one of section, station, elevation, mark, stretch"
+    == "the column \"marks\" isn't one of section, station, elevation, mark, stretch, point, description"
   expect reason_for_rows("") == "there are no rows after the first line"
   expect reason_for_rows("1,2")
     == "a row has a different number of cells than the header, on line 2"
