@@ -5,12 +5,12 @@ import system
 import ./crest { Side }
 import ./deck
 import ./flood
-import ./number { Number }
+import ./number { Exact7, Number }
 import ./refusal { Refusal, refuse }
 import ./report
 import ./revision { Revision }
 import ./rise { LeveeHeight }
-import ./survey
+import ./survey { Delivery }
 import ./update
 
 // The only file that's ever written is a deck that `update` returned, and `run` writes it.
@@ -33,6 +33,7 @@ data Options {
   flood: Number?,  // the flood height wherever --floods gives none
   max_points: PointLimit = 100,  // thin each resurveyed section to N points
   levee_height: LeveeHeight = 3,  // count each rise of H or more as a levee
+  datum_shift: Exact7?,  // add S to every surveyed elevation
 } where flood is not none or floods is not none, "give a flood height, with --flood or --floods"
 
 Options is cli.Cli {
@@ -40,7 +41,8 @@ Options is cli.Cli {
   survey as "SURVEY",
   out as "-o --out FILE",
   flood as "--flood HEIGHT",
-  levee_height as "--levee-height H"
+  levee_height as "--levee-height H",
+  datum_shift as "--datum-shift S"
 }
 
 const exit_crest_at_risk: u8 = 1
@@ -120,7 +122,8 @@ fn run(options: Options) -> Outcome {
 
   check_out_is_no_input(options)
   original = deck.read(io.read(options.deck.path())) catch Refusal(e) { refuse_in(options.deck, e) }
-  surveys = survey.read(io.read_text(options.survey.path())) catch Refusal(e) {
+  delivery = Delivery { datum_shift: options.datum_shift else 0 }
+  surveys = survey.read(io.read_text(options.survey.path()), delivery) catch Refusal(e) {
     refuse_in(options.survey, e)
   }
 

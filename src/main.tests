@@ -448,3 +448,55 @@ test "a comparison that X4 points prevent makes the exit code 4, in place of 0" 
     expect run_command("deck survey --out new --floods floods").exit_code == 0
   })
 }
+
+// The example's first section, and then `rest`.
+fn write_slough(rest: Str = "") {
+  write_file("deck", cards("""
+    X1 1 10 200 300 500 500 500
+    GR 106 0 105.5 100 112 130 106 160 105 200
+    GR 95 250 105 300 106 340 112.5 370 105.5 420
+    {rest}
+    """))
+}
+
+test "a datum shift is added to the survey alone, before it's rounded down" with scenarios {
+  with_tool(() => {
+    write_slough()
+    write_file(
+      "survey",
+      """
+        point,section,station,elevation,mark,stretch,description
+        1,1,100,106.3,,w,TOE
+        2,1,130,113.006,crest,w,TOP
+        3,1,160,106.8,,w,TOE
+        4,1,340,106.8,,e,TOE
+        5,1,370,112.995,crest,e,TOP
+        6,1,420,106.3,,e,TOE
+        """,
+    )
+    expect run_command("deck survey --out new --flood 112.2 --datum-shift -0.796")
+      == CommandResult {
+        exit_code: 1,
+        stdout: """
+          Section  Change      Points  Thinned  Banks     Channel low
+          1        resurveyed  10      0        200, 300  95
+
+          Section  Side   Found   Station  Crest   Flood  Freeboard  Result
+          1        left   marked  130      112.21  112.2  0.01       ok
+          1        right  marked  370      112.19  112.2  -0.01      OVERTOPPED
+
+          Crests at or below the flood: 1 of 2
+
+          """,
+      }
+  })
+}
+
+test "a shift that isn't a number of up to seven places is refused" with scenarios {
+  with_tool(() => {
+    shift = each("0.00000001", "up", "nan", "inf")
+    result = run_command("deck survey --flood 100 -o new --datum-shift {shift}")
+    expect result.exit_code == 2 and result.stderr.contains("--datum-shift")
+    expect read_file("new") is none
+  })
+}

@@ -24,12 +24,21 @@ pub fn round_to_fit(value: Exact7, width: Size) -> Number? {
   none
 }
 
-// Reads an elevation, rounded down so that a crest under the water is never lifted above it.
-pub fn read_down_to_hundredths(text: Str) -> Number? {
-  // A spreadsheet may give 112.1 as 112.09999999999999, so the seventh place is rounded up first.
-  // That can't pass a flood height, which has no more places than that.
-  measured = try Exact7.from_float(try text.to_float(), :ceiling)
-  round_down_to_hundredths(try in_range(measured))
+// Reads an elevation and adds `shift`. The sum is rounded down, so that a crest under the water is
+// never lifted above it.
+pub fn read_down_to_hundredths(text: Str, shift: Exact7 = 0) -> Number? {
+  claim if result is some(rounded) {
+    read_measured(text) is some(measured) and -0.01 < rounded - measured - shift <= 0
+  }
+
+  measured = try read_measured(text)
+  round_down_to_hundredths(try in_range(try shift.checked_add(measured)))
+}
+
+// A spreadsheet may give 112.1 as 112.09999999999999, so the seventh place is rounded up. That
+// can't pass a flood height, with or without a shift, since neither has more places than that.
+pub fn read_measured(text: Str) -> Number? {
+  in_range(try Exact7.from_float(try text.to_float(), :ceiling))
 }
 
 // The very lowest numbers would round out of range, and are left as they are.
@@ -66,6 +75,11 @@ expect read_down_to_hundredths("-3.001") == -3.01
 expect read_down_to_hundredths("112.09999999999999") == 112.1
 expect read_down_to_hundredths("112.10000000000001") == 112.1
 expect read_down_to_hundredths("inf") is none
+expect read_down_to_hundredths("113.006", -0.796) == 112.21
+expect read_down_to_hundredths("114.69999999999999", -2.6) == 112.1
+expect read_down_to_hundredths("1", -1.0000001) == -0.01
+expect read_down_to_hundredths("99999999", 1) is none
+expect read_down_to_hundredths("99999999", 922_337_203_685) is none
 expect round_down_to_hundredths(-99999999.999) == -99999999.999
 expect fit(100, 6) == "   100"
 expect fit(-0.1234, 6) == "-.1234"

@@ -1,7 +1,7 @@
 // Reads the CSV files that go with a deck.
 import csv
 import ./layout { station_width }
-import ./number { Number }
+import ./number { Exact7, Number }
 import ./refusal { refuse, refuse_line }
 
 pub type Row { pub readonly line: Size, cells: Map<Text, Text> }
@@ -47,8 +47,8 @@ pub fn Row.rounded(self, column: Str) -> Number {
   number.read_to_fit(@text(column), station_width) else @reject_number(column)
 }
 
-pub fn Row.rounded_down(self, column: Str) -> Number {
-  number.read_down_to_hundredths(@text(column)) else @reject_number(column)
+pub fn Row.rounded_down(self, column: Str, shift: Exact7) -> Number {
+  number.read_down_to_hundredths(@text(column), shift) else @reject_number(column)
 }
 
 fn Row.reject_number(self, column: Str) -> never {

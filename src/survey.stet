@@ -1,6 +1,6 @@
 // Reads the new survey, which has a row for each point.
 import ./ground { Point, Points }
-import ./number { Number }
+import ./number { Exact7, Number }
 import ./refusal { refuse, refuse_line }
 import ./sheet { Row }
 
@@ -34,6 +34,9 @@ pub spec fn Survey.has(self, point: Point) -> Bool {
   any stretch in @stretches { stretch.has(point) }
 }
 
+// How the crew's file is to be taken.
+pub data Delivery { datum_shift: Exact7 = 0 }
+
 type Mark = crest | left_bank | right_bank
 
 // The last two are the crew's own, and are ignored.
@@ -43,10 +46,10 @@ const optional_columns: List<Text> = ["mark", "stretch", "point", "description"]
 data Shot { line: Size, point: Point, stretch: Text, marks: List<Mark> }
 
 // Returns each section's survey, by the section's number.
-pub fn read(text: Str) -> Map<Number, Survey> {
+pub fn read(text: Str, delivery: Delivery = Delivery {}) -> Map<Number, Survey> {
   var shots_by_section = Map<Number, List<Shot>>()
   for row in sheet.rows(text, ["section", "station", "elevation"], optional_columns) {
-    shots_by_section.get_or_insert(row.exact("section"), []).push(read_shot(row))
+    shots_by_section.get_or_insert(row.exact("section"), []).push(read_shot(row, delivery))
   }
 
   var surveys = Map<Number, Survey>()
@@ -54,13 +57,17 @@ pub fn read(text: Str) -> Map<Number, Survey> {
   surveys
 }
 
-fn read_shot(row: Row) -> Shot {
+fn read_shot(row: Row, delivery: Delivery) -> Shot {
   marks = row.text("mark").words().map(word => {
     Mark.from_name(word.lower_ascii())
       else refuse_line(row.line, "the mark \"{word}\" isn't crest, left_bank or right_bank")
   })
 
-  point = Point { station: row.rounded("station"), elevation: row.rounded_down("elevation") }
+  point = Point {
+    station: row.rounded("station"),
+    elevation: row.rounded_down("elevation", delivery.datum_shift),
+  }
+
   Shot { line: row.line, point, stretch: row.text("stretch"), marks }
 }
 

@@ -1,3 +1,4 @@
+import ./model { hundredth }
 import ./samples { points }
 
 fn reason_for(text: Str) -> Text {
@@ -53,4 +54,19 @@ test "a doubtful row is refused, with its line" {
   expect reason_for_rows("1,10,3,,\n1,200,3,,\n1,30,3,,") == "line 4: station 30 is out of order"
   expect reason_for_rows("1,0,3,,a\n1,9,3,,a\n1,9,4,,b")
     == "section 1: two stretches overlap at station 9"
+}
+
+// The crew reads to nine places, and the shifted reading is at or just beside a whole hundredth.
+test "no shift lifts a crest above a flood that reaches it" (level: u16, shift: i32, nudge: i8) {
+  billionths = 100 * (hundredth * (100_000 + Int(level)) - shift) + nudge
+  measured = "{billionths / 1_000_000_000}.{(billionths % 1_000_000_000).zero_pad(9)}"
+  surveys = read("section,station,elevation,mark\n1,0,{measured},crest", Delivery {
+    datum_shift: Exact7.units(shift),
+  })
+
+  crest = (surveys.get(1) else panic("it was surveyed")).crests[0].elevation.units
+  shifted = billionths + 100 * Int(shift)
+  lowest_wet_flood = shifted.ceil_div(100)
+  expect crest <= lowest_wet_flood
+  expect crest % hundredth == 0 and shifted < 100 * (crest + hundredth)
 }
