@@ -146,11 +146,16 @@ pub fn Ground.channel_low(self) -> Size? {
 }
 
 // The elevation at a station on the straight line between two points.
-pub fn elevation_between(left: Point, right: Point, station: Number) -> Number {
+pub fn elevation_between(
+  left: Point,
+  right: Point,
+  station: Number,
+  rounding: Round = :half_even,
+) -> Number {
   require left.station <= station <= right.station and left.station < right.station
 
   (part, whole) = (station - left.station, right.station - left.station)
-  rise = (right.elevation - left.elevation).mul_div(part.units, whole.units, :half_even)
+  rise = (right.elevation - left.elevation).mul_div(part.units, whole.units, rounding)
     else panic("a part of the rise is no larger than all of it")
   left.elevation + rise
 }

@@ -45,6 +45,8 @@ Options is cli.Cli {
   datum_shift as "--datum-shift S"
 }
 
+fn Options.shows_joins(self) -> Bool { @datum_shift is not none }
+
 const exit_crest_at_risk: u8 = 1
 const exit_refused: u8 = 2
 const exit_report_lost: u8 = 3
@@ -133,10 +135,11 @@ fn run(options: Options) -> Outcome {
     revision.revise(original, surveys, heights, options.max_points, options.levee_height)
   io.save(options.out.path(), updated.contents)
 
-  Outcome {
-    report: "{report.list_changes(original, updated.changes)}\n{report.list_crests(findings)}",
-    exit_code: exit_code_for(findings),
-  }
+  var tables = List<Text>()
+  if options.shows_joins() { tables.push(report.list_joins(original, surveys)) }
+  tables.push(report.list_changes(original, updated.changes))
+  tables.push(report.list_crests(findings))
+  Outcome { report: tables.join("\n"), exit_code: exit_code_for(findings) }
 }
 
 fn main() -> u8 {

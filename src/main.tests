@@ -478,6 +478,10 @@ test "a datum shift is added to the survey alone, before it's rounded down" with
       == CommandResult {
         exit_code: 1,
         stdout: """
+          Section  From  To   Shots  Left step  Right step
+          1        100   160  3      0          0
+          1        340   420  3      0          0
+
           Section  Change      Points  Thinned  Banks     Channel low
           1        resurveyed  10      0        200, 300  95
 
@@ -498,5 +502,33 @@ test "a shift that isn't a number of up to seven places is refused" with scenari
     result = run_command("deck survey --flood 100 -o new --datum-shift {shift}")
     expect result.exit_code == 2 and result.stderr.contains("--datum-shift")
     expect read_file("new") is none
+  })
+}
+
+test "joins are listed in the deck's order, against the old ground as it stands" with scenarios {
+  with_tool(() => {
+    write_narrowed("X1 0.5 0 _ _ 500 500 500 _ 0.4")
+    write_file(
+      "survey",
+      """
+        section,station,elevation,stretch
+        0.5,10400,90,east
+        0.5,10344.379,113,east
+        0.5,10000,106,west
+        2,10000,108.6,
+        2,10000,107,
+        2,10010,108,
+        2,10020,108,
+        """,
+    )
+    result = run_command("deck survey --out new --flood 100 --datum-shift 0 --max-points 9")
+    expect result.exit_code == 0 and result.stdout.starts_with("""
+      Section  From      To     Shots  Left step  Right step
+      2        10000     10020  4      2.6        2.11
+      0.5      10000     10000  1      -0.4       -0.4
+      0.5      10344.38  10400  2      0.1        none
+
+      Section  Change
+      """)
   })
 }

@@ -3,8 +3,36 @@ import unicode
 import ./deck { Deck }
 import ./flood { Findings }
 import ./ground { Ground }
-import ./number { show }
+import ./join { Join }
+import ./number { Number, show }
+import ./survey { Survey }
 import ./update { Change }
+
+// A table of the stretches, and how each one's ends meet the old ground.
+pub fn list_joins(original: Deck, surveys: Map<Number, Survey>) -> Text {
+  var rows: List<List<Text>> = [["Section", "From", "To", "Shots", "Left step", "Right step"]]
+  for at, entry in original.entries {
+    surveyed = surveys.get(entry.id) else continue
+    old_ground = original.reach.shapes[at].rounded()
+    for stretch in surveyed.stretches {
+      (left, right) = join.ends(old_ground, stretch)
+      rows.push([
+        show(entry.id),
+        show(left.station),
+        show(right.station),
+        "{stretch.size}",
+        step(left),
+        step(right),
+      ])
+    }
+  }
+
+  unicode.format_table(rows, [])
+}
+
+fn step(end: Join) -> Text {
+  if end.step is some(height) { show(height) } else { "none" }
+}
 
 // A table of the sections whose cards were rewritten.
 pub fn list_changes(original: Deck, changes: [Change]) -> Text {
