@@ -5,7 +5,7 @@ import system
 import ./crest { Side }
 import ./deck
 import ./flood
-import ./number { Exact7, Number }
+import ./number { Distance, Exact7, Number }
 import ./refusal { Refusal, refuse }
 import ./report
 import ./revision { Revision }
@@ -33,6 +33,7 @@ data Options {
   flood: Number?,  // the flood height wherever --floods gives none
   max_points: PointLimit = 100,  // thin each resurveyed section to N points
   levee_height: LeveeHeight = 3,  // count each rise of H or more as a levee
+  split_gap: Distance?,  // break a stretch where its shots are more than G apart
   datum_shift: Exact7?,  // add S to every surveyed elevation
 } where flood is not none or floods is not none, "give a flood height, with --flood or --floods"
 
@@ -42,10 +43,11 @@ Options is cli.Cli {
   out as "-o --out FILE",
   flood as "--flood HEIGHT",
   levee_height as "--levee-height H",
+  split_gap as "--split-gap G",
   datum_shift as "--datum-shift S"
 }
 
-fn Options.shows_joins(self) -> Bool { @datum_shift is not none }
+fn Options.shows_joins(self) -> Bool { @split_gap is not none or @datum_shift is not none }
 
 const exit_crest_at_risk: u8 = 1
 const exit_refused: u8 = 2
@@ -124,7 +126,7 @@ fn run(options: Options) -> Outcome {
 
   check_out_is_no_input(options)
   original = deck.read(io.read(options.deck.path())) catch Refusal(e) { refuse_in(options.deck, e) }
-  delivery = Delivery { datum_shift: options.datum_shift else 0 }
+  delivery = Delivery { split_gap: options.split_gap, datum_shift: options.datum_shift else 0 }
   surveys = survey.read(io.read_text(options.survey.path()), delivery) catch Refusal(e) {
     refuse_in(options.survey, e)
   }

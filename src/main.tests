@@ -532,3 +532,51 @@ test "joins are listed in the deck's order, against the old ground as it stands"
       """)
   })
 }
+
+test "--split-gap makes each part a stretch, so the river between them stays" with scenarios {
+  with_tool(() => {
+    write_slough()
+    write_file(
+      "survey",
+      """
+        section,station,elevation
+        1,420,105.5
+        1,370,113.4
+        1,340,106.25
+        1,210.01,103.5
+        1,160,106
+        1,130,113
+        1,100,105
+        """,
+    )
+    result = run_command("deck survey --out new --flood 112.2 --split-gap 50")
+    expect result == CommandResult {
+      exit_code: 0,
+      stdout: """
+        Section  From    To      Shots  Left step  Right step
+        1        100     160     3      -0.5       0
+        1        210.01  210.01  1      0.51       0.51
+        1        340     420     3      0.25       0
+
+        Section  Change      Points    Thinned  Banks     Channel low
+        1        resurveyed  10 -> 11  0        200, 300  95
+
+        Section  Side   Found     Station  Crest  Flood  Freeboard  Result
+        1        left   inferred  130      113    112.2  0.8        ok
+        1        right  inferred  370      113.4  112.2  1.2        ok
+
+        Crests at or below the flood: 0 of 2
+
+        """,
+    }
+  })
+}
+
+test "a gap that isn't above 0, or has more than seven places, is refused" with scenarios {
+  with_tool(() => {
+    result =
+      run_command("deck survey --flood 100 -o new --split-gap {each("0", "-1", "1.00000001")}")
+    expect result.exit_code == 2 and result.stderr.contains("--split-gap")
+    expect read_file("new") is none
+  })
+}

@@ -4,6 +4,9 @@
 pub type Exact7 = Decimal(7)
 pub type Number = Exact7 where -100_000_000 < it < 100_000_000
 
+// A limit on how far apart two things may be.
+pub type Distance = Exact7 where it > 0, "has to be above 0"
+
 pub fn read(text: Str) -> Number? { in_range(try Exact7.read(text)) }
 
 // Reads a station, to as many places as a field has room for.

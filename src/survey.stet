@@ -1,6 +1,6 @@
 // Reads the new survey, which has a row for each point.
 import ./ground { Point, Points }
-import ./number { Exact7, Number }
+import ./number { Distance, Exact7, Number }
 import ./refusal { refuse, refuse_line }
 import ./sheet { Row }
 
@@ -35,7 +35,7 @@ pub spec fn Survey.has(self, point: Point) -> Bool {
 }
 
 // How the crew's file is to be taken.
-pub data Delivery { datum_shift: Exact7 = 0 }
+pub data Delivery { split_gap: Distance? = none, datum_shift: Exact7 = 0 }
 
 type Mark = crest | left_bank | right_bank
 
@@ -53,7 +53,7 @@ pub fn read(text: Str, delivery: Delivery = Delivery {}) -> Map<Number, Survey> 
   }
 
   var surveys = Map<Number, Survey>()
-  for id, shots in shots_by_section { surveys[id] = gather(id, shots) }
+  for id, shots in shots_by_section { surveys[id] = gather(id, shots, delivery) }
   surveys
 }
 
@@ -71,7 +71,7 @@ fn read_shot(row: Row, delivery: Delivery) -> Shot {
   Shot { line: row.line, point, stretch: row.text("stretch"), marks }
 }
 
-fn gather(id: Number, shots: [Shot]) -> Survey {
+fn gather(id: Number, shots: [Shot], delivery: Delivery) -> Survey {
   // No row is lost, and nor is any mark.
   claim if succeeds {
     every shot in shots { result.has(shot.point) }
@@ -86,14 +86,14 @@ fn gather(id: Number, shots: [Shot]) -> Survey {
   }
 
   Survey {
-    stretches: gather_stretches(id, shots),
+    stretches: gather_stretches(id, shots, delivery),
     crests: shots.filter(shot => shot.marks.has(:crest)).map(shot => shot.point),
     left_bank: marked_station(shots, :left_bank),
     right_bank: marked_station(shots, :right_bank),
   }
 }
 
-fn gather_stretches(id: Number, shots: [Shot]) -> List<Points> {
+fn gather_stretches(id: Number, shots: [Shot], delivery: Delivery) -> List<Points> {
   claim if succeeds {
     every stretch in result { is_between_its_ends(stretch) }
   }
@@ -111,7 +111,10 @@ fn gather_stretches(id: Number, shots: [Shot]) -> List<Points> {
   }
 
   var stretches = List<Points>()
-  for _, group in shots.group_by(shot => shot.stretch) { stretches.push(read_stretch(group)) }
+  for _, group in shots.group_by(shot => shot.stretch) {
+    stretches.append(read_parts(group, delivery))
+  }
+
   stretches.sort_by(stretch => stretch[0].station)
   for at in 1..stretches.size {
     (previous, start) = (stretches[at - 1], stretches[at][0].station)
@@ -121,6 +124,51 @@ fn gather_stretches(id: Number, shots: [Shot]) -> List<Points> {
   }
 
   stretches
+}
+
+// The stretches that the shots of one name make.
+fn read_parts(shots: [Shot], delivery: Delivery) -> List<Points> {
+  require shots.size > 0
+  claim if succeeds {
+    every stretch in result { is_between_its_ends(stretch) }
+  }
+
+  claim if succeeds {
+    every shot in shots {
+      any stretch in result { stretch.has(shot.point) }
+    }
+  }
+
+  parts = if delivery.split_gap is some(gap) { split(shots, gap) } else { [copy shots] }
+  check_parts_are_not_mixed(shots, parts)
+  parts.map(part => read_stretch(part))
+}
+
+// Breaks the shots wherever two that are neighbors on the ground are more than `gap` apart. The
+// parts are in the order of their first rows, and each keeps the file's order.
+fn split(shots: [Shot], gap: Distance) -> List<List<Shot>> {
+  stations = shots.map(shot => shot.point.station).sorted()
+  var starts = List<Number>()
+  for at in 1..stations.size {
+    if stations[at] - stations[at - 1] > gap { starts.push(stations[at]) }
+  }
+
+  shots.group_by(shot => starts.partition_point(start => start <= shot.point.station)).values()
+}
+
+// A mistyped station would otherwise become a part of its own, and so a spike in the ground.
+fn check_parts_are_not_mixed(shots: [Shot], parts: [List<Shot>]) {
+  var at = 0
+  for part in parts {
+    for shot in part {
+      if shot.line != shots[at].line { shot.reject_order() }
+      at += 1
+    }
+  }
+}
+
+fn Shot.reject_order(self) -> never {
+  refuse_line(@line, "station {number.show(@point.station)} is out of order")
 }
 
 // A crew may walk a stretch either way. The points aren't sorted, which would turn a mistyped
@@ -136,9 +184,7 @@ fn read_stretch(shots: [Shot]) -> Points {
   is_backward = points[points.size - 1].station < points[0].station
   for at in 1..points.size {
     step = points[at].station - points[at - 1].station
-    if step != 0 and (step < 0) != is_backward {
-      refuse_line(shots[at].line, "station {number.show(points[at].station)} is out of order")
-    }
+    if step != 0 and (step < 0) != is_backward { shots[at].reject_order() }
   }
 
   if is_backward { points.reversed() } else { points }

@@ -1,8 +1,8 @@
 import ./model { hundredth }
 import ./samples { points }
 
-fn reason_for(text: Str) -> Text {
-  _ = read(text) catch e { return e.reason }
+fn reason_for(text: Str, delivery: Delivery = Delivery {}) -> Text {
+  _ = read(text, delivery) catch e { return e.reason }
   "accepted"
 }
 
@@ -69,4 +69,38 @@ test "no shift lifts a crest above a flood that reaches it" (level: u16, shift: 
   lowest_wet_flood = shifted.ceil_div(100)
   expect crest <= lowest_wet_flood
   expect crest % hundredth == 0 and shifted < 100 * (crest + hundredth)
+}
+
+// A survey of section 1, from points such as "0:9 5:8".
+fn by_station(shots: Str) -> Text {
+  rows = shots.words().map(shot => "1,{shot.replace(":", ",")}")
+  "section,station,elevation\n{rows.join("\n")}"
+}
+
+fn parts_of(text: Str, delivery: Delivery = Delivery { split_gap: 50 }) -> List<Points> {
+  (read(text, delivery).get(1) else panic("it was surveyed")).stretches
+}
+
+test "a stretch is broken only where its shots are more than the gap apart" {
+  expect parts_of(by_station("0:1 50:2 100.0001:3 100.0001:4 150:5"))
+    == [points("0:1 50:2"), points("100.0001:3 100.0001:4 150:5")]
+}
+
+test "each part may be walked its own way, and come in any order" {
+  expect parts_of(by_station("400:1 400:2 380:3 0:4 10:5 10:6 200:7 200:8"))
+    == [points("0:4 10:5 10:6"), points("200:7 200:8"), points("380:3 400:2 400:1")]
+}
+
+test "a gap doesn't excuse a station that's out of order" {
+  (shots, reason) = each(
+    ("100:1 310:2 150:3", "line 4: station 150 is out of order"),
+    ("100:1 160:2 130:3", "line 4: station 130 is out of order"),
+    ("0:1 200:2 220:3 210:4", "line 5: station 210 is out of order"),
+  )
+  expect reason_for(by_station(shots), Delivery { split_gap: 50 }) == reason
+}
+
+test "another stretch may lie in a gap" {
+  text = "section,station,elevation,stretch\n1,0,9,a\n1,200,8,a\n1,100,1,b"
+  expect parts_of(text) == [points("0:9"), points("100:1"), points("200:8")]
 }
