@@ -4,6 +4,10 @@
 pub type Exact7 = Decimal(7)
 pub type Number = Exact7 where -100_000_000 < it < 100_000_000
 
+// A northing or an easting. One with eight whole digits may be rounded up to the limit.
+pub type Thousandths = Decimal(3)
+pub type Coordinate = Thousandths where -100_000_000 <= it <= 100_000_000
+
 // A limit on how far apart two things may be.
 pub type Distance = Exact7 where it > 0, "has to be above 0"
 
