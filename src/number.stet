@@ -48,6 +48,21 @@ pub fn read_measured(text: Str) -> Number? {
   in_range(try Exact7.from_float(try text.to_float(), :ceiling))
 }
 
+// Reads a coordinate of up to eight whole digits, rounded to thousandths.
+pub fn read_coordinate(text: Str) -> Coordinate? {
+  measured = try with_seven_places(text).to_float()
+  if measured.abs() >= 1e8 { return none }
+  Coordinate.of(try Thousandths.from_float(measured, :half_even))
+}
+
+// A float keeps only 15 digits, so it could make a tie of something that isn't one. Here a 1 in the
+// seventh place stands for any digits from there on that aren't 0.
+fn with_seven_places(text: Str) -> Text {
+  (whole, some(fraction)) = text.cut('.') else return text
+  if fraction.size <= 7 or not fraction.bytes.all(digit => digit.is_digit()) { return text }
+  "{whole}.{fraction[..6]}{if fraction[6..].trim_chars("0").is_empty() { 0 } else { 1 }}"
+}
+
 // The very lowest numbers would round out of range, and are left as they are.
 pub fn round_down_to_hundredths(value: Number) -> Number {
   claim value - 0.01 < result <= value
@@ -87,6 +102,13 @@ expect read_down_to_hundredths("114.69999999999999", -2.6) == 112.1
 expect read_down_to_hundredths("1", -1.0000001) == -0.01
 expect read_down_to_hundredths("99999999", 1) is none
 expect read_down_to_hundredths("99999999", 922_337_203_685) is none
+expect read_coordinate("6700104.6625") == 6700104.662
+expect read_coordinate("-6700104.66350000000") == -6700104.664
+expect read_coordinate("16700104.66250000000001") == 16700104.663
+expect read_coordinate("99999999.99999999999") == 100_000_000
+expect read_coordinate("6.123233995736766e-17") == 0
+expect read_coordinate("-100000000") is none
+expect read_coordinate("nan") is none
 expect round_down_to_hundredths(-99999999.999) == -99999999.999
 expect fit(100, 6) == "   100"
 expect fit(-0.1234, 6) == "-.1234"

@@ -1,7 +1,7 @@
 // Reads the CSV files that go with a deck.
 import csv
 import ./layout { station_width }
-import ./number { Exact7, Number }
+import ./number { Coordinate, Exact7, Number }
 import ./refusal { refuse, refuse_line }
 
 pub type Row { pub readonly line: Size, cells: Map<Text, Text> }
@@ -49,6 +49,13 @@ pub fn Row.rounded(self, column: Str) -> Number {
 
 pub fn Row.rounded_down(self, column: Str, shift: Exact7) -> Number {
   number.read_down_to_hundredths(@text(column), shift) else @reject_number(column)
+}
+
+pub fn Row.coordinate(self, column: Str) -> Coordinate {
+  number.read_coordinate(@text(column)) else refuse_line(
+    @line,
+    "the {column} \"{@text(column)}\" isn't a number of up to eight whole digits",
+  )
 }
 
 fn Row.reject_number(self, column: Str) -> never {
