@@ -1,12 +1,18 @@
 // Where each section lies on the map.
 import ./deck { Deck }
+import ./layout { station_width }
 import ./leg { Corner, Foot, Leg, Position }
 import ./number { Distance, Number }
-import ./refusal { refuse_line }
+import ./refusal { refuse, refuse_line }
 import ./sheet { Row }
 
 // The legs are in the order of their stations.
 pub data Line { legs: List<Leg> }
+
+// Each section's line, by the section's number, and how far from it a shot may be.
+pub data Chart { lines: Map<Number, Line>, max_distance: Distance }
+
+pub data Place { section: Number, station: Number }
 
 // Reads a CSV file of corners. Returns each section's line, by the section's number.
 pub fn read(text: Str, original: Deck) -> Map<Number, Line> {
@@ -75,4 +81,21 @@ pub fn Line.nearest(self, shot: Position, limit: Distance) -> Foot? {
   }
 
   best
+}
+
+// Where a shot belongs in the deck.
+pub fn Chart.place(self, section: Number, shot: Position) -> Place {
+  foot = @foot_on(section, shot)
+  station = number.round_to_fit(foot.station(), station_width)
+    else refuse("the shot's station, {number.show(foot.station())}, is too long for a card")
+  Place { section, station }
+}
+
+fn Chart.foot_on(self, section: Number, shot: Position) -> Foot {
+  line = @lines.get(section)
+    else refuse("the shot is off the line, since section {number.show(section)} has none")
+  line.nearest(shot, @max_distance) else refuse(
+    "the shot is off the line of section {number.show(section)}, by more than "
+      + number.show(@max_distance)
+  )
 }

@@ -5,6 +5,7 @@ import system
 import ./crest { Side }
 import ./deck
 import ./flood
+import ./lines { Chart }
 import ./number { Distance, Exact7, Number }
 import ./refusal { Refusal, refuse }
 import ./report
@@ -27,12 +28,14 @@ type PointLimit = Int where 2 <= it <= 99_999_999
 // Splices new levee surveys into a HEC-2 deck, and compares each crest with a flood height.
 data Options {
   deck: cli.File,  // the model to revise
-  survey: cli.File,  // CSV of section, station, elevation, and perhaps mark and stretch
+  survey: cli.File,  // CSV of section, station and elevation, or of coordinates with --lines
   out: cli.File,  // where to write the revised deck
   floods: cli.File?,  // CSV of section and elevation, with a flood height for each
   flood: Number?,  // the flood height wherever --floods gives none
   max_points: PointLimit = 100,  // thin each resurveyed section to N points
   levee_height: LeveeHeight = 3,  // count each rise of H or more as a levee
+  lines: cli.File?,  // CSV of section, station, northing and easting, for each corner of a line
+  max_distance: Distance = 10,  // refuse a shot that's more than D from its line
   split_gap: Distance?,  // break a stretch where its shots are more than G apart
   datum_shift: Exact7?,  // add S to every surveyed elevation
 } where flood is not none or floods is not none, "give a flood height, with --flood or --floods"
@@ -43,11 +46,14 @@ Options is cli.Cli {
   out as "-o --out FILE",
   flood as "--flood HEIGHT",
   levee_height as "--levee-height H",
+  max_distance as "--max-distance D",
   split_gap as "--split-gap G",
   datum_shift as "--datum-shift S"
 }
 
-fn Options.shows_joins(self) -> Bool { @split_gap is not none or @datum_shift is not none }
+fn Options.shows_joins(self) -> Bool {
+  @lines is not none or @split_gap is not none or @datum_shift is not none
+}
 
 const exit_crest_at_risk: u8 = 1
 const exit_refused: u8 = 2
@@ -59,6 +65,7 @@ data Outcome { report: Text, exit_code: u8 }
 fn check_out_is_no_input(options: Options) {
   var inputs: List<cli.File> = [options.deck, options.survey]
   if options.floods is some(floods) { inputs.push(floods) }
+  if options.lines is some(file) { inputs.push(file) }
   if inputs.any(input => io.is_same_file(options.out.path(), input.path())) {
     refuse("--out names one of the input files")
   }
@@ -77,6 +84,15 @@ fn read_heights(options: Options, original: deck.Deck) -> flood.Heights {
   flood.Heights { by_section, everywhere: options.flood }
 }
 
+fn read_chart(options: Options, original: deck.Deck) -> Chart? {
+  file = try options.lines
+  by_section = lines.read(io.read_text(file.path()), original) catch Refusal(e) {
+    refuse_in(file, e)
+  }
+
+  Chart { lines: by_section, max_distance: options.max_distance }
+}
+
 fn exit_code_for(findings: flood.Findings) -> u8 {
   if findings.at_risk() > 0 { return exit_crest_at_risk }
   if findings.with_extra_points.is_empty() { 0 } else { exit_not_compared }
@@ -90,6 +106,7 @@ fn run(options: Options) -> Outcome {
       and io.is_same_file(path, options.deck.path()) returned false
       and io.is_same_file(path, options.survey.path()) returned false
       and if options.floods is some(floods) { io.is_same_file(path, floods.path()) returned false }
+      and if options.lines is some(file) { io.is_same_file(path, file.path()) returned false }
   }
 
   // The exit code is about the deck that was saved, and a crest at risk comes before anything else.
@@ -126,7 +143,12 @@ fn run(options: Options) -> Outcome {
 
   check_out_is_no_input(options)
   original = deck.read(io.read(options.deck.path())) catch Refusal(e) { refuse_in(options.deck, e) }
-  delivery = Delivery { split_gap: options.split_gap, datum_shift: options.datum_shift else 0 }
+  delivery = Delivery {
+    chart: read_chart(options, original),
+    split_gap: options.split_gap,
+    datum_shift: options.datum_shift else 0,
+  }
+
   surveys = survey.read(io.read_text(options.survey.path()), delivery) catch Refusal(e) {
     refuse_in(options.survey, e)
   }

@@ -1,7 +1,8 @@
 // Reads the new survey, which has a row for each point.
 import ./ground { Point, Points }
+import ./lines { Chart, Place }
 import ./number { Distance, Exact7, Number }
-import ./refusal { refuse, refuse_line }
+import ./refusal { Refusal, refuse, refuse_line }
 import ./sheet { Row }
 
 // What was surveyed in one section. A stretch is an unbroken line of ground, such as one levee.
@@ -34,8 +35,8 @@ pub spec fn Survey.has(self, point: Point) -> Bool {
   any stretch in @stretches { stretch.has(point) }
 }
 
-// How the crew's file is to be taken.
-pub data Delivery { split_gap: Distance? = none, datum_shift: Exact7 = 0 }
+// How the crew's file is to be taken. With a chart, it has coordinates in place of stations.
+pub data Delivery { chart: Chart? = none, split_gap: Distance? = none, datum_shift: Exact7 = 0 }
 
 type Mark = crest | left_bank | right_bank
 
@@ -43,18 +44,27 @@ type Mark = crest | left_bank | right_bank
 const optional_columns: List<Text> = ["mark", "stretch", "point", "description"]
 
 // One row of the file.
-data Shot { line: Size, point: Point, stretch: Text, marks: List<Mark> }
+data Shot { line: Size, section: Number, point: Point, stretch: Text, marks: List<Mark> }
 
 // Returns each section's survey, by the section's number.
 pub fn read(text: Str, delivery: Delivery = Delivery {}) -> Map<Number, Survey> {
   var shots_by_section = Map<Number, List<Shot>>()
-  for row in sheet.rows(text, ["section", "station", "elevation"], optional_columns) {
-    shots_by_section.get_or_insert(row.exact("section"), []).push(read_shot(row, delivery))
+  for row in read_rows(text, delivery) {
+    shot = read_shot(row, delivery)
+    shots_by_section.get_or_insert(shot.section, []).push(shot)
   }
 
   var surveys = Map<Number, Survey>()
   for id, shots in shots_by_section { surveys[id] = gather(id, shots, delivery) }
   surveys
+}
+
+fn read_rows(text: Str, delivery: Delivery) -> List<Row> {
+  if delivery.chart is none {
+    sheet.rows(text, ["section", "station", "elevation"], optional_columns)
+  } else {
+    sheet.rows(text, ["section", "northing", "easting", "elevation"], optional_columns)
+  }
 }
 
 fn read_shot(row: Row, delivery: Delivery) -> Shot {
@@ -63,12 +73,16 @@ fn read_shot(row: Row, delivery: Delivery) -> Shot {
       else refuse_line(row.line, "the mark \"{word}\" isn't crest, left_bank or right_bank")
   })
 
-  point = Point {
-    station: row.rounded("station"),
-    elevation: row.rounded_down("elevation", delivery.datum_shift),
-  }
+  Place { section, station } = read_place(row, delivery)
+  point = Point { station, elevation: row.rounded_down("elevation", delivery.datum_shift) }
+  Shot { line: row.line, section, point, stretch: row.text("stretch"), marks }
+}
 
-  Shot { line: row.line, point, stretch: row.text("stretch"), marks }
+fn read_place(row: Row, delivery: Delivery) -> Place {
+  section = row.exact("section")
+  chart = delivery.chart else return Place { section, station: row.rounded("station") }
+  position = lines.read_position(row)
+  chart.place(section, position) catch Refusal(e) { refuse_line(row.line, e.reason) }
 }
 
 fn gather(id: Number, shots: [Shot], delivery: Delivery) -> Survey {
@@ -140,6 +154,7 @@ fn read_parts(shots: [Shot], delivery: Delivery) -> List<Points> {
   }
 
   parts = if delivery.split_gap is some(gap) { split(shots, gap) } else { [copy shots] }
+  if delivery.chart is not none { return parts.map(part => sort_stretch(part)) }
   check_parts_are_not_mixed(shots, parts)
   parts.map(part => read_stretch(part))
 }
@@ -188,6 +203,18 @@ fn read_stretch(shots: [Shot]) -> Points {
   }
 
   if is_backward { points.reversed() } else { points }
+}
+
+// Shots by coordinates come in no order. Only those at one station, as on a wall, go by the way
+// that the crew walked.
+fn sort_stretch(shots: [Shot]) -> Points {
+  require shots.size > 0
+  claim is_between_its_ends(result)
+  claim every shot in shots { result.has(shot.point) }
+
+  var points = shots.map(shot => shot.point)
+  if points[points.size - 1].station < points[0].station { points.reverse() }
+  points.sorted_by(point => point.station)
 }
 
 fn marked_station(shots: [Shot], bank: Mark) -> Number? {

@@ -1,5 +1,6 @@
+import ./deck
 import ./model { hundredth }
-import ./samples { points }
+import ./samples { cards, points }
 
 fn reason_for(text: Str, delivery: Delivery = Delivery {}) -> Text {
   _ = read(text, delivery) catch e { return e.reason }
@@ -103,4 +104,44 @@ test "a gap doesn't excuse a station that's out of order" {
 test "another stretch may lie in a gap" {
   text = "section,station,elevation,stretch\n1,0,9,a\n1,200,8,a\n1,100,1,b"
   expect parts_of(text) == [points("0:9"), points("100:1"), points("200:8")]
+}
+
+// Section 1 runs east from the origin, so a shot's easting is its station.
+fn due_east(split_gap: Distance? = none) -> Delivery {
+  original = deck.read(cards("X1 1 2 0 5\nGR 9 0 9 5"))
+  corners = lines.read("section,station,northing,easting\n1,0,0,0\n1,100,0,100", original)
+  Delivery { chart: Chart { lines: corners, max_distance: 10 }, split_gap }
+}
+
+fn by_easting(shots: Str) -> Text {
+  rows = shots.words().map(shot => "1,0,{shot.replace(":", ",")}")
+  "section,northing,easting,elevation\n{rows.join("\n")}"
+}
+
+test "placed shots are sorted, and those at one station go by the first and last rows" {
+  (shots, sorted) = each(
+    ("0:1 9:2 5.004:3 4.996:4", "0:1 5:3 5:4 9:2"),
+    ("9:1 0:2 5:3 5:4", "0:2 5:4 5:3 9:1"),
+    ("5:1 9:2 0:3 5:4", "0:3 5:1 5:4 9:2"),
+  )
+  expect parts_of(by_easting(shots), due_east()) == [points(sorted)]
+}
+
+test "placed shots are split by their stations, and each part goes by its own rows" {
+  expect parts_of(by_easting("0:1 400:2 10:3 400:4 10:5 380:6"), due_east(50))
+    == [points("0:1 10:3 10:5"), points("380:6 400:4 400:2")]
+}
+
+test "a placed station is rounded to hundredths, and then to fit a card" {
+  expect parts_of(by_easting("100000.149:1"), due_east()) == [points("100000.2:1")]
+  expect reason_for(by_easting("-10000000:1"), due_east())
+    == "line 2: the shot's station, -10000000, is too long for a card"
+}
+
+test "neither form of survey may have the other's columns" {
+  both = "section,station,northing,easting,elevation\n1,0,0,0,9"
+  expect reason_for(both).starts_with("the column \"northing\" isn't one of")
+  expect reason_for(both, due_east()).starts_with("the column \"station\" isn't one of")
+  expect reason_for(by_easting("0:9")) == "the first line has no column called station"
+  expect reason_for(by_station("0:9"), due_east()) == "the first line has no column called northing"
 }
