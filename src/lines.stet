@@ -83,19 +83,33 @@ pub fn Line.nearest(self, shot: Position, limit: Distance) -> Foot? {
   best
 }
 
-// Where a shot belongs in the deck.
-pub fn Chart.place(self, section: Number, shot: Position) -> Place {
-  foot = @foot_on(section, shot)
+// Where a shot belongs in the deck. If it names no section, it belongs to the one line that's near.
+pub fn Chart.place(self, named: Number?, shot: Position) -> Place {
+  section = named else @only_section_near(shot)
+  line = @lines.get(section)
+    else refuse("the shot is off the line, since section {number.show(section)} has none")
+  foot = line.nearest(shot, @max_distance) else refuse(
+    "the shot is off the line of section {number.show(section)}, by more than "
+      + number.show(@max_distance)
+  )
+
   station = number.round_to_fit(foot.station(), station_width)
     else refuse("the shot's station, {number.show(foot.station())}, is too long for a card")
   Place { section, station }
 }
 
-fn Chart.foot_on(self, section: Number, shot: Position) -> Foot {
-  line = @lines.get(section)
-    else refuse("the shot is off the line, since section {number.show(section)} has none")
-  line.nearest(shot, @max_distance) else refuse(
-    "the shot is off the line of section {number.show(section)}, by more than "
-      + number.show(@max_distance)
-  )
+fn Chart.only_section_near(self, shot: Position) -> Number {
+  var near = List<Number>()
+  for id, line in @lines {
+    if line.nearest(shot, @max_distance) is not none { near.push(id) }
+  }
+
+  if near is [section] { return section }
+  limit = number.show(@max_distance)
+  if near.is_empty() {
+    refuse("the shot is off the line of every section, by more than {limit}")
+  }
+
+  ids = near.map(id => number.show(id)).join(", ")
+  refuse("the shot is within {limit} of more than one line, those of sections {ids}")
 }

@@ -706,3 +706,76 @@ test "the file of lines is never overwritten" with scenarios {
       == refused("--out names one of the input files")
   })
 }
+
+test "a crew's file needs no sections, stretches or order" with scenarios {
+  with_tool(() => {
+    write_lines("""
+      1,130,2010078,6700104
+      1,370,2010222,6700296
+      3,130,2010478,6699804
+      3,370,2010622,6699996
+      """)
+    write_file(
+      "survey",
+      """
+        point,northing,easting,elevation,description
+        101,2010079.12,6700104.66,115.954,LEVEE TOP
+        102,2010222.4,6700298.2,114.607,LEVEE TOP
+        103,2010623.6,6699994.8,116.3,LEVEE TOP
+        104,2010059.4,6700074.2,108.1,TOE
+        105,2010097,6700133.5,108.45,TOE
+        106,2010246,6700328,109.5,TOE
+        107,2010204,6700269.5,108.6,TOE
+        108,2010645.8,6700034.4,109.6,TOE
+        109,2010604,6699972,109.4,TOE
+        """,
+    )
+    options = "--lines lines --split-gap 100 --datum-shift -2.6"
+    expect run_command("deck survey --out new --flood 112.2 {options}") == CommandResult {
+      exit_code: 1,
+      stdout: """
+        Section  From  To   Shots  Left step  Right step
+        1        95    165  3      -0.02      -0.02
+        1        338   410  3      0.05       0
+        3        340   415  3      0          0
+
+        Section  Change      Points    Thinned  Banks     Channel low
+        1        resurveyed  10 -> 11  0        200, 300  95
+        2        expanded    10        0        200, 300  95.4
+        3        resurveyed  10 -> 11  0        200, 300  95.8
+
+        Section  Side   Found     Station  Crest   Flood  Freeboard  Result
+        1        left   inferred  131.2    113.35  112.2  1.15       ok
+        1        right  inferred  372      112     112.2  -0.2       OVERTOPPED
+        2        left   inferred  130      112.4   112.2  0.2        ok
+        2        right  inferred  370      112.9   112.2  0.7        ok
+        3        left   inferred  130      112.8   112.2  0.6        ok
+        3        right  inferred  370      113.7   112.2  1.5        ok
+
+        Crests at or below the flood: 1 of 6
+
+        """,
+    }
+  })
+}
+
+test "a shot with no section has to be near just one line" with scenarios {
+  with_tool(() => {
+    command = "deck survey --out new --flood 112.2 --lines lines"
+    write_lines("1,0,5000,1000\n1,420,5000,1420\n3,0,5018,1000\n3,420,5018,1420")
+    write_file(
+      "survey",
+      "northing,easting,elevation\n5000,1100,105.5\n5008,1130,113\n5000,1160,106",
+    )
+    expect run_command(command) == refused(
+      "survey: line 3: the shot is within 10 of more than one line, those of sections 1, 3"
+    )
+    expect run_command("{command} --max-distance 7.9")
+      == refused("survey: line 3: the shot is off the line of every section, by more than 7.9")
+    expect read_file("new") is none
+
+    // One that names its section goes there, even if another line is nearer.
+    write_file("survey", "section,northing,easting,elevation\n3,5008,1130,113")
+    expect run_command(command).stdout.lines()[1].starts_with("3        130")
+  })
+}

@@ -63,7 +63,7 @@ fn read_rows(text: Str, delivery: Delivery) -> List<Row> {
   if delivery.chart is none {
     sheet.rows(text, ["section", "station", "elevation"], optional_columns)
   } else {
-    sheet.rows(text, ["section", "northing", "easting", "elevation"], optional_columns)
+    sheet.rows(text, ["northing", "easting", "elevation"], ["section"] + optional_columns)
   }
 }
 
@@ -79,10 +79,11 @@ fn read_shot(row: Row, delivery: Delivery) -> Shot {
 }
 
 fn read_place(row: Row, delivery: Delivery) -> Place {
-  section = row.exact("section")
-  chart = delivery.chart else return Place { section, station: row.rounded("station") }
+  chart = delivery.chart
+    else return Place { section: row.exact("section"), station: row.rounded("station") }
+  named = if row.text("section").is_empty() { none } else { row.exact("section") }
   position = lines.read_position(row)
-  chart.place(section, position) catch Refusal(e) { refuse_line(row.line, e.reason) }
+  chart.place(named, position) catch Refusal(e) { refuse_line(row.line, e.reason) }
 }
 
 fn gather(id: Number, shots: [Shot], delivery: Delivery) -> Survey {

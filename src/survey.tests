@@ -145,3 +145,9 @@ test "neither form of survey may have the other's columns" {
   expect reason_for(by_easting("0:9")) == "the first line has no column called station"
   expect reason_for(by_station("0:9"), due_east()) == "the first line has no column called northing"
 }
+
+test "a section may be blank only in a survey by coordinates" {
+  expect parts_of(by_easting("0:1") + "\n,0,5,2", due_east()) == [points("0:1 5:2")]
+  expect reason_for_rows(",0,9,,")
+    == "line 2: the section \"\" isn't a number that a card could hold"
+}
