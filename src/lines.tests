@@ -1,3 +1,5 @@
+import random { Rng }
+import ./map_model { Bend, Peg }
 import ./number { Coordinate, Exact7 }
 import ./samples { cards }
 
@@ -41,4 +43,65 @@ test "a doubtful line is refused, with its row" {
   expect reason_for("1,0,0,0\n1,10,0,{each(5, 20)}") == "accepted"
   expect reason_for("1,0,0,0\n1,9,100000000,9")
     == "line 3: the northing \"100000000\" isn't a number of up to eight whole digits"
+}
+
+fn draw_peg(edit rng: Rng, reach: Int) -> Peg {
+  Peg { north: rng.between(-reach, reach), east: rng.between(-reach, reach) }
+}
+
+// A line that may cross itself, or double back along itself.
+fn draw_bends(edit rng: Rng) -> List<Bend> {
+  var bends: List<Bend> = [Bend { station: rng.between(-20, 20), peg: draw_peg(edit rng, 4) }]
+  count = rng.between(2, 5)
+  while bends.size < count {
+    (last, peg, span) = (bends[bends.size - 1], draw_peg(edit rng, 4), rng.between(1, 20))
+    squared = map_model.squared_distance(last.peg, peg)
+    if span * span <= 4 * squared and squared <= 4 * span * span {
+      bends.push(Bend { station: last.station + span, peg })
+    }
+  }
+
+  bends
+}
+
+test "shots are placed as the model places them, wherever the map's origin is" (seed: u64) {
+  var rng = random.new(seed)
+  (north, east) = (rng.between(-99_999_000, 99_999_000), rng.between(-99_999_000, 99_999_000))
+  both = [draw_bends(edit rng), draw_bends(edit rng)]
+  var rows = List<Text>()
+  for at, bends in both {
+    for bend in bends {
+      rows.push("{at + 1},{bend.station},{north + bend.peg.north},{east + bend.peg.east}")
+    }
+  }
+
+  limit = rng.between(1, 5)
+  chart = Chart { lines: read_rows(rows.join("\n")), max_distance: Exact7(limit) }
+  for _ in 0..100 {
+    peg = draw_peg(edit rng, 8)
+    named = if rng.chance(0.5) { rng.between(1, 2) } else { none }
+    var near = List<Place>()
+    for at, bends in both {
+      best = map_model.nearest(bends, peg)
+      if best.is_within(limit) and (named is none or named == at + 1) {
+        near.push(Place {
+          section: Exact7(at + 1),
+          station: Exact7.units(100_000 * best.hundredths()),
+        })
+      }
+    }
+
+    shot = Position {
+      northing: number.Thousandths(north + peg.north),
+      easting: number.Thousandths(east + peg.east),
+    }
+
+    placed = chart.place(named.map(id => Number(Exact7(id))), shot) catch e {
+      expect near.size != 1
+      expect e.reason.contains(if near.is_empty() { "off the line" } else { "more than one line" })
+      continue
+    }
+
+    expect near == [placed]
+  }
 }
