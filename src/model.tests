@@ -206,6 +206,21 @@ fn spot_on(line: [Spot], station: Int) -> Spot {
   Spot { station, elevation: (left.elevation + rise).floor_div(hundredth) * hundredth }
 }
 
+// How far a stretch is above the old ground at one of its stations, or none if it's beyond it.
+pub fn step(before: Slice, stretch: [Spot], station: Int) -> Int? {
+  shot = at_station(stretch, station).map(spot => spot.elevation).max() else panic("it was shot")
+  var heights = at_station(before.spots, station).map(spot => spot.elevation)
+  for at in 1..before.spots.size {
+    (left, right) = (before.spots[at - 1], before.spots[at])
+    if not (left.station < station < right.station) { continue }
+    weighted = i128(left.elevation) * (right.station - station)
+      + i128(right.elevation) * (station - left.station)
+    heights.push(hundredth * Int(weighted.floor_div(hundredth * (right.station - left.station))))
+  }
+
+  shot - try heights.max()
+}
+
 // Whether a step of the survey passes over the lowest point, across more than half of the channel's
 // width and above half of its depth. If no shot in the channel is within a tenth of that depth of
 // the bed, it's a fifth of the width and a tenth of the depth.
