@@ -1,6 +1,8 @@
 #!/usr/bin/env python3
 """Runs the built program on a deck and a survey far larger than a district's."""
+import filecmp
 import os
+import random
 import subprocess
 
 SECTIONS = 6000  # Every third has 100 points of its own, and the two after it are copies.
@@ -61,3 +63,34 @@ for section in range(SECTIONS):
         assert {40000, 50000, 60000} <= {station for station, _ in after[section]}
     else:
         assert after[section] == before[section]
+
+
+def on_map(section, station, aside):
+    """The lines run at a slant, side by side and 50 apart."""
+    across = 50 * section + aside
+    return f"{2e6 + 0.6 * station + 0.8 * across:.3f},{6e6 + 0.8 * station - 0.6 * across:.3f}"
+
+
+# The same survey as a crew would deliver it, with no sections, in no order and 2.6 too high.
+with open("lines", "w") as file:
+    file.write("section,station,northing,easting\n")
+    for section in resurveyed:
+        for station in (0, 100, 400, 990):
+            file.write(f"{section},{station},{on_map(section, station, 0)}\n")
+with open("survey") as file:
+    rows = [line.split(",") for line in file.read().splitlines()[1:]]
+random.Random(1).shuffle(rows)
+with open("crew", "w") as file:
+    file.write("point,northing,easting,elevation,mark\n")
+    for point, (section, station, elevation, mark) in enumerate(rows):
+        position = on_map(int(section), float(station), point % 21 - 10)
+        file.write(f"{point},{position},{float(elevation) + 2.6:.2f},{mark}\n")
+
+command = [os.environ["PROGRAM"], "deck", "crew", "--flood", "105", "--out", "by_map"]
+command += ["--lines", "lines", "--split-gap", "0.3", "--datum-shift", "-2.6"]
+by_map = subprocess.run(command, check=True, stdout=subprocess.PIPE, text=True).stdout
+joins, rest = by_map.split("\n\n", 1)
+assert rest == report and filecmp.cmp("new", "by_map", shallow=False)
+assert [line.split()[:4] for line in joins.splitlines()[1:]] == [
+    [str(section), "0", "299.7", str(SHOTS)] for section in resurveyed
+]
