@@ -30,9 +30,14 @@ test "a shot that's just at the limit is within it" {
 }
 
 test "a length is likely from half to twice the difference in stations" {
-  expect leg_to(each(250, 1000), at(300, 400)).has_likely_length()
-  expect not leg_to(each(249.9999999, 1000.0000001), at(300, 400)).has_likely_length()
-  expect not leg_to(1, at(0, 0)).has_likely_length()
+  origin = Corner { station: 0, position: at(0, 0) }
+  expect is_likely_length(origin, Corner { station: each(250, 1000), position: at(300, 400) })
+  expect not is_likely_length(origin, Corner {
+    station: each(249.9999999, 1000.0000001),
+    position: at(300, 400),
+  })
+
+  expect not is_likely_length(origin, Corner { station: 1, position: at(0, 0) })
 }
 
 test "nothing overflows at the edges of the map" {
@@ -44,7 +49,7 @@ test "nothing overflows at the edges of the map" {
   }
 
   far = across.foot(at(100_000_000, -100_000_000))
-  expect across.has_likely_length() and far.station() == 0
+  expect is_likely_length(across.start, across.end) and far.station() == 0
   expect far.is_within(922_337_203_685) and not far.is_within(141_421_356)
   expect across.foot(at(99_999_999.999, -99_999_999.999)).is_nearer_than(far)
   expect not far.is_nearer_than(far)
