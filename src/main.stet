@@ -141,6 +141,19 @@ fn run(options: Options) -> Outcome {
   // The rises that count are those of the height that was asked for.
   claim before revision.revise(_, _, _, _, levee_height) { levee_height == options.levee_height }
 
+  // The survey is read with the shift, the gap and the distance that were asked for, and it's that
+  // survey which goes in.
+  claim before survey.read(_, delivery) {
+    delivery.datum_shift == (options.datum_shift else 0)
+      and delivery.split_gap == options.split_gap
+      and (delivery.chart is none) == (options.lines is none)
+      and if delivery.chart is some(chart) { chart.max_distance == options.max_distance }
+  }
+
+  claim before revision.revise(_, surveys, _, _, _) {
+    any survey.read(_, _) returned found { identical(found, surveys) }
+  }
+
   check_out_is_no_input(options)
   original = deck.read(io.read(options.deck.path())) catch Refusal(e) { refuse_in(options.deck, e) }
   delivery = Delivery {

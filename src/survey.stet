@@ -48,15 +48,21 @@ data Shot { line: Size, section: Number, point: Point, stretch: Text, marks: Lis
 
 // Returns each section's survey, by the section's number.
 pub fn read(text: Str, delivery: Delivery = Delivery {}) -> Map<Number, Survey> {
-  var shots_by_section = Map<Number, List<Shot>>()
-  for row in read_rows(text, delivery) {
-    shot = read_shot(row, delivery)
-    shots_by_section.get_or_insert(shot.section, []).push(shot)
+  // No row is left out of its section's survey, and nor is a crest's mark.
+  claim if succeeds {
+    read_rows(text, delivery) returns rows and every row in rows {
+      read_shot(row, delivery) returns shot and is_kept(shot, result)
+    }
   }
 
-  var surveys = Map<Number, Survey>()
-  for id, shots in shots_by_section { surveys[id] = gather(id, shots, delivery) }
-  surveys
+  all_shots = read_rows(text, delivery).map(row => read_shot(row, delivery))
+  gather_sections(all_shots, delivery)
+}
+
+spec fn is_kept(shot: Shot, surveys: Map<Number, Survey>) -> Bool {
+  surveys.get(shot.section) is some(surveyed)
+    and surveyed.has(shot.point)
+    and (not shot.marks.has(:crest) or surveyed.crests.has(shot.point))
 }
 
 fn read_rows(text: Str, delivery: Delivery) -> List<Row> {
@@ -68,6 +74,16 @@ fn read_rows(text: Str, delivery: Delivery) -> List<Row> {
 }
 
 fn read_shot(row: Row, delivery: Delivery) -> Shot {
+  // It's where it was placed, and no higher than the crew's reading on the deck's datum.
+  claim if succeeds {
+    read_place(row, delivery) == Place { section: result.section, station: result.point.station }
+  }
+
+  claim if succeeds {
+    number.read_measured(row.text("elevation")) is some(measured)
+      and -0.01 < result.point.elevation - measured - delivery.datum_shift <= 0
+  }
+
   marks = row.text("mark").words().map(word => {
     Mark.from_name(word.lower_ascii())
       else refuse_line(row.line, "the mark \"{word}\" isn't crest, left_bank or right_bank")
@@ -79,11 +95,34 @@ fn read_shot(row: Row, delivery: Delivery) -> Shot {
 }
 
 fn read_place(row: Row, delivery: Delivery) -> Place {
+  claim if succeeds and delivery.chart is some(given) {
+    given.place(named_section(row), lines.read_position(row)) == result
+  }
+
   chart = delivery.chart
     else return Place { section: row.exact("section"), station: row.rounded("station") }
-  named = if row.text("section").is_empty() { none } else { row.exact("section") }
-  position = lines.read_position(row)
+  (named, position) = (named_section(row), lines.read_position(row))
   chart.place(named, position) catch Refusal(e) { refuse_line(row.line, e.reason) }
+}
+
+fn named_section(row: Row) -> Number? {
+  if row.text("section").is_empty() { none } else { row.exact("section") }
+}
+
+fn gather_sections(all_shots: [Shot], delivery: Delivery) -> Map<Number, Survey> {
+  claim if succeeds {
+    every shot in all_shots { is_kept(shot, result) }
+  }
+
+  var surveys = Map<Number, Survey>()
+  by_section = all_shots.group_by(shot => shot.section)
+  for id, shots in by_section {
+    invariant every shot in all_shots { _rest.has(shot.section) or is_kept(shot, surveys) }
+
+    surveys[id] = gather(id, shots, delivery)
+  }
+
+  surveys
 }
 
 fn gather(id: Number, shots: [Shot], delivery: Delivery) -> Survey {
@@ -126,7 +165,12 @@ fn gather_stretches(id: Number, shots: [Shot], delivery: Delivery) -> List<Point
   }
 
   var stretches = List<Points>()
-  for _, group in shots.group_by(shot => shot.stretch) {
+  by_name = shots.group_by(shot => shot.stretch)
+  for _, group in by_name {
+    invariant every shot in shots {
+      _rest.has(shot.stretch) or any stretch in stretches { stretch.has(shot.point) }
+    }
+
     stretches.append(read_parts(group, delivery))
   }
 
