@@ -13,20 +13,6 @@ pub proof fn is_total_order() {
     if a.bottom > 0 and b.bottom > 0 and c.bottom > 0 and a.is_at_most(b) and b.is_at_most(c) {
       a.is_at_most(c)
     }
-  } by {
-    at_most_chains(a, b, c)
-  }
-}
-
-proof fn at_most_chains(a: Ratio, b: Ratio, c: Ratio) {
-  claim if a.bottom > 0 and b.bottom > 0 and c.bottom > 0 and a.is_at_most(b) and b.is_at_most(c) {
-    a.is_at_most(c)
-  }
-
-  if a.bottom > 0 and b.bottom > 0 and c.bottom > 0 and a.is_at_most(b) and b.is_at_most(c) {
-    mul_monotonic(a.top * b.bottom, b.top * a.bottom, c.bottom)
-    mul_monotonic(b.top * c.bottom, c.top * b.bottom, a.bottom)
-    prove a.top * c.bottom * b.bottom <= c.top * a.bottom * b.bottom
   }
 }
 
@@ -43,12 +29,4 @@ pub proof fn scaling_both_keeps_order(a: Int, b: Int, c: Int, d: Int) {
   require b > 0, d > 0
   claim Ratio { top: a * b, bottom: b * b }.is_at_most(Ratio { top: c * d, bottom: d * d })
     == (a * d <= c * b)
-
-  prove b * d > 0
-
-  if a * d <= c * b {
-    mul_monotonic(a * d, c * b, b * d)
-  } else {
-    mul_monotonic(c * b + 1, a * d, b * d)
-  }
 }

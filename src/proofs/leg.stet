@@ -18,28 +18,6 @@ proof fn distance_splits(leg: Leg, shot: Position, whole: Int, along: Int, aside
   claim leg.squared_distance(way, shot).top * whole
     == way.bottom * way.bottom * aside * aside + ahead * ahead
   claim leg.squared_distance(way, shot).bottom == way.bottom * way.bottom
-
-  spec (course, to_shot) = (leg.course(), offset(leg.start.position, shot))
-  lagrange(
-    course.north, course.east, to_shot.north, to_shot.east, way.top, way.bottom, whole, along,
-    aside,
-  )
-}
-
-proof fn lagrange(
-  n: Int,
-  e: Int,
-  x: Int,
-  y: Int,
-  p: Int,
-  q: Int,
-  whole: Int,
-  along: Int,
-  aside: Int,
-) {
-  require whole == n * n + e * e, along == n * x + e * y, aside == n * y - e * x
-  claim ((q * x - p * n) * (q * x - p * n) + (q * y - p * e) * (q * y - p * e)) * whole
-    == q * q * aside * aside + (q * along - p * whole) * (q * along - p * whole)
 }
 
 proof fn foot_is_measured(
@@ -109,15 +87,7 @@ proof fn far_is_beyond(aside: Int, ahead: Int, north: Int, east: Int, most: Int)
   }
 
   spec (far, bound) = (max(aside.abs(), ahead.abs()) * 10_000, most * (north.abs() + east.abs()))
-  if far > bound {
-    prove far * far > bound * bound
-    prove far * far <= (aside * aside + ahead * ahead) * 100_000_000
-    mul_monotonic(
-      north * north + east * east,
-      (north.abs() + east.abs()) * (north.abs() + east.abs()),
-      most * most,
-    )
-  }
+  if far > bound { prove far * far > bound * bound }
 }
 
 proof fn compares_misses(a: Foot, b: Foot) {
