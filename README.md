@@ -31,6 +31,8 @@ Crests at or below the flood: 2 of 6
 - `--max-points N` thins each resurveyed section to N points. It's 100 by default.
 - `--levee-height H` is how tall a rise has to be to count as a levee. It's 3 by default, and has to
   be above 0.
+- `--lines FILE`, `--max-distance D`, `--split-gap G` and `--datum-shift S` are for
+  [a crew's file](#a-crews-file).
 
 | Exit code | Meaning |
 |-|-|
@@ -60,6 +62,7 @@ It's a CSV file with a row for each point, in the deck's own units and stationin
 | `station`, `elevation` | The point, as it really is. No offset or factor is applied to it. |
 | `mark` (optional) | `crest`, `left_bank` or `right_bank`, or several with spaces between. |
 | `stretch` (optional) | A name for one unbroken line of ground, such as the west levee. |
+| `point`, `description` (optional) | Anything. They're ignored, so a description doesn't mark a crest. |
 
 Stations are rounded only if they need more than a card's eight columns. That goes for a resurveyed
 section's old stations and banks too, which a width factor can lengthen. Surveyed elevations are
@@ -70,6 +73,86 @@ levee from toe to toe, or its old crest may stay in the deck. If you surveyed bo
 river between them, give them different names. A stretch that lies wholly beyond either end of the
 old ground is refused. To widen a section, start at its end station or inside it. A marked crest at
 either end of its stretch is refused if the ground then climbs straight to an old point.
+
+### A crew's file
+example/crew.csv has map coordinates in no order, on a datum that reads 2.6 higher than the deck's:
+
+```
+point,northing,easting,elevation,description
+101,2010079.12,6700104.66,115.954,LEVEE TOP
+102,2010222.4,6700298.2,114.607,LEVEE TOP
+103,2010623.6,6699994.8,116.3,LEVEE TOP
+104,2010059.4,6700074.2,108.1,TOE
+...
+```
+
+example/lines.csv says where the sections lie on the map:
+
+```
+section,station,northing,easting
+1,130,2010078,6700104
+1,370,2010222,6700296
+3,130,2010478,6699804
+3,370,2010622,6699996
+```
+
+    out/xsupdate example/willow.dat example/crew.csv --lines example/lines.csv \
+      --split-gap 100 --datum-shift -2.6 --flood 112.2 --out revised.dat
+
+```
+Section  From  To   Shots  Left step  Right step
+1        95    165  3      -0.02      -0.02
+1        338   410  3      0.05       0
+3        340   415  3      0          0
+
+Section  Change      Points    Thinned  Banks     Channel low
+1        resurveyed  10 -> 11  0        200, 300  95
+2        expanded    10        0        200, 300  95.4
+3        resurveyed  10 -> 11  0        200, 300  95.8
+
+Section  Side   Found     Station  Crest   Flood  Freeboard  Result
+1        left   inferred  131.2    113.35  112.2  1.15       ok
+1        right  inferred  372      112     112.2  -0.2       OVERTOPPED
+2        left   inferred  130      112.4   112.2  0.2        ok
+2        right  inferred  370      112.9   112.2  0.7        ok
+3        left   inferred  130      112.8   112.2  0.6        ok
+3        right  inferred  370      113.7   112.2  1.5        ok
+
+Crests at or below the flood: 1 of 6
+```
+
+**Lines.** A section's rows in `--lines` are the corners of its line, with rising stations as a survey
+would give them. Straight legs join them, and the first and last run on past their outer ends. A
+section is refused if the deck lacks it or it has only one row. So is a leg whose length on the map is
+under half or over twice its difference in stations, as when the map is in meters and the deck in feet.
+
+**Shots.** With `--lines`, the survey has `northing` and `easting` in place of `station`. Coordinates
+in both files have up to eight whole digits, and are rounded to thousandths. A shot goes to the nearest
+place on its section's line, and on a tie to the lowest station. Its station is in proportion along
+that leg, rounded to hundredths and then to fit a card. Halves round to even.
+
+A shot is refused if its section has no line, or it's more than 10 from it. `--max-distance D` replaces
+the 10. If its section is blank, or there's no such column, it belongs to the one line within that
+distance, and is refused if there's none or more than one.
+
+Each stretch's shots are then sorted by station. Those at one station keep the file's order, reversed
+if the stretch's last row has a lower station than its first. A survey by station is never sorted.
+
+**Gaps.** `--split-gap G` breaks a stretch wherever neighboring shots are more than G apart in station.
+Each part is a stretch of its own, for every rule.
+
+**Datum.** `--datum-shift S` is added to every surveyed elevation before it's rounded down. The deck
+and the flood heights aren't shifted.
+
+Those two work with a survey by station too. D and G have to be above 0, S may be negative or 0, and
+each has at most seven decimal places.
+
+**Joins.** With `--lines`, `--split-gap` or `--datum-shift`, the report begins with a row for each
+stretch, giving its end stations and its count of shots before thinning. A step is how far an end shot,
+shifted and rounded, is above the old ground at its station, or `none` beyond the old ground. Between
+old points, the ground is on their line, rounded down to a hundredth. Where shots or old points share
+the station, the highest of each counts. Steps don't affect the exit code, so read them: if they're all
+about the same and not near 0, the shift is probably wrong. `--datum-shift 0` shows them for any survey.
 
 ### The crests
 Mark your crests. On a side with no mark, the crest is inferred: it's the point that stands highest
@@ -88,6 +171,8 @@ of the crests above is at its peak, or comes before either fall. A side's rows r
   and can be thinned away. So can a second levee whose top is inside the banks.
 - **An unmarked lone shot beside an old crest.** It leaves the old crest in the deck, and it's the old
   one that's compared. A marked shot leaves it too, if a lower or level old point lies between them.
+- **A gap that's too small.** If `--split-gap` breaks a stretch on a levee, the old ground between the
+  parts stays, and that may be the old crest. The joins show where it was broken.
 - **A narrow ditch inside one stretch.** Two levees given as one stretch are usually refused, since the
   line between them would fill in the river. But a ditch 20 feet wide and 3 deep between 25-foot
   levees gets through, and shows only in the report's Channel low.
@@ -122,6 +207,15 @@ reader takes them.
 - A crest is judged to be above the flood just when it's higher, and the exit code is 0 only if every
   one that's compared is, and no section with a flood height was left out. Rounding an elevation to
   hundredths never raises it.
+- A shot given by coordinates goes to a place on its section's line that's within the allowed distance,
+  and no place on that line is nearer. If it names no section, no other line is within that distance.
+  Its station is the nearest hundredth to that place's, before it's fitted to a card. Making a line's
+  legs from its rows, and which way a tie or a half goes, are only tested.
+- No row of a survey is left out of its section's stretches, and no crest loses its mark. Where a gap
+  breaks a stretch, and the order of its shots, are only tested.
+- A surveyed elevation is the crew's reading, taken to seven places, plus the shift that you gave, and
+  is then lowered by less than a hundredth or not at all. That taking it to seven places can't lift it
+  past a flood height is only tested.
 - The only file that's written is `--out`, and only after it's been found to be none of the inputs.
   A run whose input is refused writes nothing.
 
@@ -138,11 +232,16 @@ nothing is written. What's proved of the saved deck rests on that check.
   printed table of crests. The rivers have several stretches to a section, marked banks, walls, copies
   with banks of their own, fractional width factors, roughness and bridge cards, and levee heights
   from 1 to 100.
+- Against a second model, on generated lines that bend and cross: each shot's section and station, and
+  which shots are refused.
+- On the generated rivers: that a survey by coordinates, shuffled, split and shifted, makes the same
+  deck and crests as one worked out by hand, and that the table of joins agrees with the model.
 - Against known answers, on generated valleys: that a levee is still compared when it has sunk or moved
   past its bank, that a sunken crest that's marked is refused unless the old one goes, that two levees
   in one stretch are refused, and that rounding a station never leaves an old point under a stretch.
 - On generated decks that are known to have an exact width factor: that an expanded copy gets one.
-- By examples: damaged input, X4 cards, repeated bridges, which other points thinning keeps, the
-  table of changes, that a link to an input is recognized, and that a crash never leaves half a deck.
+- By examples: damaged input, which lines are refused, X4 cards, repeated bridges, which other points
+  thinning keeps, the table of changes, that a link to an input is recognized, and that a crash never
+  leaves half a deck.
 
 It has not been run against HEC-2 itself.
