@@ -173,6 +173,8 @@ of the crests above is at its peak, or comes before either fall. A side's rows r
   one that's compared. A marked shot leaves it too, if a lower or level old point lies between them.
 - **A gap that's too small.** If `--split-gap` breaks a stretch on a levee, the old ground between the
   parts stays, and that may be the old crest. The joins show where it was broken.
+- **A mistyped station, with `--split-gap`.** If it's more than the gap from every other shot, and so
+  are the rows on either side of it from each other, it becomes a stretch of one shot in the joins.
 - **A narrow ditch inside one stretch.** Two levees given as one stretch are usually refused, since the
   line between them would fill in the river. But a ditch 20 feet wide and 3 deep between 25-foot
   levees gets through, and shows only in the report's Channel low.
