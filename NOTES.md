@@ -1,14 +1,14 @@
 # Notes
 
 ## Open questions
-- With `--split-gap`, does "for every rule" cover the way that a stretch runs? I took it that it
-  does, so each part goes by its own first and last rows, just as if it had a name of its own. In a
-  survey by station, the parts may then come in any order. But one that leaves a part and comes back
-  to it, as 100, 310, 160 does with a gap of 100, is still refused as out of order. That's what a
-  mistyped station looks like.
+- Should `--drop` take out an NH or NK table that only the dropped section used? The ticket says that
+  other cards stay, so it stays, and may end up just ahead of the next section's own table or NC
+  card. A later run takes all the cards between two sections as one table, so it may keep more points
+  there, or refuse to widen that section, until the spare table is deleted by hand.
 
 ## Rules that must always hold
-1. A section that I didn't resurvey keeps exactly its shape, even if it copied one that changed.
+1. A section that I didn't resurvey or drop keeps exactly its shape, even if it copied one that
+   changed or was dropped.
 2. Thinning never removes a crest, a bank marker or the channel's lowest point.
 3. The count on each header is the number of pairs written under it.
 4. A resurveyed section has my survey where I surveyed, and its old ground elsewhere.
@@ -20,6 +20,9 @@
 9. Every shot is placed at the nearest place on its line, within the allowed distance, or the run is
    refused. None is silently left out.
 10. Shots given by coordinates make the same deck and crests as they would given by station.
+11. The river is as long as it was between any two sections that stay, in each of the three reach
+    lengths.
+12. Just the sections that I named are gone.
 
 ## Other rules
 - A blank field is 0, and spaces around a number are ignored. Free-format cards are refused.
@@ -32,7 +35,12 @@
 - A resurveyed section's factor and offset are folded into its points. An expanded one keeps its own,
   unless its stations then wouldn't fit. It then gets the exact factor that's nearest to those of its
   chain multiplied together. One that would match only by a chance rounding isn't looked for.
-- Only the first copy after a resurveyed section is expanded, and it's never thinned.
+- Only the first copy after a resurveyed or dropped section is expanded, and it's never thinned. It's
+  expanded even if the section that it would now copy has the same shape.
+- A reach length that isn't a number is refused only if it's part of a sum. Only the whole sum has to
+  fit its field, and a field that gains nothing keeps its spelling.
+- A dropped section's rows in `--floods` and `--lines` are checked like any others. Its line still
+  takes the shots that are near it, and it then counts as surveyed.
 - A resurveyed section's old stations and banks are rounded before the survey goes in, so a shot at
   10344.379 replaces an old point there. A bank that's rounded is listed as having moved.
 - An old elevation is never rounded. If one is too wide for field 1, such as 5280.25, the section
@@ -47,6 +55,9 @@
 - Thinning keeps a rise's peak even if another crest stands for it in the report.
 - A stretch may run either way, but is refused if it overlaps or touches another, or if it's given
   by station and turns back.
+- With `--split-gap`, each part goes by its own first and last rows, just as if it had a name of its
+  own. In a survey by station, the parts may come in any order. But one that leaves a part and comes
+  back to it, as 100, 310, 160 does with a gap of 100, is refused as out of order.
 - A line's stations are rounded to fit a card, as a survey's are. Its rows needn't be together in the
   file. Every line is checked, even one that no shot is on.
 - A shot with no section is measured against the whole of each line, including where it runs on past
@@ -81,6 +92,6 @@
 - A survey is refused if it carries the ground on to the right, past the last station of the NH or NK
   table in force, or at all if that table can't be read. A table holds until the next one, or until
   an NC card that gives a roughness.
-- Every section that has a flood height is compared, and a resurveyed one has to have one.
+- Every section that stays and has a flood height is compared, and a resurveyed one has to have one.
 - A CSV file is refused if it has an unknown column, no rows, or a section that the deck lacks. So is
   a survey of a number that two sections share, and a second flood height for one section.
