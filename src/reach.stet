@@ -42,6 +42,13 @@ fn shape_before(shapes: [Ground], at: Size) -> Ground? {
   if at == 0 { none } else { shapes[at - 1] }
 }
 
+// What a run does to a section. One that's kept may still have to be restated, to keep its shape.
+pub type Fate = kept | resurveyed(Ground)
+
+pub spec fn Fate.shape(self, old_shape: Ground) -> Ground {
+  if self is :resurveyed(new_ground) { new_ground } else { old_shape }
+}
+
 pub type Reach { pub readonly sections: List<Section> = [], pub readonly shapes: List<Ground> = [] }
   // Each shape is the one that the model would work out from the sections.
   claim @sections.size == @shapes.size
@@ -58,29 +65,27 @@ pub fn Reach.add(edit self, section: Section) -> Bool {
   true
 }
 
-// Gives new ground to each section that has some in `resurveyed`. A section that copied one of
-// those is expanded: it gets the ground that it used to copy as its own, and keeps its factor and
-// offset. Later copies in the chain can stay as they are, since what they copy hasn't changed.
-pub fn Reach.revised(self, resurveyed: [Ground?]) -> Reach {
-  require resurveyed.size == @shapes.size
+// Gives each resurveyed section its new ground. A section that copied one of those is expanded: it
+// gets the ground that it used to copy as its own, and keeps its factor and offset. Later copies in
+// the chain can stay as they are, since what they copy hasn't changed.
+pub fn Reach.revised(self, fates: [Fate]) -> Reach {
+  require fates.size == @shapes.size
 
   // A section that wasn't resurveyed keeps exactly its shape, and one that was has the new one.
   claim result.shapes.size == @shapes.size
-  claim every at, shape in @shapes { result.shapes[at] == (resurveyed[at] else shape) }
+  claim every at, shape in @shapes { result.shapes[at] == fates[at].shape(shape) }
 
   // Nothing is restated unless it, or the section just before it, was resurveyed.
   claim every at, section in @sections {
-    if resurveyed[at] is none and (at == 0 or resurveyed[at - 1] is none) {
-      result.sections[at] == section
-    }
+    if fates[at] is :kept and (at == 0 or fates[at - 1] is :kept) { result.sections[at] == section }
   }
 
   var sections = copy @sections, shapes = copy @shapes
   for at, section in @sections {
-    if resurveyed[at] is some(new_ground) {
+    if fates[at] is :resurveyed(new_ground) {
       sections[at] = Section { source: :own(new_ground) }
       shapes[at] = new_ground
-    } else if at > 0 and resurveyed[at - 1] is not none {
+    } else if at > 0 and fates[at - 1] is not :kept {
       original = section.unadjusted(@shapes[at - 1]) else panic("every section has a shape")
       sections[at].source = :own(original)
     }

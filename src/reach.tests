@@ -29,7 +29,7 @@ test "the first section has nothing to copy" {
 
 test "only the first copy after a resurveyed section is expanded" {
   new_ground = terrain("0:12 5:1 20:12", 0, 20)
-  revised = chain().revised([new_ground, none, none])
+  revised = chain().revised([:resurveyed(new_ground), :kept, :kept])
   expect revised.sections == [
     Section { source: :own(new_ground) },
     Section { source: :own(terrain("0:10 10:3 20:10", 10, 20)), offset: 0.5 },

@@ -1,10 +1,10 @@
 // Writes the revised deck. Only the X1 and GR cards of the sections that changed are touched.
 import ./card { Card }
 import ./deck { Deck }
-import ./ground { Ground, Point }
+import ./ground { Point }
 import ./layout { Header, pair_fields }
 import ./number { Number }
-import ./reach { Section }
+import ./reach { Fate, Section }
 import ./refit
 import ./refusal { Refusal, refuse }
 import ./ties
@@ -15,25 +15,24 @@ const kinds_before_ground: List<Text> = ["X1", "RC", "CI", "X2", "X3", "X4", "X5
 // `expanded` has the positions of the copies that were given ground of their own.
 pub data Rewritten { contents: List<u8>, expanded: List<Size> }
 
-// `resurveyed` has an item for each section, which is its new ground or none.
-pub fn rewrite(original: Deck, resurveyed: [Ground?]) -> Rewritten {
-  require resurveyed.size == original.reach.shapes.size
+pub fn rewrite(original: Deck, fates: [Fate]) -> Rewritten {
+  require fates.size == original.reach.shapes.size
 
   // The written cards read back with every count right, and with each section's intended shape.
   claim if succeeds {
     deck.read(result.contents) returns written
       and written.reach.shapes.size == original.reach.shapes.size
       and every at, shape in original.reach.shapes {
-        written.reach.shapes[at] == (resurveyed[at] else shape)
+        written.reach.shapes[at] == fates[at].shape(shape)
       }
   }
 
   claim if succeeds {
-    every at in result.expanded { resurveyed.get(at) is some(none) }
+    every at in result.expanded { fates.get(at) is some(:kept) }
   }
 
-  revised = original.reach.revised(resurveyed)
-  rewritten = write_changes(original, revised.sections, resurveyed)
+  revised = original.reach.revised(fates)
+  rewritten = write_changes(original, revised.sections, fates)
   written = deck.read(rewritten.contents) catch e {
     panic("the new deck is unreadable: {e.reason}")
   }
@@ -42,13 +41,13 @@ pub fn rewrite(original: Deck, resurveyed: [Ground?]) -> Rewritten {
   rewritten
 }
 
-fn write_changes(original: Deck, sections: [Section], resurveyed: [Ground?]) -> Rewritten {
+fn write_changes(original: Deck, sections: [Section], fates: [Fate]) -> Rewritten {
   newline = if original.cards[0].ending == "\r\n" { "\r\n" } else { "\n" }
   var cards = List<Card>(), expanded = List<Size>(), copied_to = 0
   for at, entry in original.entries {
     if sections[at] == original.reach.sections[at] { continue }
     var section = sections[at]
-    if resurveyed[at] is none {
+    if fates[at] is :kept {
       expanded.push(at)
       section = refit.refitted(section, original.reach.sections[..=at])
     }

@@ -1,11 +1,13 @@
 import random
 import ./samples { cards, terrain }
 
-fn rewritten(text: Str, resurveyed: [Ground?]) -> Text {
-  rewrite(deck.read(text), resurveyed).contents.utf8_lossy()
+fn rewritten(text: Str, fates: [Fate]) -> Text {
+  rewrite(deck.read(text), fates).contents.utf8_lossy()
 }
 
-fn new_ground() -> Ground { terrain("0:12 4:9 10:1 15:1.5 20:9 30:12.25", 4, 20) }
+fn new_ground() -> Fate {
+  :resurveyed(terrain("0:12 4:9 10:1 15:1.5 20:9 30:12.25", 4, 20))
+}
 
 test "a resurveyed section and its copy are restated, and no other column changes" {
   before = cards("""
@@ -20,7 +22,7 @@ test "a resurveyed section and its copy are restated, and no other column change
     X1 3.00 0 _ _ 300 300 300 _ .50
     EJ
     """)
-  expect rewritten(before, [new_ground(), none, none]) == cards("""
+  expect rewritten(before, [new_ground(), :kept, :kept]) == cards("""
     T1 TITLE
     X1 1.00 6 4 20.0 500 500 500 0 0 1
     X3 10
@@ -34,17 +36,19 @@ test "a resurveyed section and its copy are restated, and no other column change
     X1 3.00 0 _ _ 300 300 300 _ .50
     EJ
     """)
-  expect rewritten(before, [none, none, none]) == before
+  expect rewritten(before, [:kept, :kept, :kept]) == before
 }
 
 test "new cards take the deck's line ending, even after a last line that has none" {
-  expect rewritten("X1     1       1\r\nGR     9\r\nX1     2", [terrain("0:8", 0, 0), none])
-    == cards("X1 1 1\nGR 8 0\nX1 2 1\nGR 9 0").replace("\n", "\r\n")
+  expect rewritten("X1     1       1\r\nGR     9\r\nX1     2", [
+    :resurveyed(terrain("0:8", 0, 0)),
+    :kept,
+  ]) == cards("X1 1 1\nGR 8 0\nX1 2 1\nGR 9 0").replace("\n", "\r\n")
 }
 
 test "elevations too wide for the first field are written from a datum, and not rounded" {
   before = cards("X1 1 2 0 5 _ _ _ _ .25\nGR 5280 0 5271 5\nX1 2 0 _ _ _ _ _ _ 1")
-  expect rewritten(before, [terrain("0:5281.75 5:5270.5", 0, 5), none]) == cards("""
+  expect rewritten(before, [:resurveyed(terrain("0:5281.75 5:5270.5", 0, 5)), :kept]) == cards("""
     X1 1 2 0 5 _ _ _ _ 5270
     GR 11.75 0 0.5 5
     X1 2 2 _ 5 _ _ _ _ 5272
@@ -54,13 +58,13 @@ test "elevations too wide for the first field are written from a datum, and not 
 
 test "a copy whose stations are too long is written with the factor that it inherited" {
   before = cards("X1 1 2 0 0 _ _ _ 1.125\nGR 9 0 9 123.45\nX1 2")
-  expect rewritten(before, [new_ground(), none])
+  expect rewritten(before, [new_ground(), :kept])
     .ends_with(cards("X1 2 2 _ _ _ _ _ 1.125\nGR 9 0 9 123.45"))
 }
 
 test "a copy that no factor can state exactly is refused" {
   before = cards("X1 1 3 0 0 _ _ _ .999983\nGR 9 0 1 123.4567 9 987.6543\nX1 2 0 _ _ _ _ _ .999979")
-  expect rewritten(before, [new_ground(), none]) fails Refusal {
+  expect rewritten(before, [new_ground(), :kept]) fails Refusal {
     reason: "section 2 can't be written exactly: 123.4546012 doesn't fit a field of 8 columns",
   }
 }
@@ -68,9 +72,8 @@ test "a copy that no factor can state exactly is refused" {
 // Resurveys every section but the last, and expects that one to be written with its old shape.
 fn check_last_is_kept(text: Str) {
   before = deck.read(cards(text)).reach.shapes
-  resurveyed =
-    List.filled_by(before.size, at => if at < before.size - 1 { some(new_ground()) } else { none })
-  expect deck.read(rewritten(cards(text), resurveyed)).reach.shapes.last() == before.last()
+  fates = List.filled_by(before.size, at => if at < before.size - 1 { new_ground() } else { :kept })
+  expect deck.read(rewritten(cards(text), fates)).reach.shapes.last() == before.last()
 }
 
 fn decimal(digits: Int, places: Int) -> Text {
@@ -117,5 +120,5 @@ test "a copy is expanded if a factor is exact for its stations as they were work
 
 test "a copy whose first station is too long is refused, since no factor moves that" {
   before = cards("X1 1 1 -1e-7 -1e-7\nGR 9 -1e-7\nX1 2")
-  expect rewritten(before, [new_ground(), none]) fails Refusal { .. }
+  expect rewritten(before, [new_ground(), :kept]) fails Refusal { .. }
 }

@@ -4,6 +4,7 @@ import ./card { Card }
 import ./deck { Deck }
 import ./ground { Ground }
 import ./number { Number }
+import ./reach { Fate }
 import ./refusal { refuse }
 
 const table_kinds: List<Text> = ["NH", "NK"]
@@ -115,11 +116,10 @@ fn Ties.check_factor_can_be_cleared(self) {
 }
 
 // Expanding a copy multiplies out the factor that it inherited, for it and every copy after it.
-// `resurveyed` has an item for each section, which is its new ground or none.
-pub fn check_copies(original: Deck, all_ties: [Ties], resurveyed: [Ground?]) {
+pub fn check_copies(original: Deck, all_ties: [Ties], fates: [Fate]) {
   var is_factor_cleared = false
   for at, section in original.reach.sections {
-    if resurveyed[at] is not none {
+    if fates[at] is not :kept {
       is_factor_cleared = all_ties[at].is_stretched
     } else if section.source is :own(_) {
       is_factor_cleared = false

@@ -3,6 +3,7 @@ import ./crest { Crest, are_crests_of, covers_rises }
 import ./deck { Deck }
 import ./ground { Ground }
 import ./number { Number }
+import ./reach { Fate }
 import ./refusal { Refusal, refuse }
 import ./rewrite
 import ./rise { LeveeHeight, keeps_peaks }
@@ -89,12 +90,12 @@ pub fn update(
 
   all_ties = ties.find(original)
   var changes = List.filled(original.entries.size, Change.unchanged)
-  var new_shapes = List<Ground?>.filled(original.entries.size, none)
+  var fates = List.filled(original.entries.size, Fate.kept)
   for id, surveyed in surveys {
-    invariant every i, entry in original.entries { surveys.has(entry.id) or new_shapes[i] is none }
+    invariant every i, entry in original.entries { surveys.has(entry.id) or fates[i] is :kept }
     invariant every i, entry in original.entries {
       if surveys.get(entry.id) is some(done) and not _rest.has(entry.id) {
-        new_shapes[i] is some(shape)
+        fates[i] is :resurveyed(shape)
           and keeps_rules(original.reach.shapes[i].rounded(), done, all_ties[i], max_points, shape)
       }
     }
@@ -102,7 +103,7 @@ pub fn update(
     invariant every i, entry in original.entries {
       if surveys.get(entry.id) is some(done) and not _rest.has(entry.id) {
         changes[i] is :resurveyed(made)
-          and new_shapes[i] == made.shape
+          and fates[i] == :resurveyed(made.shape)
           and are_crests_of(made.shape, done.crests, made.crests)
           and made.minds_rises(levee_height)
           and not all_ties[i].has_extra_points
@@ -119,12 +120,12 @@ pub fn update(
       refuse("section {number.show(id)}: {e.reason}")
     }
 
-    new_shapes[at] = resurveyed.shape
+    fates[at] = :resurveyed(resurveyed.shape)
     changes[at] = :resurveyed(resurveyed)
   }
 
-  ties.check_copies(original, all_ties, new_shapes)
-  rewritten = rewrite.rewrite(original, new_shapes)
+  ties.check_copies(original, all_ties, fates)
+  rewritten = rewrite.rewrite(original, fates)
   for at in rewritten.expanded {
     all_ties[at].check_can_be_restated() catch e {
       refuse("section {number.show(original.entries[at].id)} has to be expanded, but {e.reason}")
