@@ -43,10 +43,17 @@ fn shape_before(shapes: [Ground], at: Size) -> Ground? {
 }
 
 // What a run does to a section. One that's kept may still have to be restated, to keep its shape.
-pub type Fate = kept | resurveyed(Ground)
+pub type Fate = kept | resurveyed(Ground) | dropped
 
 pub spec fn Fate.shape(self, old_shape: Ground) -> Ground {
   if self is :resurveyed(new_ground) { new_ground } else { old_shape }
+}
+
+// The position that the section at `at` has once the dropped ones are gone.
+pub spec fn new_position(fates: [Fate], at: Size) -> Int {
+  require at <= fates.size
+
+  fates[..at].count(fate => fate is not :dropped)
 }
 
 pub type Reach { pub readonly sections: List<Section> = [], pub readonly shapes: List<Ground> = [] }
@@ -65,9 +72,10 @@ pub fn Reach.add(edit self, section: Section) -> Bool {
   true
 }
 
-// Gives each resurveyed section its new ground. A section that copied one of those is expanded: it
-// gets the ground that it used to copy as its own, and keeps its factor and offset. Later copies in
-// the chain can stay as they are, since what they copy hasn't changed.
+// Gives each resurveyed section its new ground. A section that copied one of those, or a dropped
+// one, is expanded: it gets the ground that it used to copy as its own, and keeps its factor and
+// offset. Later copies in the chain can stay as they are, since what they copy hasn't changed. A
+// dropped section keeps its place here, and is left out when the cards are written.
 pub fn Reach.revised(self, fates: [Fate]) -> Reach {
   require fates.size == @shapes.size
 
@@ -75,7 +83,7 @@ pub fn Reach.revised(self, fates: [Fate]) -> Reach {
   claim result.shapes.size == @shapes.size
   claim every at, shape in @shapes { result.shapes[at] == fates[at].shape(shape) }
 
-  // Nothing is restated unless it, or the section just before it, was resurveyed.
+  // Nothing is restated unless it, or the section just before it, was resurveyed or dropped.
   claim every at, section in @sections {
     if fates[at] is :kept and (at == 0 or fates[at - 1] is :kept) { result.sections[at] == section }
   }

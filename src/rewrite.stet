@@ -1,10 +1,10 @@
 // Writes the revised deck. Only the X1 and GR cards of the sections that changed are touched.
 import ./card { Card }
 import ./deck { Deck }
-import ./ground { Point }
+import ./ground { Ground, Point }
 import ./layout { Header, pair_fields }
 import ./number { Number }
-import ./reach { Fate, Section }
+import ./reach { Fate, Section, new_position }
 import ./refit
 import ./refusal { Refusal, refuse }
 import ./ties
@@ -18,12 +18,18 @@ pub data Rewritten { contents: List<u8>, expanded: List<Size> }
 pub fn rewrite(original: Deck, fates: [Fate]) -> Rewritten {
   require fates.size == original.reach.shapes.size
 
-  // The written cards read back with every count right, and with each section's intended shape.
+  // The written cards read back with every count right, and with just the sections that stay, each
+  // in its intended shape.
   claim if succeeds {
     deck.read(result.contents) returns written
-      and written.reach.shapes.size == original.reach.shapes.size
-      and every at, shape in original.reach.shapes {
-        written.reach.shapes[at] == fates[at].shape(shape)
+      and written.entries.size == new_position(fates, fates.size)
+      and every at, entry in original.entries {
+        if fates[at] is not :dropped {
+          now = new_position(fates, at)
+          now < written.entries.size
+            and written.entries[now].id == entry.id
+            and written.reach.shapes[now] == fates[at].shape(original.reach.shapes[at])
+        }
       }
   }
 
@@ -37,28 +43,51 @@ pub fn rewrite(original: Deck, fates: [Fate]) -> Rewritten {
     panic("the new deck is unreadable: {e.reason}")
   }
 
-  if written.reach.shapes != revised.shapes { panic("the new deck doesn't have the right shapes") }
+  check_sections(original, fates, revised.shapes, written)
   rewritten
+}
+
+// `shapes` has the intended shape of each section of the old deck.
+fn check_sections(original: Deck, fates: [Fate], shapes: [Ground], written: Deck) {
+  var now = 0
+  for at, entry in original.entries {
+    if fates[at] is :dropped { continue }
+    if written.entries.get(now)?.id != entry.id { panic("the new deck has lost a section") }
+    if written.reach.shapes[now] != shapes[at] { panic("the new deck has a wrong shape") }
+    now += 1
+  }
+
+  if now != written.entries.size { panic("the new deck has a section too many") }
 }
 
 fn write_changes(original: Deck, sections: [Section], fates: [Fate]) -> Rewritten {
   newline = if original.cards[0].ending == "\r\n" { "\r\n" } else { "\n" }
   var cards = List<Card>(), expanded = List<Size>(), copied_to = 0
   for at, entry in original.entries {
-    if sections[at] == original.reach.sections[at] { continue }
+    old_cards = original.cards[entry.header..entry.end]
+    cards.extend(original.cards[copied_to..entry.header])
+    copied_to = entry.end
+    if fates[at] is :dropped {
+      cards.append(old_cards.filter(each => each.kind() != "X1" and each.kind() != "GR"))
+      continue
+    }
+
+    if sections[at] == original.reach.sections[at] {
+      cards.extend(old_cards)
+      continue
+    }
+
     var section = sections[at]
     if fates[at] is :kept {
       expanded.push(at)
       section = refit.refitted(section, original.reach.sections[..=at])
     }
 
-    cards.extend(original.cards[copied_to..entry.header])
-    restated = restate(original.cards[entry.header..entry.end], section, newline) catch e {
+    restated = restate(old_cards, section, newline) catch e {
       refuse("section {number.show(entry.id)} can't be written exactly: {e.reason}")
     }
 
     cards.append(restated)
-    copied_to = entry.end
   }
 
   cards.extend(original.cards[copied_to..])

@@ -122,3 +122,45 @@ test "a copy whose first station is too long is refused, since no factor moves t
   before = cards("X1 1 1 -1e-7 -1e-7\nGR 9 -1e-7\nX1 2")
   expect rewritten(before, [new_ground(), :kept]) fails Refusal { .. }
 }
+
+const first_section = "X1 1 2 0 5\nGR 9 0 8 5"
+
+test "a dropped section's X1 and GR cards go, and its others stay where they are" {
+  before = cards("""
+    {first_section}
+    NC .04
+    X1 2 6 0 5
+    C_ pit
+    gr 9 0 8 1 7 2 7 3 8 4
+    GR 9 5
+    NC .05
+    X1 3 1
+    GR 7 0
+    X1 4
+    EJ
+    ER
+    X1 4
+    """)
+  expect rewritten(before, [:kept, :dropped, :kept, :dropped])
+    == cards("{first_section}\nNC .04\nC_ pit\nNC .05\nX1 3 1\nGR 7 0\nEJ\nER\nX1 4")
+}
+
+test "the first copy of a dropped section is expanded, with all that it inherited" {
+  before = cards("""
+    {first_section}
+    X1 2 2 0 10
+    GR 7 0 6 10
+    X1 3 0 4 _ _ _ _ 2 .5
+    X1 4 0 _ _ _ _ _ _ .25
+    X1 5
+    """)
+  expect rewritten(before, [:kept, :dropped, :dropped, :kept, :kept])
+    == cards("{first_section}\nX1 4 2 8 20 _ _ _ _ .25\nGR 7.5 0 6.5 20\nX1 5")
+}
+
+test "a dropped copy of a resurveyed section isn't expanded, but the copy after it is" {
+  before = deck.read(cards("{first_section}\nX1 2\nX1 3"))
+  made = rewrite(before, [new_ground(), :dropped, :kept])
+  expect made.expanded == [2]
+  expect made.contents.utf8_lossy().ends_with(cards("GR 12.25 30\nX1 3 2 _ 5\nGR 9 0 8 5"))
+}

@@ -117,16 +117,17 @@ fn Ties.check_factor_can_be_cleared(self) {
 
 // Expanding a copy multiplies out the factor that it inherited, for it and every copy after it.
 pub fn check_copies(original: Deck, all_ties: [Ties], fates: [Fate]) {
-  var is_factor_cleared = false
+  var is_factor_cleared = false, copied = "resurveyed"
   for at, section in original.reach.sections {
     if fates[at] is not :kept {
       is_factor_cleared = all_ties[at].is_stretched
+      copied = if fates[at] is :dropped { "dropped" } else { "resurveyed" }
     } else if section.source is :own(_) {
       is_factor_cleared = false
     } else if is_factor_cleared {
       all_ties[at].check_factor_can_be_cleared() catch e {
         id = number.show(original.entries[at].id)
-        refuse("section {id} copies a resurveyed one, and {e.reason}")
+        refuse("section {id} copies a {copied} one, and {e.reason}")
       }
     }
   }
