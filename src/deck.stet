@@ -69,7 +69,7 @@ fn add_section(edit sections: Reach, section: Section, entry: Entry) {
   if sections.shapes[sections.shapes.size - 1].flaw() is some(flaw) { entry.reject(flaw) }
 }
 
-fn read_field(cards: [Card], at: Size, field: Field) -> Number {
+pub fn read_field(cards: [Card], at: Size, field: Field) -> Number {
   cards[at].number(field)
     else refuse_line(at + 1, "field {field} of the {cards[at].kind()} card isn't a number")
 }

@@ -6,9 +6,15 @@ pub table Header | field: Field {
   count          | 2  // 0 means that the section copies the one before it
   left_bank      | 3
   right_bank     | 4
+  left_length    | 5
+  right_length   | 6
+  channel_length | 7
   factor         | 8  // 0 means 1
   offset         | 9
 }
+
+// The distances back to the section before, along each overbank and along the channel.
+pub const reach_lengths: List<Header> = [:left_length, :right_length, :channel_length]
 
 // The fields of each pair on a GR card: an elevation, and then its station.
 pub const pair_fields: List<(Field, Field)> = [(1, 2), (3, 4), (5, 6), (7, 8), (9, 10)]

@@ -1,8 +1,9 @@
-// Writes the revised deck. Only the X1 and GR cards of the sections that changed are touched.
+// Writes the revised deck. Only the X1 and GR cards of the sections that changed are touched, and
+// the reach lengths after a section that was dropped.
 import ./card { Card }
-import ./deck { Deck }
+import ./deck { Deck, Entry }
 import ./ground { Ground, Point }
-import ./layout { Header, pair_fields }
+import ./layout { Header, pair_fields, reach_lengths }
 import ./number { Number }
 import ./reach { Fate, Section, new_position }
 import ./refit
@@ -44,6 +45,7 @@ pub fn rewrite(original: Deck, fates: [Fate]) -> Rewritten {
   }
 
   check_sections(original, fates, revised.shapes, written)
+  for name in reach_lengths { check_lengths(original, fates, name, written) }
   rewritten
 }
 
@@ -60,9 +62,26 @@ fn check_sections(original: Deck, fates: [Fate], shapes: [Ground], written: Deck
   if now != written.entries.size { panic("the new deck has a section too many") }
 }
 
+// Each section that stays has to be as far up the river as it was.
+fn check_lengths(original: Deck, fates: [Fate], name: Header, written: Deck) {
+  var now = 0, old_distance: i128 = 0, new_distance: i128 = 0
+  for at, entry in original.entries {
+    old_distance += length_units(original, entry, name)
+    if fates[at] is :dropped { continue }
+    new_distance += length_units(written, written.entries[now], name)
+    if new_distance != old_distance { panic("the new deck has a wrong reach length") }
+    now += 1
+  }
+}
+
+// One that isn't a number adds nothing to a distance. It's refused if it's needed for a sum.
+fn length_units(river: Deck, entry: Entry, name: Header) -> Int {
+  river.cards[entry.header].number(name.field)?.units else 0
+}
+
 fn write_changes(original: Deck, sections: [Section], fates: [Fate]) -> Rewritten {
   newline = if original.cards[0].ending == "\r\n" { "\r\n" } else { "\n" }
-  var cards = List<Card>(), expanded = List<Size>(), copied_to = 0
+  var cards = List<Card>(), expanded = List<Size>(), copied_to = 0, reach_start = 0
   for at, entry in original.entries {
     old_cards = original.cards[entry.header..entry.end]
     cards.extend(original.cards[copied_to..entry.header])
@@ -72,26 +91,51 @@ fn write_changes(original: Deck, sections: [Section], fates: [Fate]) -> Rewritte
       continue
     }
 
+    header = cards.size
     if sections[at] == original.reach.sections[at] {
       cards.extend(old_cards)
-      continue
+    } else {
+      var section = sections[at]
+      if fates[at] is :kept {
+        expanded.push(at)
+        section = refit.refitted(section, original.reach.sections[..=at])
+      }
+
+      restated = restate(old_cards, section, newline) catch e {
+        refuse("section {number.show(entry.id)} can't be written exactly: {e.reason}")
+      }
+
+      cards.append(restated)
     }
 
-    var section = sections[at]
-    if fates[at] is :kept {
-      expanded.push(at)
-      section = refit.refitted(section, original.reach.sections[..=at])
+    if reach_start < at {
+      add_up_lengths(edit cards[header], original, original.entries[reach_start..=at]) catch e {
+        refuse("section {number.show(entry.id)}'s reach lengths can't be added up: {e.reason}")
+      }
     }
 
-    restated = restate(old_cards, section, newline) catch e {
-      refuse("section {number.show(entry.id)} can't be written exactly: {e.reason}")
-    }
-
-    cards.append(restated)
+    reach_start = at + 1
   }
 
   cards.extend(original.cards[copied_to..])
   Rewritten { contents: card.join(cards), expanded }
+}
+
+// `spanned` has the header's own section, and the dropped ones just before it.
+fn add_up_lengths(edit header: Card, original: Deck, spanned: [Entry]) {
+  for name in reach_lengths {
+    var total = number.Exact7(0)
+    for entry in spanned {
+      total = total.checked_add(deck.read_field(original.cards, entry.header, name.field))
+        else refuse("the sum doesn't fit a field")
+    }
+
+    update_field(
+      edit header,
+      name,
+      Number.of(total) else refuse("{number.show(total)} doesn't fit a field"),
+    )
+  }
 }
 
 // Returns a section's cards with its header brought up to date and its GR cards replaced.

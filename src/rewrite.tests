@@ -164,3 +164,53 @@ test "a dropped copy of a resurveyed section isn't expanded, but the copy after 
   expect made.expanded == [2]
   expect made.contents.utf8_lossy().ends_with(cards("GR 12.25 30\nX1 3 2 _ 5\nGR 9 0 8 5"))
 }
+
+// Gives each of `lengths` to a section after the first, and drops all of those but the last.
+// Returns that one's header.
+fn header_after_drops(lengths: [Text]) -> Text {
+  sections = List.filled_by(lengths.size, at => "\nX1 {at + 2} 1 _ _ {lengths[at]}\nGR 9 0")
+  fates =
+    List.filled_by(lengths.size + 1, at => if 0 < at < lengths.size { Fate.dropped } else { :kept })
+  rewritten(cards(first_section + sections.join("")), fates).lines()[2] + "\n"
+}
+
+test "reach lengths are added exactly, field by field, and other columns stay" {
+  expect header_after_drops([".1 20 _", ".2 _ 1e2", "1234.567 500.0 7 1.0 .50 1"])
+    == cards("X1 4 1 _ _ 1234.867 520 107 1.0 .50 1")
+  expect header_after_drops(["450.5 _ 560", ""]) == cards("X1 3 1 _ _ 450.5 _ 560")
+  expect header_after_drops(["0 _ 0", "500.0 500.0"]) == cards("X1 3 1 _ _ 500.0 500.0")
+}
+
+test "only the whole sum has to fit its field" {
+  expect header_after_drops(["1000 99999999", ".0005 1", ".9995 -2"])
+    == cards("X1 4 1 _ _ 1001 99999998")
+}
+
+test "a sum that doesn't fit its field is refused, and never rounded" {
+  (dropped, own, reason) = each(
+    ("999.9999", "500", "1499.9999 doesn't fit a field of 8 columns"),
+    ("_ _ 99999999", "_ _ 1", "100000000 doesn't fit a field"),
+    ("_ far", "500 500", "line 3: field 6 of the X1 card isn't a number"),
+    ("500", "far", "line 5: field 5 of the X1 card isn't a number"),
+  )
+  expect header_after_drops([dropped, own]) fails Refusal {
+    reason: "section 3's reach lengths can't be added up: {reason}",
+  }
+}
+
+test "a sum that's too large to work out is refused too" {
+  expect header_after_drops(List.filled(9300, "99999999")) fails Refusal {
+    reason: "section 9301's reach lengths can't be added up: the sum doesn't fit a field",
+  }
+}
+
+test "a reach length that's in no sum needn't be a number" {
+  kept = "{first_section}\nX1 2 0 _ _ far"
+  expect rewritten(cards("{kept}\nX1 3 0 _ _ far"), [:kept, :kept, :dropped]) == cards(kept)
+}
+
+test "a resurveyed or expanded section takes the lengths too" {
+  before = cards("{first_section}\nX1 2 0 _ _ 1 2 3\nX1 3 0 _ _ 10 20 30")
+  (fate, header) = each((Fate.kept, "X1 3 2 _ 5 11 22 33"), (new_ground(), "X1 3 6 4 20 11 22 33"))
+  expect rewritten(before, [:kept, :dropped, fate]).starts_with(cards("{first_section}\n{header}"))
+}
