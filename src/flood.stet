@@ -50,8 +50,8 @@ pub fn read_heights(text: Str, original: Deck) -> Map<Number, Number> {
   heights
 }
 
-// A section with a flood height is compared on both sides and on each rise, or at each crest that
-// was found when it was resurveyed, or else it's named as left out.
+// A section that stays and has a flood height is compared on both sides and on each rise, or at
+// each crest that was found when it was resurveyed, or else it's named as left out.
 pub spec fn is_accounted_for(
   original: Deck,
   updated: Update,
@@ -63,6 +63,7 @@ pub spec fn is_accounted_for(
   require at < original.entries.size, at < updated.changes.size, at < updated.ties.size
 
   id = original.entries[at].id
+  if updated.changes[at] is :dropped { return true }
   if heights.of(id) is none { return updated.changes[at] is not :resurveyed(_) }
   if updated.ties[at].has_extra_points { return findings.with_extra_points.has(id) }
   if updated.changes[at] is :resurveyed(made) {
@@ -84,7 +85,8 @@ pub spec fn is_accounted_for(
   }
 }
 
-// The crest belongs to a section with that number, and the flood is that section's own.
+// The crest belongs to a section that stays and has that number, and the flood is that section's
+// own.
 pub spec fn is_true_comparison(
   original: Deck,
   updated: Update,
@@ -95,6 +97,7 @@ pub spec fn is_true_comparison(
 
   heights.of(each.id) == each.flood and any at in 0..original.entries.size {
     original.entries[at].id == each.id
+      and updated.changes[at] is not :dropped
       and if updated.changes[at] is :resurveyed(made) {
         made.crests.has(each.crest)
       } else {
@@ -103,7 +106,8 @@ pub spec fn is_true_comparison(
   }
 }
 
-// Compares the crests of every section that has a flood height. A resurveyed one must have one.
+// Compares the crests of every section that stays and has a flood height. A resurveyed one must
+// have one.
 pub fn compare(
   original: Deck,
   updated: Update,
@@ -124,6 +128,7 @@ pub fn compare(
 
   var findings = Findings {}
   for at, change in updated.changes {
+    if change is :dropped { continue }
     id = original.entries[at].id
     flood = heights.by_section.get(id) else heights.everywhere else {
       if change is :resurveyed(_) {
@@ -140,9 +145,10 @@ pub fn compare(
     }
 
     shape = original.reach.shapes[at]
-    crests = match change {
-      :resurveyed(resurveyed) => resurveyed.crests
-      :expanded | :unchanged => crest.crests(shape, shape, [], levee_height)
+    crests = if change is :resurveyed(resurveyed) {
+      resurveyed.crests
+    } else {
+      crest.crests(shape, shape, [], levee_height)
     }
 
     findings.comparisons.append(crests.map(each => Comparison { id, crest: each, flood }))

@@ -4,6 +4,7 @@ import io
 import system
 import ./crest { Side }
 import ./deck
+import ./drop { IdList }
 import ./flood
 import ./lines { Chart }
 import ./number { Distance, Exact7, Number }
@@ -16,7 +17,7 @@ import ./update
 
 // The only file that's ever written is a deck that `update` returned, and `run` writes it.
 claim before io.save(_, contents, _) {
-  any update.update(_, _, _, _) returned updated { updated.contents == contents }
+  any update.update(_, _, _, _, _) returned updated { updated.contents == contents }
 }
 
 claim never uses files except [files.read, io.save]
@@ -38,6 +39,7 @@ data Options {
   max_distance: Distance = 10,  // refuse a shot that's more than D from its line
   split_gap: Distance?,  // break a stretch where its shots are more than G apart
   datum_shift: Exact7?,  // add S to every surveyed elevation
+  drop: List<IdList>,  // leave out these sections, such as 4,2.5
 } where flood is not none or floods is not none, "give a flood height, with --flood or --floods"
 
 Options is cli.Cli {
@@ -48,7 +50,8 @@ Options is cli.Cli {
   levee_height as "--levee-height H",
   max_distance as "--max-distance D",
   split_gap as "--split-gap G",
-  datum_shift as "--datum-shift S"
+  datum_shift as "--datum-shift S",
+  drop as "--drop LIST"
 }
 
 fn Options.shows_joins(self) -> Bool {
@@ -112,7 +115,7 @@ fn run(options: Options) -> Outcome {
   // The exit code is about the deck that was saved, and a crest at risk comes before anything else.
   claim revision.revise.calls.size <= 1
   claim if succeeds {
-    any revision.revise(_, _, _, _, _) returned made {
+    any revision.revise(_, _, _, _, _, _) returned made {
       (result.exit_code == 1) == (made.findings.at_risk() > 0)
         and (result.exit_code == 0)
           == (made.findings.at_risk() == 0 and made.findings.with_extra_points.is_empty())
@@ -120,11 +123,12 @@ fn run(options: Options) -> Outcome {
     }
   }
 
-  // An all clear means that every section with a flood height was compared on both sides.
+  // An all clear means that every section that stays and has a flood height was compared on both
+  // sides.
   claim if succeeds and result.exit_code == 0 {
-    any revision.revise(original, _, heights, _, _) returned made {
+    any revision.revise(original, _, heights, _, _, dropped) returned made {
       every entry in original.entries {
-        if heights.of(entry.id) is not none {
+        if not dropped.has(entry.id) and heights.of(entry.id) is not none {
           every side: Side {
             any each in made.findings.comparisons {
               each.id == entry.id and each.crest.side == side
@@ -139,7 +143,7 @@ fn run(options: Options) -> Outcome {
   claim io.save never called or not fails Refusal
 
   // The rises that count are those of the height that was asked for.
-  claim before revision.revise(_, _, _, _, levee_height) { levee_height == options.levee_height }
+  claim before revision.revise(_, _, _, _, levee_height, _) { levee_height == options.levee_height }
 
   // The survey is read with the shift, the gap and the distance that were asked for, and it's that
   // survey which goes in.
@@ -150,7 +154,7 @@ fn run(options: Options) -> Outcome {
       and if delivery.chart is some(chart) { chart.max_distance == options.max_distance }
   }
 
-  claim before revision.revise(_, surveys, _, _, _) {
+  claim before revision.revise(_, surveys, _, _, _, _) {
     any survey.read(_, _) returned found { identical(found, surveys) }
   }
 
@@ -167,9 +171,10 @@ fn run(options: Options) -> Outcome {
   }
 
   heights = read_heights(options, original)
+  dropped = Set.of(options.drop.flat_map(list => list.ids))
 
   Revision { updated, findings } =
-    revision.revise(original, surveys, heights, options.max_points, options.levee_height)
+    revision.revise(original, surveys, heights, options.max_points, options.levee_height, dropped)
   io.save(options.out.path(), updated.contents)
 
   var tables = List<Text>()

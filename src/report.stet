@@ -34,7 +34,7 @@ fn step(end: Join) -> Text {
   if end.step is some(height) { show(height) } else { "none" }
 }
 
-// A table of the sections whose cards were rewritten.
+// A table of the sections whose cards were rewritten or dropped. Longer reach lengths don't count.
 pub fn list_changes(original: Deck, changes: [Change]) -> Text {
   var rows: List<List<Text>> = [["Section", "Change", "Points", "Thinned", "Banks", "Channel low"]]
   for at, change in changes {
@@ -45,6 +45,7 @@ pub fn list_changes(original: Deck, changes: [Change]) -> Text {
         rows.push(change_row(id, "resurveyed", before, after.shape, removed))
       }
       :expanded => rows.push(change_row(id, "expanded", before, before, 0))
+      :dropped => rows.push(change_row(id, "dropped", before, before, 0))
       :unchanged => {}
     }
   }

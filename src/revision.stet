@@ -1,5 +1,6 @@
 // The whole job, apart from its files: the revised deck, and how its crests stand to the flood.
 import ./deck { Deck }
+import ./drop
 import ./flood { Findings, Heights }
 import ./crest { Side }
 import ./number { Number }
@@ -15,12 +16,13 @@ pub fn revise(
   heights: Heights,
   max_points: Size,
   levee_height: LeveeHeight,
+  dropped: Set<Number> = Set(),
 ) -> Revision {
-  // Each section that has a flood height is compared with it on both sides, or is named as left
-  // out.
+  // Each section that stays and has a flood height is compared with it on both sides, or is named
+  // as left out.
   claim if succeeds {
     every at, entry in original.entries {
-      if heights.of(entry.id) is some(height) {
+      if not dropped.has(entry.id) and heights.of(entry.id) is some(height) {
         if result.updated.ties[at].has_extra_points {
           result.findings.with_extra_points.has(entry.id)
         } else {
@@ -40,7 +42,10 @@ pub fn revise(
       and every each in result.findings.comparisons {
         heights.of(each.id) == each.flood and any at in 0..original.entries.size {
           original.entries[at].id == each.id
-            and written.reach.shapes[at].points.has(each.crest.point)
+            and not dropped.has(each.id)
+            and written.reach.shapes[drop.position(original, dropped, at)].points.has(
+              each.crest.point
+            )
         }
       }
   }
@@ -65,7 +70,9 @@ pub fn revise(
   claim if succeeds {
     every at, entry in original.entries {
       shape = result.updated.changes[at].full_ground(original.reach.shapes[at])
-      if heights.of(entry.id) is not none and not result.updated.ties[at].has_extra_points {
+      if not dropped.has(entry.id)
+          and heights.of(entry.id) is not none
+          and not result.updated.ties[at].has_extra_points {
         every levee: Rise {
           if is_rise(shape, levee_height, levee) {
             any each in result.findings.comparisons {
@@ -81,7 +88,9 @@ pub fn revise(
   claim if succeeds and result.findings.at_risk() == 0 {
     every at, entry in original.entries {
       shape = result.updated.changes[at].full_ground(original.reach.shapes[at])
-      if heights.of(entry.id) is some(water) and not result.updated.ties[at].has_extra_points {
+      if not dropped.has(entry.id)
+          and heights.of(entry.id) is some(water)
+          and not result.updated.ties[at].has_extra_points {
         every levee: Rise {
           if is_rise(shape, levee_height, levee) { shape.points[levee.peak].elevation > water }
         }
@@ -93,14 +102,15 @@ pub fn revise(
   claim if succeeds {
     deck.read(result.updated.contents) returns written
       and every at, change in result.updated.changes {
-        keeps_peaks(
-          change.full_ground(original.reach.shapes[at]),
-          levee_height,
-          written.reach.shapes[at].points,
-        )
+        dropped.has(original.entries[at].id)
+          or keeps_peaks(
+            change.full_ground(original.reach.shapes[at]),
+            levee_height,
+            written.reach.shapes[drop.position(original, dropped, at)].points,
+          )
       }
   }
 
-  updated = update.update(original, surveys, max_points, levee_height)
+  updated = update.update(original, surveys, max_points, levee_height, dropped)
   Revision { findings: flood.compare(original, updated, heights, levee_height), updated }
 }

@@ -106,3 +106,30 @@ test "a copy isn't given another width factor from under its cards, or a later c
   expect reason_for("X1 1 5 0 100\n{valley}\nX1 2 0 _ _ _ _ _ .9333333\n{copies}")
     .starts_with("section 3 copies a resurveyed one, and its NH, NK or BT cards depend")
 }
+
+// Drops section 2, and returns why that's refused, if it is.
+fn reason_not_to_drop(text: Str) -> Text {
+  _ = update.update(deck.read(cards(text)), Map(), 100, 3, Set.of([2])) catch e { return e.reason }
+  "accepted"
+}
+
+test "a copy of a dropped section isn't expanded from under other cards" {
+  copies = each("NH 1 .03 100\nX1 3", "X1 3\nBT 1 20 12 11", "X1 2.5\nNH 1 .03 100\nX1 3")
+  expect reason_not_to_drop("X1 1 5 0 100\n{valley}\nX1 2 0 _ _ _ _ _ 1.1\n{copies}")
+    == "section 3 copies a dropped one, and its NH, NK or BT cards depend on a width factor. Multiply that out by hand first"
+  expect reason_not_to_drop("X1 1 5 0 100\nX4 1 12 10\n{valley}\nX1 2\nX1 3")
+    == "section 3 has to be expanded, but X4 cards add points to it. Move those to the GR cards first"
+}
+
+test "the cards that a dropped section only inherits are no obstacle" {
+  first = each("NH 1 .03 100\nX1 1 5 0 100", "X1 1 5 0 100\nX4 1 12 10")
+  expect reason_not_to_drop("{first}\n{valley}\nX1 2 0 _ _ _ _ _ 1.1\nX1 3 5 0 100\n{valley}")
+    == "accepted"
+}
+
+test "a roughness table that began at a dropped section still holds for the next" {
+  original = deck.read(cards("X1 1 5 0 100\n{valley}\nNH 2 .06 20 .03 100\nX1 2\nX1 3"))
+  surveys = survey.read("section,station,elevation\n3,0,10\n3,10,9\n3,40,6")
+  updated = update.update(original, surveys, 4, 3, Set.of([2]))
+  expect deck.read(updated.contents).reach.shapes[1].points == points("0:10 20:8 50:1 100:9")
+}

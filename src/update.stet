@@ -1,6 +1,7 @@
-// Applies the surveys to a deck.
+// Applies the surveys to a deck, and drops sections from it.
 import ./crest { Crest, are_crests_of, covers_rises }
 import ./deck { Deck }
+import ./drop
 import ./ground { Ground }
 import ./number { Number }
 import ./reach { Fate }
@@ -22,9 +23,9 @@ pub spec fn Resurveyed.minds_rises(self, levee_height: LeveeHeight) -> Bool {
     and keeps_peaks(@unthinned, levee_height, @shape.points)
 }
 
-pub type Change = resurveyed(Resurveyed) | expanded | unchanged
+pub type Change = resurveyed(Resurveyed) | expanded | dropped | unchanged
 
-// `changes` and `ties` have an item for each section, in the deck's order.
+// `changes` and `ties` have an item for each section, in the old deck's order.
 pub data Update { contents: List<u8>, changes: List<Change>, ties: List<Ties> }
 
 // A section's ground once any survey is in, and before it's thinned.
@@ -37,13 +38,17 @@ pub fn update(
   surveys: Map<Number, Survey>,
   max_points: Size,
   levee_height: LeveeHeight,
+  dropped: Set<Number> = Set(),
 ) -> Update {
-  // Read back from the new cards, a section that no survey names has exactly the shape that it had.
+  // Read back from the new cards, a section that stays and that no survey names has exactly the
+  // shape that it had.
   claim if succeeds {
     deck.read(result.contents) returns written
-      and written.reach.shapes.size == original.reach.shapes.size
+      and written.entries.size == drop.position(original, dropped, original.entries.size)
       and every at, entry in original.entries {
-        if not surveys.has(entry.id) { written.reach.shapes[at] == original.reach.shapes[at] }
+        if not surveys.has(entry.id) and not dropped.has(entry.id) {
+          written.reach.shapes[drop.position(original, dropped, at)] == original.reach.shapes[at]
+        }
       }
   }
 
@@ -57,7 +62,7 @@ pub fn update(
           surveyed,
           result.ties[at],
           max_points,
-          written.reach.shapes[at],
+          written.reach.shapes[drop.position(original, dropped, at)],
         )
       }
     }
@@ -76,7 +81,7 @@ pub fn update(
     deck.read(result.contents) returns written and every at, entry in original.entries {
       if surveys.get(entry.id) is some(surveyed) {
         result.changes[at] is :resurveyed(made)
-          and made.shape == written.reach.shapes[at]
+          and made.shape == written.reach.shapes[drop.position(original, dropped, at)]
           and are_crests_of(made.shape, surveyed.crests, made.crests)
           and made.minds_rises(levee_height)
           and not result.ties[at].has_extra_points
@@ -86,13 +91,33 @@ pub fn update(
     }
   }
 
+  // Just the named sections are listed as dropped.
+  claim if succeeds {
+    every at, entry in original.entries {
+      (result.changes[at] is :dropped) == dropped.has(entry.id)
+    }
+  }
+
   claim if succeeds { identical(result.ties, ties.find(original)) }
 
   all_ties = ties.find(original)
   var changes = List.filled(original.entries.size, Change.unchanged)
   var fates = List.filled(original.entries.size, Fate.kept)
+  for id in dropped {
+    at = drop.find(original, id, surveys.has(id))
+    fates[at] = :dropped
+    changes[at] = :dropped
+  }
+
   for id, surveyed in surveys {
-    invariant every i, entry in original.entries { surveys.has(entry.id) or fates[i] is :kept }
+    invariant every i, entry in original.entries {
+      if dropped.has(entry.id) { fates[i] is :dropped } else { fates[i] is not :dropped }
+    }
+
+    invariant every i, entry in original.entries {
+      surveys.has(entry.id) or fates[i] is not :resurveyed(_)
+    }
+
     invariant every i, entry in original.entries {
       if surveys.get(entry.id) is some(done) and not _rest.has(entry.id) {
         fates[i] is :resurveyed(shape)
@@ -107,6 +132,8 @@ pub fn update(
           and are_crests_of(made.shape, done.crests, made.crests)
           and made.minds_rises(levee_height)
           and not all_ties[i].has_extra_points
+      } else if dropped.has(entry.id) {
+        changes[i] is :dropped
       } else {
         changes[i] is :unchanged
       }
