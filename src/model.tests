@@ -66,6 +66,15 @@ pub fn read(text: Str) -> List<Slice> {
   slices
 }
 
+// Each section's number, and how far it is from the first along each of the three reach lengths.
+pub fn distances(text: Str) -> List<(Int, List<Int>)> {
+  headers = text.lines().filter(line => line.starts_with("X1"))
+  List.filled_by(headers.size, at => {
+    along = List.filled_by(3, path => headers[1..=at].sum(header => field(header, 5 + path)))
+    (field(headers[at], 1) / unit, along)
+  })
+}
+
 fn share(amount: Int, part: Int, whole: Int) -> Int {
   amount.mul_div(part, whole, :half_even) else panic("too large")
 }

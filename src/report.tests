@@ -16,6 +16,14 @@ test "the table has each section's crests, and never passes a wet one" (
   for river in rivers.draw(seed) { check_report(river, seed, levee_height) }
 }
 
+test "a dropped section has no crests in the table, and isn't counted" (
+  seed: u64,
+  levee_height: Feet,
+) {
+  var rng = random.new(seed)
+  for river in rivers.draw(seed) { check_report(river.with_drops(edit rng), seed, levee_height) }
+}
+
 fn check_report(river: River, seed: u64, levee_height: Feet) {
   surveys = survey.read(river.survey_text() else return)
   before = model.read(river.deck_text())
@@ -23,13 +31,16 @@ fn check_report(river: River, seed: u64, levee_height: Feet) {
   original = deck.read(river.deck_text())
 
   // update.tests checks which rivers are refused.
-  _ = update.update(original, surveys, 1_000_000, number.Exact7(levee_height)) catch _ { return }
+  dropped = river.dropped_ids()
+  _ = update.update(original, surveys, 1_000_000, number.Exact7(levee_height), dropped) catch _ {
+    return
+  }
 
   var rng = random.new(seed), floods = "section,elevation", expected = List<List<Text>>()
   var without_height = 0
   for id, plan in river.plans {
     if not plan.is_resurveyed() and rng.chance(0.3) {
-      without_height += 1
+      if not plan.is_dropped { without_height += 1 }
       continue
     }
 
@@ -39,12 +50,19 @@ fn check_report(river: River, seed: u64, levee_height: Feet) {
     near = crests[rng.below(crests.size)].spot.elevation
     water = near + hundredth / 10 * rng.between(-10, 10)
     floods.add("\n{id},{decimal(water)}")
+    if plan.is_dropped { continue }
     expected.append(crests.map(crest => expected_row(id, crest, water)))
   }
 
   heights = flood.Heights { by_section: flood.read_heights(floods, original), everywhere: none }
-  findings =
-    revision.revise(original, surveys, heights, 1_000_000, number.Exact7(levee_height)).findings
+  findings = revision.revise(
+    original,
+    surveys,
+    heights,
+    1_000_000,
+    number.Exact7(levee_height),
+    dropped,
+  ).findings
   (printed, some(summary)) = list_crests(findings).cut_text("\n\n") else panic("it has a summary")
   rows = printed.lines()[1..]
     .map(line => line.replace("NO FREEBOARD", "LEVEL").words().map(word => "{word}"))
@@ -52,6 +70,7 @@ fn check_report(river: River, seed: u64, levee_height: Feet) {
 
   at_risk = expected.count(row => row[7] != "ok")
   expect summary.starts_with("Crests at or below the flood: {at_risk} of {expected.size}\n")
+  expect summary.contains("for lack of") == (without_height > 0)
   expect without_height == 0 or summary.ends_with("for lack of a flood height: {without_height}\n")
 
   for row in rows.filter(each => each[7] == "ok") { check_is_dry(river, row) }

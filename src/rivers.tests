@@ -2,6 +2,7 @@
 // that are generated this deep inside one another are seldom long enough to hold several stretches.
 import random { Rng }
 import ./model { Shots, Spot, decimal, hundredth, unit }
+import ./number { Exact7, Number }
 import ./samples { cards }
 
 // `spot` is what the deck should hold, and `measured` is the finer elevation that the crew read.
@@ -16,7 +17,13 @@ pub data Outline { header: Text, ground: Text, left_bank: Int, right_bank: Int, 
 pub data Tables { leading: Text, trailing: Text, roughness: List<Int>, bridge: List<Int> }
 
 // A section, and its survey from left to right. It wasn't resurveyed if that's empty.
-pub data Plan { outline: Outline, tables: Tables, stretches: List<List<Row>>, walks_backward: Bool }
+pub data Plan {
+  outline: Outline,
+  tables: Tables,
+  stretches: List<List<Row>>,
+  walks_backward: Bool,
+  is_dropped: Bool = false,
+}
 
 // Each section's number is its position.
 pub data River { plans: List<Plan>, newline: Text }
@@ -62,7 +69,11 @@ fn draw_outline(edit rng: Rng, earlier: [Plan], base: Int, heights: Int) -> Outl
   }
 
   has_factor = not ["_", "0", "1"].has(factor)
-  rest = "500 450 520 {factor} {offset} 1"
+  lengths = List.filled_by(3, _ => {
+    if rng.chance(0.2) { "_" } else { decimal(hundredth * rng.below(1_000_000)) }
+  })
+
+  rest = "{lengths.join(" ")} {factor} {offset} 1"
   if earlier.last() is some(previous) and rng.chance(0.6) {
     (left, right) = (one_of(edit rng, [0, 0, 25, 43]), one_of(edit rng, [0, 0, 97, 120]))
     return Outline {
@@ -161,6 +172,27 @@ fn draw_stretches(edit rng: Rng, base: Int, heights: Int) -> List<List<Row>> {
   })
 }
 
+// Drops about half of the sections that may be dropped.
+pub fn River.with_drops(self, edit rng: Rng) -> River {
+  var river = copy self
+  for edit plan in river.plans[1..] {
+    plan.is_dropped =
+      not plan.is_resurveyed() and plan.tables.trailing.is_empty() and rng.chance(0.5)
+  }
+
+  river
+}
+
+// The old positions of the sections that aren't dropped.
+pub fn River.staying(self) -> List<Int> {
+  List.filled_by(@plans.size, at => at).filter(at => not @plans[at].is_dropped)
+}
+
+pub fn River.dropped_ids(self) -> Set<Number> {
+  ids = List.filled_by(@plans.size, at => at).filter(at => @plans[at].is_dropped)
+  Set.of(ids.map(id => Number.of(Exact7(id)) else panic("a river is short")))
+}
+
 pub fn River.deck_text(self) -> Text {
   sections = @plans.map(
     plan => plan.tables.leading + plan.outline.header + plan.tables.trailing + plan.outline.ground
@@ -172,16 +204,19 @@ pub fn Plan.is_copy(self) -> Bool { @outline.ground.is_empty() }
 
 pub fn Plan.is_resurveyed(self) -> Bool { not @stretches.is_empty() }
 
+fn Plan.loses_ground(self) -> Bool { @is_resurveyed() or @is_dropped }
+
 pub fn Plan.named_stations(self) -> List<Int> { @tables.roughness + @tables.bridge }
 
 pub fn River.is_expanded(self, at: Size) -> Bool {
-  @plans[at].is_copy() and not @plans[at].is_resurveyed() and @plans[at - 1].is_resurveyed()
+  @plans[at].is_copy() and not @plans[at].loses_ground() and @plans[at - 1].loses_ground()
 }
 
-// Whether the section was resurveyed and had a factor, or copies one like that through any chain.
+// Whether the section was resurveyed or dropped and had a factor, or copies one like that through
+// any chain.
 pub fn River.loses_factor(self, at: Size) -> Bool {
   plan = @plans[at]
-  if plan.is_resurveyed() {
+  if plan.loses_ground() {
     plan.outline.is_stretched
   } else {
     plan.is_copy() and @loses_factor(at - 1)

@@ -1,4 +1,5 @@
 // Checks whole updates of generated rivers against the model.
+import random
 import ./model { Slice, Spot, decimal, unit }
 import ./rivers { Feet, River }
 
@@ -8,6 +9,7 @@ type Limit = Int where 2 <= it <= 20
 fn objections(river: River, at: Size, before: [Slice], expected: Slice) -> List<Text> {
   plan = river.plans[at]
   var found = List<Text>()
+  if plan.is_dropped { return found }
   if river.loses_factor(at) and not plan.named_stations().is_empty() {
     found.push("depend on a width factor")
   }
@@ -44,18 +46,30 @@ fn has_plain_factor(slice: Slice) -> Bool {
 }
 
 // The deck without what may change: the GR cards of each section that has to be rewritten, and its
-// header's count, banks, factor and offset.
+// header's count, banks, factor and offset. So may the reach lengths after a dropped section, whose
+// own X1 and GR cards go.
 fn unchanging_lines(river: River, text: Str) -> List<Text> {
-  var lines = List<Text>(), at = -1, is_rewritten = false
+  var lines = List<Text>(), at = 0
   for line in text.split_text(river.newline) {
     expect not line.contains("\n") and not line.contains("\r")
     if line.starts_with("X1") {
-      at += 1
-      is_rewritten = river.plans[at].is_resurveyed() or river.is_expanded(at)
+      at = line[2..8].trim().to_int() else panic("a section's number is its position")
     }
 
-    if is_rewritten and line.starts_with("X1") {
-      lines.push(line[..8] + line[32..56] + line[72..])
+    if river.plans[at].is_dropped and (line.starts_with("X1") or line.starts_with("GR")) {
+      continue
+    }
+
+    is_rewritten = river.plans[at].is_resurveyed() or river.is_expanded(at)
+    if line.starts_with("X1") {
+      lengths = if at > 0 and river.plans[at - 1].is_dropped { "" } else { line[32..56] }
+      lines.push(
+        if is_rewritten {
+          line[..8] + lengths + line[72..]
+        } else {
+          line[..32] + lengths + line[56..]
+        }
+      )
     } else if not (is_rewritten and line.starts_with("GR")) {
       lines.push(line)
     }
@@ -94,6 +108,13 @@ test "an update agrees with the model" (seed: u64, limit: Limit, levee_height: F
   for river in rivers.draw(seed) { check_update(river, limit, levee_height) }
 }
 
+test "so does one that drops sections" (seed: u64, limit: Limit, levee_height: Feet) {
+  var rng = random.new(seed)
+  for river in rivers.draw(seed) {
+    check_update(river.with_drops(edit rng), limit, levee_height)
+  }
+}
+
 fn check_update(river: River, limit: Limit, levee_height: Feet) {
   surveys = survey.read(river.survey_text() else return)
   text = river.deck_text()
@@ -104,6 +125,7 @@ fn check_update(river: River, limit: Limit, levee_height: Feet) {
   }
 
   original = deck.read(text)
+  (staying, dropped) = (river.staying(), river.dropped_ids())
   expected = List.filled_by(before.size, at => {
     if river.plans[at].shots() is some(shots) {
       model.spliced(before[at].rounded(), shots, river.plans[at].named_stations())
@@ -113,7 +135,7 @@ fn check_update(river: River, limit: Limit, levee_height: Feet) {
   })
 
   reasons = List.filled_by(before.size, at => objections(river, at, before, expected[at]))
-  whole = update(original, surveys, 1_000_000, number.Exact7(levee_height)) catch e {
+  whole = update(original, surveys, 1_000_000, number.Exact7(levee_height), dropped) catch e {
     at = e.reason.words().get(1)?.trim_suffix(":").to_int()
       else panic("a refusal names its section")
     if river.is_expanded(at) and e.reason.contains("can't be written exactly") {
@@ -126,7 +148,9 @@ fn check_update(river: River, limit: Limit, levee_height: Feet) {
   }
 
   expect reasons.join([]) == []
-  expect model.read(whole.contents.utf8_lossy()) == expected
+  expect model.read(whole.contents.utf8_lossy()) == staying.map(at => expected[at])
+  expect model.distances(whole.contents.utf8_lossy())
+    == model.distances(text).filter(((id, _)) => staying.has(id))
   expect unchanging_lines(river, whole.contents.utf8_lossy()) == unchanging_lines(river, text)
 
   kept = List.filled_by(before.size, at => {
@@ -145,7 +169,7 @@ fn check_update(river: River, limit: Limit, levee_height: Feet) {
     }
   })
 
-  updated = update(original, surveys, limit, number.Exact7(levee_height)) catch e {
+  updated = update(original, surveys, limit, number.Exact7(levee_height), dropped) catch e {
     // Besides those, it keeps two ends, the lowest point and each side's highest.
     expect e.reason.ends_with("have to be kept, but --max-points is {limit}")
     expect kept.any(spots => spots.size + 5 > limit)
@@ -153,8 +177,9 @@ fn check_update(river: River, limit: Limit, levee_height: Feet) {
   }
 
   thinned = model.read(updated.contents.utf8_lossy())
-  expect thinned.size == before.size
-  for at, slice in thinned {
+  expect thinned.size == staying.size
+  for now, slice in thinned {
+    at = staying[now]
     if river.plans[at].shots() is none {
       expect slice == before[at]
     } else {
