@@ -53,6 +53,18 @@ pub fn Deck.find(self, id: Number) -> Size {
   at
 }
 
+// A reach length, in units of the last place. One that isn't a number adds nothing to a distance.
+pub fn Deck.length_units(self, entry: Entry, name: Header) -> Int {
+  @cards.get(entry.header)?.number(name.field)?.units else 0
+}
+
+// One of the reach lengths, added up over the first `count` sections.
+pub spec fn Deck.distance(self, name: Header, count: Int) -> Int {
+  require 0 <= count <= @entries.size
+
+  @entries[..count].sum(entry => @length_units(entry, name))
+}
+
 fn Entry.reject(self, reason: Str) -> never {
   refuse_line(@header + 1, "section {number.show(@id)}: {reason}")
 }

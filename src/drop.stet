@@ -1,7 +1,9 @@
 // Which sections are to be dropped from the deck, and whether they may be.
 import ./deck { Deck }
 import ./number { Number }
+import ./reach { Fate }
 import ./refusal { refuse }
+import ./survey { Survey }
 
 // These describe their own section, so they'd be wrong under any other.
 const own_kinds: List<Text> = ["X2", "X3", "X4", "X5", "BT", "CI", "RC", "SB", "SC"]
@@ -23,8 +25,46 @@ pub IdList is FromText {
   }
 }
 
+// Each section's fate, before any survey goes in.
+pub fn plan(original: Deck, dropped: Set<Number>, surveys: Map<Number, Survey>) -> List<Fate> {
+  // Just the named sections are dropped, and none of them is the first or has shots.
+  claim if succeeds {
+    result.size == original.entries.size and every at, entry in original.entries {
+      if dropped.has(entry.id) {
+        result[at] is :dropped and at > 0 and not surveys.has(entry.id)
+      } else {
+        result[at] is :kept
+      }
+    }
+  }
+
+  // Each number stands for exactly one section.
+  claim if succeeds {
+    every id in dropped {
+      any at in 0..original.entries.size {
+        every i, entry in original.entries { (entry.id == id) == (i == at) }
+      }
+    }
+  }
+
+  var fates = List.filled(original.entries.size, Fate.kept)
+  for id in dropped {
+    invariant every at, entry in original.entries {
+      if dropped.has(entry.id) and not _rest.has(entry.id) {
+        fates[at] is :dropped and at > 0 and not surveys.has(entry.id)
+      } else {
+        fates[at] is :kept
+      }
+    }
+
+    fates[find(original, id, surveys.has(id))] = :dropped
+  }
+
+  fates
+}
+
 // Returns the position of the section that has this number, or refuses if it can't be dropped.
-pub fn find(original: Deck, id: Number, is_surveyed: Bool) -> Size {
+fn find(original: Deck, id: Number, is_surveyed: Bool) -> Size {
   at = original.find(id)
   if at == 0 { reject(id, "it's the deck's first section") }
   if is_surveyed { reject(id, "it was surveyed") }

@@ -158,6 +158,13 @@ fn run(options: Options) -> Outcome {
     any survey.read(_, _) returned found { identical(found, surveys) }
   }
 
+  // The sections that are dropped are just those that were named.
+  claim before update.update(_, _, _, _, dropped) {
+    every id: Number {
+      dropped.has(id) == any list in options.drop { list.ids.has(id) }
+    }
+  }
+
   check_out_is_no_input(options)
   original = deck.read(io.read(options.deck.path())) catch Refusal(e) { refuse_in(options.deck, e) }
   delivery = Delivery {

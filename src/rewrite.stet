@@ -34,6 +34,12 @@ pub fn rewrite(original: Deck, fates: [Fate]) -> Rewritten {
       }
   }
 
+  // Each of those is as far up the river as it was.
+  claim if succeeds {
+    deck.read(result.contents) returns written
+      and every name in reach_lengths { keeps_distances(original, fates, name, written) }
+  }
+
   claim if succeeds {
     every at in result.expanded { fates.get(at) is some(:kept) }
   }
@@ -51,8 +57,22 @@ pub fn rewrite(original: Deck, fates: [Fate]) -> Rewritten {
 
 // `shapes` has the intended shape of each section of the old deck.
 fn check_sections(original: Deck, fates: [Fate], shapes: [Ground], written: Deck) {
+  require fates.size == original.entries.size, shapes.size == fates.size
+
+  claim written.entries.size == new_position(fates, fates.size)
+  claim every at, entry in original.entries {
+    if fates[at] is not :dropped {
+      now = new_position(fates, at)
+      now < written.entries.size
+        and written.entries[now].id == entry.id
+        and written.reach.shapes[now] == shapes[at]
+    }
+  }
+
   var now = 0
   for at, entry in original.entries {
+    invariant now == new_position(fates, at)
+
     if fates[at] is :dropped { continue }
     if written.entries.get(now)?.id != entry.id { panic("the new deck has lost a section") }
     if written.reach.shapes[now] != shapes[at] { panic("the new deck has a wrong shape") }
@@ -62,24 +82,42 @@ fn check_sections(original: Deck, fates: [Fate], shapes: [Ground], written: Deck
   if now != written.entries.size { panic("the new deck has a section too many") }
 }
 
-// Each section that stays has to be as far up the river as it was.
+pub spec fn keeps_distances(original: Deck, fates: [Fate], name: Header, written: Deck) -> Bool {
+  require fates.size == original.entries.size
+
+  every at, fate in fates {
+    if fate is not :dropped {
+      now = new_position(fates, at)
+      now < written.entries.size
+        and written.distance(name, now + 1) == original.distance(name, at + 1)
+    }
+  }
+}
+
 fn check_lengths(original: Deck, fates: [Fate], name: Header, written: Deck) {
+  require fates.size == original.entries.size
+
+  claim keeps_distances(original, fates, name, written)
+
   var now = 0, old_distance: i128 = 0, new_distance: i128 = 0
   for at, entry in original.entries {
-    old_distance += length_units(original, entry, name)
+    invariant now == new_position(fates, at) and now <= written.entries.size
+    invariant old_distance == original.distance(name, at)
+    invariant new_distance == written.distance(name, now)
+
+    old_distance += original.length_units(entry, name)
     if fates[at] is :dropped { continue }
-    new_distance += length_units(written, written.entries[now], name)
+    new_distance += written.length_units(written.entries[now], name)
     if new_distance != old_distance { panic("the new deck has a wrong reach length") }
     now += 1
   }
 }
 
-// One that isn't a number adds nothing to a distance. It's refused if it's needed for a sum.
-fn length_units(river: Deck, entry: Entry, name: Header) -> Int {
-  river.cards[entry.header].number(name.field)?.units else 0
-}
-
 fn write_changes(original: Deck, sections: [Section], fates: [Fate]) -> Rewritten {
+  claim if succeeds {
+    every at in result.expanded { fates.get(at) is some(:kept) }
+  }
+
   newline = if original.cards[0].ending == "\r\n" { "\r\n" } else { "\n" }
   var cards = List<Card>(), expanded = List<Size>(), copied_to = 0, reach_start = 0
   for at, entry in original.entries {

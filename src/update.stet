@@ -3,8 +3,9 @@ import ./crest { Crest, are_crests_of, covers_rises }
 import ./deck { Deck }
 import ./drop
 import ./ground { Ground }
+import ./layout { reach_lengths }
 import ./number { Number }
-import ./reach { Fate }
+import ./reach { Fate, new_position }
 import ./refusal { Refusal, refuse }
 import ./rewrite
 import ./rise { LeveeHeight, keeps_peaks }
@@ -40,16 +41,40 @@ pub fn update(
   levee_height: LeveeHeight,
   dropped: Set<Number> = Set(),
 ) -> Update {
-  // Read back from the new cards, a section that stays and that no survey names has exactly the
-  // shape that it had.
+  // Read back from the new cards, the sections are just those that weren't named, in their order.
   claim if succeeds {
     deck.read(result.contents) returns written
       and written.entries.size == drop.position(original, dropped, original.entries.size)
       and every at, entry in original.entries {
-        if not surveys.has(entry.id) and not dropped.has(entry.id) {
-          written.reach.shapes[drop.position(original, dropped, at)] == original.reach.shapes[at]
+        if not dropped.has(entry.id) {
+          written.entries[drop.position(original, dropped, at)].id == entry.id
         }
       }
+  }
+
+  // The river is as long as it was between any two of those, in each reach length.
+  claim if succeeds {
+    deck.read(result.contents) returns written and every name in reach_lengths {
+      every from, lower in original.entries {
+        every to, upper in original.entries {
+          if not dropped.has(lower.id) and not dropped.has(upper.id) {
+            written.distance(name, drop.position(original, dropped, to) + 1)
+                - written.distance(name, drop.position(original, dropped, from) + 1)
+              == original.distance(name, to + 1) - original.distance(name, from + 1)
+          }
+        }
+      }
+    }
+  }
+
+  // Read back from the new cards, a section that stays and that no survey names has exactly the
+  // shape that it had.
+  claim if succeeds {
+    deck.read(result.contents) returns written and every at, entry in original.entries {
+      if not surveys.has(entry.id) and not dropped.has(entry.id) {
+        written.reach.shapes[drop.position(original, dropped, at)] == original.reach.shapes[at]
+      }
+    }
   }
 
   // One that a survey names keeps the rules for a resurveyed section, once its old stations are
@@ -101,14 +126,8 @@ pub fn update(
   claim if succeeds { identical(result.ties, ties.find(original)) }
 
   all_ties = ties.find(original)
-  var changes = List.filled(original.entries.size, Change.unchanged)
-  var fates = List.filled(original.entries.size, Fate.kept)
-  for id in dropped {
-    at = drop.find(original, id, surveys.has(id))
-    fates[at] = :dropped
-    changes[at] = :dropped
-  }
-
+  var fates = drop.plan(original, dropped, surveys)
+  var changes = fates.map(fate => if fate is :dropped { Change.dropped } else { :unchanged })
   for id, surveyed in surveys {
     invariant every i, entry in original.entries {
       if dropped.has(entry.id) { fates[i] is :dropped } else { fates[i] is not :dropped }
@@ -151,6 +170,12 @@ pub fn update(
     changes[at] = :resurveyed(resurveyed)
   }
 
+  prove every at in 0..=fates.size {
+    new_position(fates, at) == drop.position(original, dropped, at)
+  } by {
+    positions_agree(original, dropped, fates, at)
+  }
+
   ties.check_copies(original, all_ties, fates)
   rewritten = rewrite.rewrite(original, fates)
   for at in rewritten.expanded {
@@ -162,6 +187,15 @@ pub fn update(
   }
 
   Update { contents: rewritten.contents, changes, ties: all_ties }
+}
+
+proof fn positions_agree(original: Deck, dropped: Set<Number>, fates: [Fate], at: Size) {
+  require at <= fates.size, fates.size == original.entries.size
+  require every i, entry in original.entries { (fates[i] is :dropped) == dropped.has(entry.id) }
+
+  claim new_position(fates, at) == drop.position(original, dropped, at)
+
+  if at > 0 { positions_agree(original, dropped, fates, at - 1) }
 }
 
 fn resurvey(
