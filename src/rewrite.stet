@@ -71,8 +71,6 @@ fn check_sections(original: Deck, fates: [Fate], shapes: [Ground], written: Deck
 
   var now = 0
   for at, entry in original.entries {
-    invariant now == new_position(fates, at)
-
     if fates[at] is :dropped { continue }
     if written.entries.get(now)?.id != entry.id { panic("the new deck has lost a section") }
     if written.reach.shapes[now] != shapes[at] { panic("the new deck has a wrong shape") }

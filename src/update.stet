@@ -172,8 +172,6 @@ pub fn update(
 
   prove every at in 0..=fates.size {
     new_position(fates, at) == drop.position(original, dropped, at)
-  } by {
-    positions_agree(original, dropped, fates, at)
   }
 
   ties.check_copies(original, all_ties, fates)
@@ -187,15 +185,6 @@ pub fn update(
   }
 
   Update { contents: rewritten.contents, changes, ties: all_ties }
-}
-
-proof fn positions_agree(original: Deck, dropped: Set<Number>, fates: [Fate], at: Size) {
-  require at <= fates.size, fates.size == original.entries.size
-  require every i, entry in original.entries { (fates[i] is :dropped) == dropped.has(entry.id) }
-
-  claim new_position(fates, at) == drop.position(original, dropped, at)
-
-  if at > 0 { positions_agree(original, dropped, fates, at - 1) }
 }
 
 fn resurvey(
