@@ -94,3 +94,22 @@ assert rest == report and filecmp.cmp("new", "by_map", shallow=False)
 assert [line.split()[:4] for line in joins.splitlines()[1:]] == [
     [str(section), "0", "299.7", str(SHOTS)] for section in resurveyed
 ]
+
+# The first survey again, with about half of the other sections dropped, named in no order.
+rng = random.Random(2)
+dropped = [section for section in range(SECTIONS) if section % 20 and rng.random() < 0.5]
+staying = sorted(set(range(SECTIONS)) - set(dropped))
+rng.shuffle(dropped)
+command = [os.environ["PROGRAM"], "deck", "survey", "--flood", "105", "--out", "shorter"]
+command += ["--drop", ",".join(map(str, dropped))]
+report = subprocess.run(command, check=True, stdout=subprocess.PIPE, text=True).stdout
+assert report.count(" dropped ") == len(dropped)
+assert report.endswith(f"Crests at or below the flood: 0 of {2 * len(staying)}\n")
+
+with open("shorter") as file:
+    lines = file.read().splitlines()
+assert shapes(lines) == [after[section] for section in staying]
+headers = [line for line in lines if line.startswith("X1")]
+assert [int(line[2:8]) for line in headers] == staying
+for line, previous, section in zip(headers[1:], staying, staying[1:]):
+    assert line[32:56].split() == [str(500 * (section - previous))] * 3
