@@ -92,6 +92,7 @@
 - A survey is refused if it carries the ground on to the right, past the last station of the NH or NK
   table in force, or at all if that table can't be read. A table holds until the next one, or until
   an NC card that gives a roughness.
+- An X2 card that repeats a bridge takes the table of the last section before it that stays.
 - Every section that stays and has a flood height is compared, and a resurveyed one has to have one.
 - A CSV file is refused if it has an unknown column, no rows, or a section that the deck lacks. So is
   a survey of a number that two sections share, and a second flood height for one section.

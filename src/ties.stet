@@ -35,7 +35,7 @@ pub spec fn Ties.has_roughness_to(self, station: Number) -> Bool {
 }
 
 // Returns the ties of each section, in the deck's order.
-pub fn find(original: Deck) -> List<Ties> {
+pub fn find(original: Deck, dropped: Set<Number>) -> List<Ties> {
   claim result.size == original.entries.size
 
   var found = List<Ties>(), previous = Ties {}, previous_header = 0
@@ -46,13 +46,16 @@ pub fn find(original: Deck) -> List<Ties> {
     // Roughness cards come before the header, and hold until the next ones.
     leading = original.cards[previous_header..entry.header]
     own = original.cards[entry.header..entry.end]
+
+    // Once a section is gone, the next one's X2 card repeats the bridge of the one before it.
+    passes_bridge_on = repeats_bridge(own) or dropped.has(entry.id)
     previous = Ties {
       roughness: if leading.any(sets_roughness) {
         read_roughness(leading)
       } else {
         previous.roughness
       },
-      bridge: if repeats_bridge(own) { previous.bridge } else { numbers_on(own, ["BT"]) },
+      bridge: if passes_bridge_on { previous.bridge } else { numbers_on(own, ["BT"]) },
       is_stretched: section.factor != 1 or (is_copy and previous.is_stretched),
       has_extra_points: has_kind(own, ["X4"]) or (is_copy and previous.has_extra_points),
     }

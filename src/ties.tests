@@ -133,3 +133,10 @@ test "a roughness table that began at a dropped section still holds for the next
   updated = update.update(original, surveys, 4, 3, Set.of([2]))
   expect deck.read(updated.contents).reach.shapes[1].points == points("0:10 20:8 50:1 100:9")
 }
+
+test "a bridge table is repeated across a dropped section" {
+  original = deck.read(cards("X1 1 5 0 100\nBT 1 20 12 11\n{valley}\nX1 2\nX1 3\nX2 _ _ _ _ _ _ 1"))
+  surveys = survey.read("section,station,elevation\n3,0,10\n3,10,9\n3,40,6")
+  updated = update.update(original, surveys, 4, 3, Set.of([2]))
+  expect deck.read(updated.contents).reach.shapes[1].points == points("0:10 20:8 50:1 100:9")
+}

@@ -123,9 +123,9 @@ pub fn update(
     }
   }
 
-  claim if succeeds { identical(result.ties, ties.find(original)) }
+  claim if succeeds { identical(result.ties, ties.find(original, dropped)) }
 
-  all_ties = ties.find(original)
+  all_ties = ties.find(original, dropped)
   var fates = drop.plan(original, dropped, surveys)
   var changes = fates.map(fate => if fate is :dropped { Change.dropped } else { :unchanged })
   for id, surveyed in surveys {
