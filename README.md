@@ -2,8 +2,8 @@
 
 Splices new levee surveys into the fixed-column cards of a HEC-2 river model. It updates each
 resurveyed section's point count and banks, writes the revised deck, and compares each levee crest
-with a flood height. A section that copied a resurveyed one is given its old ground, so the change
-doesn't spread.
+with a flood height. It can also drop sections. A section that copied a resurveyed or dropped one is
+given its old ground, so the change doesn't spread.
 
 ## Running it
 Build it with `stet release -o out/xsupdate`, and then try the example:
@@ -31,12 +31,13 @@ Crests at or below the flood: 2 of 6
 - `--max-points N` thins each resurveyed section to N points. It's 100 by default.
 - `--levee-height H` is how tall a rise has to be to count as a levee. It's 3 by default, and has to
   be above 0.
+- `--drop LIST` [takes sections out of the deck](#dropping-sections).
 - `--lines FILE`, `--max-distance D`, `--split-gap G` and `--datum-shift S` are for
   [a crew's file](#a-crews-file).
 
 | Exit code | Meaning |
 |-|-|
-| 0 | The deck was written, each section with a flood height was compared, and every crest is above it. |
+| 0 | The deck was written, each section that stays and has a flood height was compared, and every crest is above it. |
 | 1 | The deck was written, and a crest is at or below the flood. |
 | 2 | Something was refused or failed, and the message says what. |
 | 3 | The deck was written, but the report couldn't be printed. |
@@ -154,6 +155,33 @@ old points, the ground is on their line, rounded down to a hundredth. Where shot
 the station, the highest of each counts. Steps don't affect the exit code, so read them: if they're all
 about the same and not near 0, the shift is probably wrong. `--datum-shift 0` shows them for any survey.
 
+### Dropping sections
+`--drop` takes section numbers with commas between, in any order, as in `--drop 4,2.5`. It may be
+given more than once, and a number that's given twice counts once. A survey is still needed. With
+`--drop 2`, the first example's table of changes is:
+
+```
+Section  Change      Points    Thinned  Banks                 Channel low
+1        resurveyed  10 -> 13  0        200, 300 -> 204, 300  95
+2        dropped     10        0        200, 300              95.4
+3        expanded    10        0        200, 300              95.8
+```
+
+A dropped section's X1 and GR cards are left out, and cards of other kinds stay where they are. Its
+reach lengths (fields 5, 6 and 7 of the X1 card) are added exactly to those of the next section that
+stays, if there is one, so section 3's go from 500 to 1000. That alone gives a section no row. Here,
+section 3 has one because it copied section 2. A dropped section isn't compared with the flood, and
+any flood height for it is ignored.
+
+The run is refused if:
+- the deck lacks a number, or two sections share it
+- the section is the deck's first, or the survey has shots in it
+- it has an X2, X3, X4, X5, BT, CI, RC, SB or SC card between its X1 and the next
+- a sum of reach lengths doesn't fit its field
+- its copy can't be expanded, for any reason that would stop the copy of a resurveyed section
+
+If a dropped section had an NH or NK table to itself, that stays too, so delete it by hand.
+
 ### The crests
 Mark your crests. On a side with no mark, the crest is inferred: it's the point that stands highest
 above the land behind it. A levee that the survey shows to have sunk is compared as well. A deck
@@ -182,8 +210,14 @@ of the crests above is at its peak, or comes before either fall. A side's rows r
 ## How far it's checked
 **Proved,** of every run. "The saved deck" is the new cards as the program's own
 reader takes them.
+- The saved deck has just the sections that you didn't name in `--drop`, in their order. Each number
+  that you named was that of exactly one section, which wasn't the first and had no shots. None of
+  those is compared with the flood. Below, "a section" is one that stays.
+- Between any two sections, each of the three reach lengths adds up to what it did. A field that isn't
+  a number counts as 0 there, and that it's refused in a sum is only tested.
 - A section that wasn't resurveyed has exactly its old shape in the saved deck, through any chain of
-  copies. An offset raises each point by just that much. What a width factor does is only tested.
+  copies, even of dropped sections. An offset raises each point by just that much. What a width factor
+  does is only tested.
 - Rounding a resurveyed section's old ground changes no elevation and no station that fits its field,
   and moves no other by more than a half. That it's the nearest that fits is only tested. Below, "old"
   means after that rounding.
@@ -225,15 +259,16 @@ The proofs start from the rows and cards once their numbers have been read, and 
 report is printed. They don't say that good input is accepted, or that the program never panics.
 
 **Checked on every run.** The new cards are read back before they're saved. Every count has to match
-its pairs, the stations have to be in order, and every section has to have its intended shape, or
-nothing is written. What's proved of the saved deck rests on that check.
+its pairs, the stations have to be in order, just the dropped sections have to be gone, and every
+other has to have its intended shape and be as far up the river as it was, or nothing is written.
+What's proved of the saved deck rests on that check.
 
 **Only tested**
 - Against a separate model, on generated rivers: reading and writing the columns, the exact ground of
   each section, which surveys are accepted and which refused, that other cards are unchanged, and the
   printed table of crests. The rivers have several stretches to a section, marked banks, walls, copies
   with banks of their own, fractional width factors, roughness and bridge cards, and levee heights
-  from 1 to 100.
+  from 1 to 100. They're also run with sections dropped, and the model measures their reach lengths.
 - Against a second model, on generated lines that bend and cross: each shot's section and station, and
   which shots are refused.
 - On the generated rivers: that a survey by coordinates, shuffled, split and shifted, makes the same
@@ -243,7 +278,7 @@ nothing is written. What's proved of the saved deck rests on that check.
   in one stretch are refused, and that rounding a station never leaves an old point under a stretch.
 - On generated decks that are known to have an exact width factor: that an expanded copy gets one.
 - By examples: damaged input, which lines are refused, X4 cards, repeated bridges, which other points
-  thinning keeps, the table of changes, that a link to an input is recognized, and that a crash never
-  leaves half a deck.
+  thinning keeps, the table of changes, which cards and sums stop a section from being dropped, that a
+  link to an input is recognized, and that a crash never leaves half a deck.
 
 It has not been run against HEC-2 itself.
