@@ -93,6 +93,9 @@ pub fn update(
     }
   }
 
+  // Each dropped number is that of exactly one section, which isn't the first and has no shots.
+  claim if succeeds { drop.plan(original, dropped, surveys) returns _ }
+
   // No survey is passed over.
   claim if succeeds {
     every id, _ in surveys {
