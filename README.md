@@ -208,60 +208,70 @@ of the crests above is at its peak, or comes before either fall. A side's rows r
   levees gets through, and shows only in the report's Channel low.
 
 ## How far it's checked
-**Proved,** of every run. "The saved deck" is the new cards as the program's own
-reader takes them.
-- The saved deck has just the sections that you didn't name in `--drop`, in their order. Each number
-  that you named was that of exactly one section, which wasn't the first and had no shots. None of
-  those is compared with the flood. Below, "a section" is one that stays.
+Here, "the saved deck" is the new cards as the program's own reader takes them, and a section's shape
+is its GR points and its banks. "A section" is one that isn't dropped.
+
+**Checked on every run.** The new cards are read back before they're saved, and it's proved that
+nothing is written unless these hold:
+- Just the sections that you named in `--drop` are gone, and the rest are in their order.
 - Between any two sections, each of the three reach lengths adds up to what it did. A field that isn't
   a number counts as 0 there, and that it's refused in a sum is only tested.
-- A section that wasn't resurveyed has exactly its old shape in the saved deck, through any chain of
-  copies, even of dropped sections. An offset raises each point by just that much. What a width factor
-  does is only tested.
-- Rounding a resurveyed section's old ground changes no elevation and no station that fits its field,
-  and moves no other by more than a half. That it's the nearest that fits is only tested. Below, "old"
-  means after that rounding.
-- A resurveyed section has, in the saved deck, every marked crest, and a point at each bank. A bank is
-  where you marked it, or else where it was. Its channel is as deep as any surveyed point between the
-  banks, and any old one there that no stretch covers. At a marked crest's station, no old point is
-  left above it.
-- It's within the point limit, and unless it's at the limit, it has every surveyed point and every
-  old one that no stretch covers. It has no other points, but those of an old wall that a stretch
-  stops at, and those added where a bank or another card needs one. The order of a wall's points,
-  which others stay, and the elevation of an added point are only tested.
-- None of its stretches lies wholly beyond the old ground.
-- It keeps a point at each old or surveyed station that its roughness or bridge cards name, and isn't
-  carried on past its roughness table. Reading those cards, and finding the ones that apply, are only
+- A section that wasn't resurveyed has exactly its old shape, through any chain of copies, even of
+  dropped sections. An offset raises each point by just that much. What a width factor does is only
   tested.
-- Each section that has a flood height is compared with that height on both sides, or is listed as
-  having X4 points. Every marked crest is compared, and every crest that's compared is a point of its
-  section in the saved deck. Which other points are inferred to be crests is only tested, and so is
-  telling apart sections that share a number.
-- In each section that's compared, every rise of the levee height is compared, at its peak or at a
-  crest that's no higher and comes before either fall. Its peak is in the saved deck. Which of those
-  gets the row, and the order of the rows, are only tested.
-- A crest is judged to be above the flood just when it's higher, and the exit code is 0 only if every
-  one that's compared is, and no section with a flood height was left out. Rounding an elevation to
-  hundredths never raises it.
-- A shot given by coordinates goes to a place on its section's line that's within the allowed distance,
-  and no place on that line is nearer. If it names no section, no other line is within that distance.
-  Its station is the nearest hundredth to that place's, before it's fitted to a card. Making a line's
-  legs from its rows, and which way a tie or a half goes, are only tested.
-- No row of a survey is left out of its section's stretches, and no crest loses its mark. Where a gap
-  breaks a stretch, and the order of its shots, are only tested.
+- A resurveyed section has the shape that was worked out for it. The proofs below rest on this.
+
+The reader also checks that every count matches its pairs, and that the stations are in order.
+
+**Proved,** of every run. The proofs start once the files have been read, and stop before the report
+is printed. So it's only tested that a file is split into the right rows or cards, that their numbers
+and marks are read rightly, and that the flood heights and point limit are the ones that you gave.
+The proofs don't say that good input is accepted, or that the program never panics.
+
+*The survey*
+- Every row that's read goes into one of its section's stretches, and a crest keeps its mark. That a
+  stretch has just the right shots, in the right order, is only tested.
+- A shot given by coordinates goes to the nearest place on its section's line, which is within the
+  allowed distance. If it names no section, no other line is within that distance. Its station is the
+  nearest hundredth to that place's, before it's fitted to a card. Making a line's legs from its rows,
+  and which way a tie or a half goes, are only tested.
 - A surveyed elevation is the crew's reading, taken to seven places, plus the shift that you gave, and
   is then lowered by less than a hundredth or not at all. That taking it to seven places can't lift it
   past a flood height is only tested.
+- No stretch that's accepted lies wholly beyond the old ground.
+
+*A resurveyed section, in the saved deck*
+- Its old ground is rounded first, and "old" below means after that. The rounding changes no elevation
+  and no station that fits its field, and moves no other station by more than a half. That it picks
+  the nearest that fits is only tested.
+- It has every marked crest, and no old point is left above one at its station.
+- It has a point at each bank. A bank is where you marked it, or else where it was.
+- Its channel is as deep as any surveyed point between the banks, and any old one there that no
+  stretch covers. A stretch that passes over the river can still fill it in.
+- It's within the point limit. Unless it's at the limit, it has every surveyed point, and every old
+  one that no stretch covers. An old wall at the very end of a stretch counts as covered, so what's
+  left of that wall is only tested.
+- Its only other points are those of such a wall, and any added where a bank or another card needs
+  one. An added point's elevation is only tested.
+- It keeps a point at each old or surveyed station that its roughness or bridge cards name, and isn't
+  widened to the right past its roughness table. Finding the cards that apply is only tested.
+
+*The crests*
+- Each section that has a flood height is compared with that height on both sides, or is listed as
+  having X4 points. Telling apart sections that share a number is only tested.
+- Every marked crest is compared, and every crest that's compared is a point of its section in the
+  saved deck. Which other points are inferred to be crests is only tested.
+- In each section that's compared, every [rise](#the-crests) of the levee height is compared, and its
+  peak is in the saved deck. It's compared at that peak, or at a crest on the rise that's no higher.
+  Which of those gets the row, and the order of the rows, are only tested.
+- A crest is judged to be above the flood just when it's higher. The exit code is 0 only if every one
+  that's compared is above it, and no section with a flood height was left out.
+
+*Dropping, and your files*
+- Each number in `--drop` was that of exactly one section, which wasn't the first and had no shots.
+  None of those is compared with the flood.
 - The only file that's written is `--out`, and only after it's been found to be none of the inputs.
   A run whose input is refused writes nothing.
-
-The proofs start from the rows and cards once their numbers have been read, and stop before the
-report is printed. They don't say that good input is accepted, or that the program never panics.
-
-**Checked on every run.** The new cards are read back before they're saved. Every count has to match
-its pairs, the stations have to be in order, just the dropped sections have to be gone, and every
-other has to have its intended shape and be as far up the river as it was, or nothing is written.
-What's proved of the saved deck rests on that check.
 
 **Only tested**
 - Against a separate model, on generated rivers: reading and writing the columns, the exact ground of
