@@ -2,7 +2,7 @@
 
 ## 2027-01-09, of fcef0cd
 I ran the built program on odd CSV text, walls, repeated rows, links and pipes, a full disk, two jobs
-in one deck, and each gap that README.md and NOTES.md name. I also checked 58,000 random runs against
+in one deck, and the known gaps that are listed at the end. I also checked 58,000 random runs against
 a separate reader, with copies, factors, offsets and `--drop`. None panicked, and none that was
 accepted had a wrong reach length, lost a section or changed one that wasn't resurveyed. The slowest
 run took 10 s, for 100,000 shots with no section on 2,000 lines.
