@@ -1,10 +1,7 @@
 # Notes
 
 ## Open questions
-- Should `--drop` take out an NH or NK table that only the dropped section used? The ticket says that
-  other cards stay, so it stays, and may end up just ahead of the next section's own table or NC
-  card. A later run takes all the cards between two sections as one table, so it may keep more points
-  there, or refuse to widen that section, until the spare table is deleted by hand.
+There are none.
 
 ## Rules that must always hold
 1. A section that I didn't resurvey or drop keeps exactly its shape, even if it copied one that
@@ -39,6 +36,9 @@
   expanded even if the section that it would now copy has the same shape.
 - A reach length that isn't a number is refused only if it's part of a sum. Only the whole sum has to
   fit its field, and a field that gains nothing keeps its spelling.
+- A dropped section's NH or NK table stays, even if no other section used it. A later run takes all
+  the cards between two sections as one table, so it may keep more points there, or refuse to widen
+  the next section, until the spare table is deleted by hand.
 - A dropped section's rows in `--floods` and `--lines` are checked like any others. Its line still
   takes the shots that are near it, and it then counts as surveyed.
 - A resurveyed section's old stations and banks are rounded before the survey goes in, so a shot at
