@@ -945,3 +945,37 @@ test "a list that isn't of numbers is refused" with scenarios {
     expect result.exit_code == 2 and result.stderr.contains("--drop")
   })
 }
+
+test "ditto marks are refused, and don't hide the rows between them" with scenarios {
+  with_tool(() => {
+    write_slough()
+    write_file(
+      "survey",
+      """
+        section,station,elevation,stretch,description
+        1,100,105.5,west,TOE
+        1,130,113,west,TOP
+        1,160,106,west,TOE
+        1,165,106,west,"
+        1,340,106,east,TOE
+        1,370,110,east,TOP
+        1,400,105.7,east,TOE
+        1,420,105.5,east,"
+        """,
+    )
+    expect run_command("deck survey --out new --flood 111")
+      == refused("survey: line 5: a quote isn't closed on the line where it opens")
+    expect read_file("new") is none
+  })
+}
+
+test "a quote has to close on its line in the other CSV files too" with scenarios {
+  with_tool(() => {
+    write_file("floods", "section,elevation\n1,\"111\n\"")
+    expect run_command("deck survey --out new --floods floods")
+      == refused("floods: line 2: a quote isn't closed on the line where it opens")
+    write_lines("1,0,5000,1000\n1,420,5000,\"1420\n\"")
+    expect run_command("deck survey --out new --flood 111 --lines lines")
+      == refused("lines: line 3: a quote isn't closed on the line where it opens")
+  })
+}
