@@ -20,6 +20,7 @@ There are none.
 11. The river is as long as it was between any two sections that stay, in each of the three reach
     lengths.
 12. Just the sections that I named are gone.
+13. Every line of shots in my survey is used, or the run is refused.
 
 ## Other rules
 - A blank field is 0, and spaces around a number are ignored. Free-format cards are refused.
@@ -96,3 +97,4 @@ There are none.
 - Every section that stays and has a flood height is compared, and a resurveyed one has to have one.
 - A CSV file is refused if it has an unknown column, no rows, or a section that the deck lacks. So is
   a survey of a number that two sections share, and a second flood height for one section.
+- A quoted cell may not hold a lone carriage return, since an editor shows that as a line break.

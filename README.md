@@ -65,6 +65,9 @@ It's a CSV file with a row for each point, in the deck's own units and stationin
 | `stretch` (optional) | A name for one unbroken line of ground, such as the west levee. |
 | `point`, `description` (optional) | Anything. They're ignored, so a description doesn't mark a crest. |
 
+In every CSV file, a quoted cell has to close on the line where it opens, so a ditto mark (`"`) is
+refused.
+
 Stations are rounded only if they need more than a card's eight columns. That goes for a resurveyed
 section's old stations and banks too, which a width factor can lengthen. Surveyed elevations are
 rounded down to a hundredth, so that a crest is never lifted above the flood.
@@ -286,6 +289,7 @@ The proofs don't say that good input is accepted, or that the program never pani
 - Against known answers, on generated valleys: that a levee is still compared when it has sunk or moved
   past its bank, that a sunken crest that's marked is refused unless the old one goes, that two levees
   in one stretch are refused, and that rounding a station never leaves an old point under a stretch.
+- On generated CSV files with quotes: that every line is read as a row, or the file is refused.
 - On generated decks that are known to have an exact width factor: that an expanded copy gets one.
 - By examples: damaged input, which lines are refused, X4 cards, repeated bridges, which other points
   thinning keeps, the table of changes, which cards and sums stop a section from being dropped, that a

@@ -8,7 +8,24 @@ pub type Row { pub readonly line: Size, cells: Map<Text, Text> }
 
 // A column that isn't listed is refused, since a misspelled `mark` would quietly lose every crest.
 pub fn rows(text: Str, required: [Text], optional: [Text] = []) -> List<Row> {
+  check_quotes_close(text)
   read_rows(text, required, optional) catch csv.ParseError(e) { refuse("{e}") }
+}
+
+// CSV lets a quoted cell run on over several lines, so two ditto marks would hide the rows between
+// them. An editor shows a lone CR as a line break too. Other faults are left for `read_rows`.
+fn check_quotes_close(text: Str) {
+  for at, line in text.lines() {
+    if line.split('\r').any(part => leaves_quote_open(part)) {
+      refuse_line(at + 1, "a quote isn't closed on the line where it opens")
+    }
+  }
+}
+
+fn leaves_quote_open(line: Str) -> Bool {
+  if not line.has('"') { return false }
+  _ = csv.rows(line, ',') catch e { return e.kind is :unclosed_quote }
+  false
 }
 
 fn read_rows(text: Str, required: [Text], optional: [Text]) -> List<Row> {
