@@ -979,3 +979,33 @@ test "a quote has to close on its line in the other CSV files too" with scenario
       == refused("lines: line 3: a quote isn't closed on the line where it opens")
   })
 }
+
+test "a levee that has sunk is compared, even in front of a taller ridge" with scenarios {
+  with_tool(() => {
+    write_file("deck", cards("""
+      X1 1 12 200 300 500 500 500
+      GR 105 0 114 40 105.5 80 105.5 100 112 130
+      GR 106 160 105 200 95 250 105 300 106 340
+      GR 112.5 370 105.5 420
+      """))
+    write_file("survey", "section,station,elevation\n1,100,105.5\n1,130,108\n1,160,106")
+    expect run_command("deck survey --out new --flood 111") == CommandResult {
+      exit_code: 1,
+      stdout: """
+        Section  Change      Points  Thinned  Banks     Channel low
+        1        resurveyed  12      0        200, 300  95
+
+        Section  Side   Found     Station  Crest  Flood  Freeboard  Result
+        1        left   inferred  40       114    111    3          ok
+        1        left   inferred  130      108    111    -3         OVERTOPPED
+        1        right  inferred  370      112.5  111    1.5        ok
+
+        Crests at or below the flood: 1 of 3
+
+        """,
+    }
+
+    expect run_command("deck survey --out new --flood 111 --max-points 7")
+      == refused("section 1: 8 of its points have to be kept, but --max-points is 7")
+  })
+}
