@@ -4,7 +4,7 @@ import ./drop
 import ./flood { Findings, Heights }
 import ./crest { Side }
 import ./number { Number }
-import ./rise { LeveeHeight, Rise, is_on_rise, is_rise, keeps_peaks }
+import ./rise { LeveeHeight, Rise, is_not_behind, is_on_rise, is_rise, keeps_peaks }
 import ./survey { Survey }
 import ./update { Update }
 
@@ -98,7 +98,27 @@ pub fn revise(
     }
   }
 
-  // Every such peak is in the new deck, whatever was thinned.
+  // No survey makes an old rise go uncompared. Its side has a crest that's marked, or one that's
+  // where the rise stood or nearer the river.
+  claim if succeeds {
+    every at, entry in original.entries {
+      old_shape = original.reach.shapes[at].rounded()
+      if surveys.get(entry.id) is some(surveyed) {
+        every levee: Rise {
+          if is_rise(old_shape, levee_height, levee) {
+            any each in result.findings.comparisons {
+              each.id == entry.id
+                and each.crest.side == levee.side
+                and (surveyed.crests.has(each.crest.point)
+                  or is_not_behind(old_shape, levee, each.crest.point.station))
+            }
+          }
+        }
+      }
+    }
+  }
+
+  // Every peak of a rise is in the new deck, whatever was thinned.
   claim if succeeds {
     deck.read(result.updated.contents) returns written
       and every at, change in result.updated.changes {

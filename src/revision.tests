@@ -28,7 +28,8 @@ fn Valley.placed(self, point: Point) -> Point {
 }
 
 fn Valley.deck_text(self) -> Text {
-  placed = @ground.map(point => @placed(point)).sorted_by(point => point.station)
+  var placed = @ground.map(point => @placed(point))
+  if @side == :right { placed.reverse() }
   banks = if @side == :left { "{@near_bank} 600" } else { "100 {700 - @near_bank}" }
   pairs = placed.map(point => "{number.show(point.elevation)} {number.show(point.station)}")
   lines = pairs.chunks(5).map(row => "GR {row.join(" ")}")
@@ -63,6 +64,26 @@ test "however far a levee has sunk, a flood that reaches it is reported" (seed: 
   wet = valley.resurveyed(shots, top).findings
   expect wet.comparisons.any(each => each.crest.side == valley.side and each.verdict() != :above)
   expect valley.resurveyed(shots, top - 1).findings.at_risk() == 0
+}
+
+test "nothing that stands behind a sunken levee is compared in its place" (seed: u64) {
+  var rng = random.new(seed)
+  var valley = draw_valley(edit rng)
+
+  // The ridge may be lower than the levee was, have far lower land behind it, or end in a wall.
+  ridge = "0:{rng.between(40, 100)} {each(40, 110)}:{rng.between(104, 140)}"
+  valley.ground = points(ridge) + valley.ground.filter(point => point.station >= 110)
+  top = 100 + rng.between(0, 3)
+  shots = "110:100 {rng.between(150, 200)}:{top} 290:{rng.between(99, 100)}"
+
+  for max_points in [8, 100] {
+    made = valley.resurveyed(shots, top, max_points)
+    wet = made.findings.comparisons.filter(each => each.verdict() != :above)
+    expect wet is [only]
+      and only.crest.side == valley.side
+      and only.freeboard() == 0
+      and deck.read(made.updated.contents).reach.shapes[0].points.has(only.crest.point)
+  }
 }
 
 test "a levee's top is reported and outlasts thinning, wherever its bank is" (seed: u64) {

@@ -1,7 +1,7 @@
 // The rises that are tall enough to count as levees, whether or not anyone marked them.
 import ./crest { Side }
 import ./ground { Ground, Point }
-import ./number { Exact7 }
+import ./number { Exact7, Number }
 
 pub type LeveeHeight = Exact7 where it > 0, "has to be above 0"
 
@@ -37,6 +37,31 @@ pub spec fn is_rise(shape: Ground, height: LeveeHeight, rise: Rise) -> Bool {
 // The point is the rise's peak, or comes before one of its falls.
 pub spec fn is_on_rise(shape: Ground, rise: Rise, point: Point) -> Bool {
   any at in rise.left_foot + 1..rise.right_foot { shape.points.get(at) == point }
+}
+
+// The position is behind the peak, and once the ground has fallen by the levee height, it doesn't
+// climb on the way there.
+pub spec fn is_on_back_slope(shape: Ground, rise: Rise, at: Size) -> Bool {
+  if not (rise.left_foot < rise.peak < rise.right_foot < shape.points.size) { return false }
+
+  match rise.side {
+    :left => at < rise.peak and every step in at..rise.left_foot {
+      shape.points[step].elevation <= shape.points[step + 1].elevation
+    }
+    :right => rise.peak < at < shape.points.size and every step in rise.right_foot..at {
+      shape.points[step + 1].elevation <= shape.points[step].elevation
+    }
+  }
+}
+
+// The station is on the rise's back slope, or anywhere nearer the river.
+pub spec fn is_not_behind(shape: Ground, rise: Rise, station: Number) -> Bool {
+  any at in 0..shape.points.size {
+    is_on_back_slope(shape, rise, at) and match rise.side {
+      :left => station >= shape.points[at].station
+      :right => station <= shape.points[at].station
+    }
+  }
 }
 
 pub spec fn is_peak(shape: Ground, height: LeveeHeight, point: Point) -> Bool {
