@@ -21,6 +21,8 @@ There are none.
     lengths.
 12. Just the sections that I named are gone.
 13. Every line of shots in my survey is used, or the run is refused.
+14. On a side with no mark, a survey can't make an old rise go uncompared, unless a crest nearer the
+    river is compared.
 
 ## Other rules
 - A blank field is 0, and spaces around a number are ignored. Free-format cards are refused.
@@ -51,6 +53,13 @@ There are none.
 - If the ground climbs to a bank and goes on up inside it, a crest may be inferred on that rise.
 - If a survey leaves an unmarked levee standing out less than something behind it, both are compared.
   The levee's crest is then the highest ground from halfway down its old back slope to the bank.
+- An old rise's back slope ends where the ground next climbs, once it has fallen by the levee height.
+  Halfway down is the first old point that's at least that far down. The top of an old wall that
+  stands there belongs to the ground behind.
+- If the bank is behind an old rise's peak, what's left of the rise is looked for as far as the first
+  new point at or past that peak. If several points are highest, it's the farthest from the river.
+- Each old rise is judged by itself, so two that have both sunk may each get a row.
+- A side counts as marked only if it has a marked crest. A marked bank makes no difference.
 - A levee height, like a flood height, is refused if it has more than seven decimal places.
 - A rise's fall toward the river may end anywhere across the section, even past the far bank.
 - Thinning keeps a rise's peak even if another crest stands for it in the report.

@@ -38,6 +38,7 @@ pub fn crests(
 ) -> List<Crest> {
   claim are_crests_of(shape, marked, result)
   claim covers_rises(shape, levee_height, result)
+  claim every each in result { not each.is_marked or marked.has(each.point) }
   claim every each in result {
     marked.has(each.point)
       or inferred(before, shape, each.side).has(each.point)
@@ -49,7 +50,7 @@ pub fn crests(
   in_order(chief + unlisted_rises(shape, levee_height, chief))
 }
 
-fn in_order(found: [Crest]) -> List<Crest> {
+pub fn in_order(found: [Crest]) -> List<Crest> {
   claim every each in found { result.has(each) }
   claim every each in result { found.has(each) }
 
@@ -59,7 +60,7 @@ fn in_order(found: [Crest]) -> List<Crest> {
 fn unlisted_rises(shape: Ground, levee_height: LeveeHeight, listed: [Crest]) -> List<Crest> {
   claim covers_rises(shape, levee_height, listed + result)
   claim every each in result {
-    shape.points.has(each.point) and is_peak(shape, levee_height, each.point)
+    shape.points.has(each.point) and is_peak(shape, levee_height, each.point) and not each.is_marked
   }
 
   rises(shape, levee_height)
@@ -72,7 +73,11 @@ fn crests_on(before: Ground, shape: Ground, marked: [Point], side: Side) -> List
   claim every each in result {
     each.side == side
       and shape.points.has(each.point)
-      and (marked.has(each.point) or inferred(before, shape, side).has(each.point))
+      and (if each.is_marked {
+        marked.has(each.point)
+      } else {
+        inferred(before, shape, side).has(each.point)
+      })
   }
 
   claim every point in marked {
@@ -173,10 +178,10 @@ fn highest(shape: Ground, side: Side) -> Point {
 
 // One side's points, from the end of the section to the bank. If the ground climbs to the bank,
 // that may be on a levee's back, so they go on until the channel falls below it.
-fn side_points(shape: Ground, side: Side) -> List<Point> {
+pub fn side_points(shape: Ground, side: Side) -> List<Point> {
   claim every point in result { shape.points.has(point) }
 
-  inward = if side == :left { copy shape.points } else { shape.points.reversed() }
+  inward = inward_points(shape, side)
   outside = inward.count(point => match side {
     :left => point.station <= shape.left_bank
     :right => point.station >= shape.right_bank
@@ -189,4 +194,11 @@ fn side_points(shape: Ground, side: Side) -> List<Point> {
   fall =
     inward[outside..].find_where(point => shape.is_in_channel(point) and point.elevation < level)
   inward[..outside + (fall else 0)]
+}
+
+// All of the points, starting from that side's end of the section.
+pub fn inward_points(shape: Ground, side: Side) -> List<Point> {
+  claim every point in result { shape.points.has(point) }
+
+  if side == :left { copy shape.points } else { shape.points.reversed() }
 }

@@ -315,8 +315,9 @@ fn Slice.before_fall(self, at: Int, step: Int, height: Int) -> List<Spot>? {
   }
 }
 
-// `slopes` has the peak, and the spots that come before either fall.
-pub data Mound { peak: Spot, slopes: List<Spot> }
+// `slopes` has the peak, and the spots that come before either fall. `behind` has all of the spots
+// that are farther from the river than the peak, nearest first.
+pub data Mound { peak: Spot, slopes: List<Spot>, behind: List<Spot> }
 
 // A side's rises that stand `height` or more above the ground on both sides.
 pub fn Slice.mounds(self, is_left: Bool, height: Int) -> List<Mound> {
@@ -327,10 +328,84 @@ pub fn Slice.mounds(self, is_left: Bool, height: Int) -> List<Mound> {
     away = @before_fall(at, if is_left { -1 } else { 1 }, height) else continue
     if toward.any(spot => spot.elevation >= peak.elevation) { continue }
     if away.any(spot => spot.elevation > peak.elevation) { continue }
-    found.push(Mound { peak, slopes: toward + away + [peak] })
+    behind = if is_left { @spots[..at].reversed() } else { copy @spots[at + 1..] }
+    found.push(Mound { peak, slopes: toward + away + [peak], behind })
   }
 
   found
+}
+
+// For each of a side's old rises that has none of the `listed` crests between halfway down its back
+// slope and the bank, the highest spot there.
+pub fn Slice.remains(
+  self,
+  before: Slice,
+  is_left: Bool,
+  height: Int,
+  listed: [Spot],
+) -> List<Spot> {
+  sign = if is_left { 1 } else { -1 }
+  inward = if is_left { copy @spots } else { @spots.reversed() }
+  var found = List<Spot>()
+  for Mound { peak, behind, .. } in before.mounds(is_left, height) {
+    var toe = peak.elevation
+    for spot in behind {
+      if toe <= peak.elevation - height and spot.elevation > toe { break }
+      toe = spot.elevation
+    }
+
+    half = behind.find_where(spot => spot.elevation - toe <= peak.elevation - spot.elevation)
+      else panic("the toe is all the way down")
+    foot = behind[half]
+    has_wall = foot.station != peak.station
+      and at_station(behind[half..], foot.station).any(spot => spot.elevation > foot.elevation)
+    from = sign * foot.station + (if has_wall { 1 } else { 0 })
+    if listed.any(spot => sign * spot.station >= from) { continue }
+
+    to = @spots
+        .map(spot => sign * spot.station)
+        .filter(station => station >= sign * peak.station)
+        .min()
+      else panic("the ground is no narrower")
+    site = (@inward(is_left) + inward.filter(spot => sign * spot.station <= to)).filter(
+      spot => sign * spot.station >= from
+    )
+    found.push_unique(site.sorted_by(spot => -spot.elevation)[0])
+  }
+
+  found
+}
+
+pub data ModelCrest { is_left: Bool, is_marked: Bool, spot: Spot }
+
+// The crests that the report should list, in its order. `shots` is none if it wasn't resurveyed.
+pub fn Slice.crests(self, before: Slice, shots: Shots?, height: Int) -> List<ModelCrest> {
+  marked = (shots?.crests else []).sorted_by(spot => spot.station)
+  var found = List<ModelCrest>()
+  for is_left in [true, false] {
+    on_side = marked.filter(spot => @is_on_left(spot) == is_left)
+    for spot in on_side { found.push(ModelCrest { is_left, is_marked: true, spot }) }
+    if not on_side.is_empty() { continue }
+    for spot in @inferred_crests(before, is_left) {
+      found.push(ModelCrest { is_left, is_marked: false, spot })
+    }
+  }
+
+  listed = found.map(crest => crest.spot)
+  for is_left in [true, false] {
+    for mound in @mounds(is_left, height) {
+      if mound.slopes.any(spot => listed.has(spot)) { continue }
+      found.push(ModelCrest { is_left, is_marked: false, spot: mound.peak })
+    }
+
+    on_side = found.filter(crest => crest.is_left == is_left)
+    if shots is none or on_side.any(crest => crest.is_marked) { continue }
+    for spot in @remains(before, is_left, height, on_side.map(crest => crest.spot)) {
+      found.push(ModelCrest { is_left, is_marked: false, spot })
+    }
+  }
+
+  found.sorted_by(crest => (not crest.is_left, crest.spot.station))
 }
 
 fn position(spots: [Spot], spot: Spot) -> Size { spots.find(spot) else panic("it's on the ground") }

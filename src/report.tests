@@ -4,7 +4,7 @@ import ./crew
 import ./deck
 import ./flood
 import ./lines
-import ./model { Slice, Spot, decimal, hundredth, unit, units }
+import ./model { ModelCrest, Slice, decimal, hundredth, unit, units }
 import ./revision
 import ./rivers { Feet, Plan, River }
 import ./update
@@ -76,8 +76,6 @@ fn check_report(river: River, seed: u64, levee_height: Feet) {
   for row in rows.filter(each => each[7] == "ok") { check_is_dry(river, row) }
 }
 
-data ModelCrest { side: Text, is_marked: Bool, spot: Spot }
-
 fn expected_crests(plan: Plan, before: Slice, levee_height: Feet) -> List<ModelCrest> {
   slice = if plan.shots() is some(shots) {
     model.spliced(before, shots, plan.named_stations())
@@ -85,33 +83,14 @@ fn expected_crests(plan: Plan, before: Slice, levee_height: Feet) -> List<ModelC
     before
   }
 
-  marked = (plan.shots()?.crests else []).sorted_by(spot => spot.station)
-  var found = List<ModelCrest>()
-  for (side, is_left) in [("left", true), ("right", false)] {
-    on_side = marked.filter(spot => slice.is_on_left(spot) == is_left)
-    for spot in on_side { found.push(ModelCrest { side, is_marked: true, spot }) }
-    if not on_side.is_empty() { continue }
-    for spot in slice.inferred_crests(before, is_left) {
-      found.push(ModelCrest { side, is_marked: false, spot })
-    }
-  }
-
-  listed = found.map(crest => crest.spot)
-  for (side, is_left) in [("left", true), ("right", false)] {
-    for mound in slice.mounds(is_left, levee_height * unit) {
-      if mound.slopes.any(spot => listed.has(spot)) { continue }
-      found.push(ModelCrest { side, is_marked: false, spot: mound.peak })
-    }
-  }
-
-  found.sorted_by(crest => (crest.side[..], crest.spot.station))
+  slice.crests(before, plan.shots(), levee_height * unit)
 }
 
 fn expected_row(id: Int, crest: ModelCrest, water: Int) -> List<Text> {
   freeboard = crest.spot.elevation - water
   [
     "{id}",
-    crest.side,
+    if crest.is_left { "left" } else { "right" },
     if crest.is_marked { "marked" } else { "inferred" },
     decimal(crest.spot.station),
     decimal(crest.spot.elevation),

@@ -11,6 +11,7 @@ import ./rewrite
 import ./rise { LeveeHeight, keeps_peaks }
 import ./rules { keeps_rules }
 import ./splice
+import ./sunken { covers_old_rises }
 import ./survey { Survey }
 import ./thin
 import ./ties { Ties }
@@ -112,6 +113,12 @@ pub fn update(
           and made.shape == written.reach.shapes[drop.position(original, dropped, at)]
           and are_crests_of(made.shape, surveyed.crests, made.crests)
           and made.minds_rises(levee_height)
+          and covers_old_rises(
+            original.reach.shapes[at].rounded(),
+            surveyed.crests,
+            levee_height,
+            made.crests,
+          )
           and not result.ties[at].has_extra_points
       } else {
         result.changes[at] is not :resurveyed(_)
@@ -153,6 +160,12 @@ pub fn update(
           and fates[i] == :resurveyed(made.shape)
           and are_crests_of(made.shape, done.crests, made.crests)
           and made.minds_rises(levee_height)
+          and covers_old_rises(
+            original.reach.shapes[i].rounded(),
+            done.crests,
+            levee_height,
+            made.crests,
+          )
           and not all_ties[i].has_extra_points
       } else if dropped.has(entry.id) {
         changes[i] is :dropped
@@ -203,6 +216,10 @@ fn resurvey(
 
   claim if succeeds { are_crests_of(result.shape, surveyed.crests, result.crests) }
   claim if succeeds { result.minds_rises(levee_height) }
+  claim if succeeds {
+    covers_old_rises(old_shape, surveyed.crests, levee_height, result.crests)
+  }
+
   claim if succeeds { not tied.has_extra_points }
 
   // Each point that may be an unmarked crest is still there after thinning.
@@ -219,7 +236,9 @@ fn resurvey(
   pinned = tied.pinned_stations(old_shape)
   spliced = splice.splice(old_shape, surveyed, pinned)
   named = tied.pinned_stations(spliced)
-  required = crest.candidates(old_shape, spliced, surveyed.crests, levee_height)
+  crests = sunken.with_remains(old_shape, spliced, surveyed.crests, levee_height)
+  required = crests.map(each => each.point)
+    + crest.candidates(old_shape, spliced, surveyed.crests, levee_height)
     + spliced.points.filter(point => named.has(point.station))
   shape = thin.thin(spliced, required, max_points) catch e {
     refuse("{e.needed} of its points have to be kept, but --max-points is {max_points}")
@@ -229,9 +248,5 @@ fn resurvey(
 
   prove rules.suits_other_cards(old_shape, surveyed, tied, shape)
 
-  Resurveyed {
-    shape,
-    unthinned: spliced,
-    crests: crest.crests(old_shape, spliced, surveyed.crests, levee_height),
-  }
+  Resurveyed { shape, unthinned: spliced, crests }
 }

@@ -158,6 +158,8 @@ fn check_update(river: River, limit: Limit, levee_height: Feet) {
       landmarks(
         expected[at],
         shots.crests
+          + expected[at].crests(before[at].rounded(), shots, levee_height * unit)
+            .map(crest => crest.spot)
           + expected[at].inferred_crests(before[at].rounded(), true)
           + expected[at].inferred_crests(before[at].rounded(), false)
           + expected[at].mounds(true, levee_height * unit).map(mound => mound.peak)
