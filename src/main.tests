@@ -1009,3 +1009,66 @@ test "a levee that has sunk is compared, even in front of a taller ridge" with s
       == refused("section 1: 8 of its points have to be kept, but --max-points is 7")
   })
 }
+
+test "a levee whose top is inside its bank is compared, and a low bar isn't" with scenarios {
+  with_tool(() => {
+    write_file("deck", cards("""
+      X1 1 14 130 300 500 500 500
+      GR 105 0 114 40 105.5 80 105.5 100 112 130
+      GR 106 160 105 200 95 250 102 265 97 280
+      GR 105 300 106 340 112.5 370 105.5 420
+      """))
+    write_file(
+      "survey",
+      "section,station,elevation\n1,100,105.5\n1,125,109.9\n1,135,110\n1,160,106",
+    )
+    expect run_command("deck survey --out new --flood 111") == CommandResult {
+      exit_code: 1,
+      stdout: """
+        Section  Change      Points    Thinned  Banks     Channel low
+        1        resurveyed  14 -> 16  0        130, 300  95
+
+        Section  Side   Found     Station  Crest  Flood  Freeboard  Result
+        1        left   inferred  40       114    111    3          ok
+        1        left   inferred  135      110    111    -1         OVERTOPPED
+        1        right  inferred  370      112.5  111    1.5        ok
+
+        Crests at or below the flood: 1 of 3
+
+        """,
+    }
+
+    // A later run has no old rise at the bank to go by.
+    write_file("survey", "section,station,elevation\n1,370,112.5")
+    expect run_command("new survey --out again --flood 111").stdout.ends_with("1 of 3\n")
+  })
+}
+
+test "a levee that's rebuilt inside its bank is the side's crest, and isn't thinned"
+    with scenarios {
+  with_tool(() => {
+    write_file("deck", cards("X1 1 10 130 370 500 500 500\n{slough_ground}"))
+    write_file(
+      "survey",
+      "section,station,elevation\n1,100,105.5\n1,130,105.4\n1,160,113\n1,190,105",
+    )
+    expect run_command("deck survey --out new --flood 111 --max-points 6") == CommandResult {
+      exit_code: 0,
+      stdout: """
+        Section  Change      Points   Thinned  Banks     Channel low
+        1        resurveyed  10 -> 6  5        130, 370  95
+
+        Section  Side   Found     Station  Crest  Flood  Freeboard  Result
+        1        left   inferred  160      113    111    2          ok
+        1        right  inferred  370      112.5  111    1.5        ok
+
+        Crests at or below the flood: 0 of 2
+
+        """,
+    }
+
+    expect read_file("new") == cards(
+      "X1 1 6 130 370 500 500 500\nGR 106 0 105.4 130 113 160 95 250 112.5 370\nGR 105.5 420"
+    )
+  })
+}
