@@ -113,6 +113,32 @@ test "a levee's top is reported and outlasts thinning, wherever its bank is" (se
   expect accepted >= 8
 }
 
+test "a levee is compared wherever it stands between the land and the river" (seed: u64) {
+  var rng = random.new(seed)
+  var valley = draw_valley(edit rng)
+
+  // The old ground has no levee on this side, and the bank is anywhere from its land to its river.
+  ridge = each("0:100", "0:100 40:150 80:100")
+  valley.ground =
+    points("{ridge} 100:101 110:100") + valley.ground.filter(point => point.station >= 290)
+  valley.near_bank = 10 * rng.between(10, 30)
+  (station, top) = (rng.between(130, 270), 100 + rng.between(4, 30))
+  crest = valley.placed(points("{station}:{top}")[0])
+  shots = "110:100 {station - 10}:100 {station}:{top} {station + 10}:100 290:100"
+
+  made = valley.resurveyed(shots, top, max_points: 8)
+  expect made.findings.comparisons
+      .filter(each => each.verdict() != :above)
+      .map(each => each.crest.point)
+    == [crest]
+
+  // It's still there and still compared, in a later run that doesn't survey it.
+  heights = Heights { by_section: Map(), everywhere: number.read("{top}") }
+  saved = deck.read(valley.resurveyed(shots, top).updated.contents)
+  expect revise(saved, Map(), heights, 100, 3).findings.comparisons == made.findings.comparisons
+  expect deck.read(made.updated.contents).reach.shapes[0].points.has(crest)
+}
+
 test "a sunken crest that's marked is accepted just when the old one goes" (seed: u64) {
   var rng = random.new(seed)
   valley = draw_valley(edit rng)

@@ -9,17 +9,45 @@ pub type LeveeHeight = Exact7 where it > 0, "has to be above 0"
 // the peak, that's lower by the levee height or more.
 pub data Rise { side: Side, left_foot: Size, peak: Size, right_foot: Size }
 
-// The peak is at or outside its bank, and the ground falls to each foot without getting any higher.
-// Toward the river it doesn't even get as high, so a level top has just one peak.
+// The peak is at or outside its bank, or at or outside the peak of a levee that's inside that bank.
 pub spec fn is_rise(shape: Ground, height: LeveeHeight, rise: Rise) -> Bool {
+  if not stands_out(shape, height, rise) { return false }
+
+  station = shape.points[rise.peak].station
+  is_outside(rise.side, station, bank(shape, rise.side)) or any inner: Rise {
+    inner.side == rise.side
+      and is_inner_levee(shape, height, inner)
+      and is_outside(rise.side, station, shape.points[inner.peak].station)
+  }
+}
+
+// The peak is inside the banks, on its side of the channel's lowest point. Going away from the
+// river, the ground is the levee height lower at or outside the bank, before it's anywhere higher.
+spec fn is_inner_levee(shape: Ground, height: LeveeHeight, rise: Rise) -> Bool {
+  if not stands_out(shape, height, rise) { return false }
+
+  top = shape.points[rise.peak]
+  shape.left_bank < top.station < shape.right_bank
+    and shape.channel_low() is some(low)
+    and match rise.side {
+      :left => rise.peak < low and any at in 0..rise.peak {
+        is_low_outside(shape, :left, at, top.elevation - height)
+          and every between in at + 1..rise.peak { shape.points[between].elevation <= top.elevation }
+      }
+      :right => rise.peak > low and any at in rise.peak + 1..shape.points.size {
+        is_low_outside(shape, :right, at, top.elevation - height)
+          and every between in rise.peak + 1..at { shape.points[between].elevation <= top.elevation }
+      }
+    }
+}
+
+// The ground falls to each foot without getting any higher than the peak. Toward the river it
+// doesn't even get as high, so a level top has just one peak.
+spec fn stands_out(shape: Ground, height: LeveeHeight, rise: Rise) -> Bool {
   if not (rise.left_foot < rise.peak < rise.right_foot < shape.points.size) { return false }
 
   top = shape.points[rise.peak]
-  (match rise.side {
-    :left => top.station <= shape.left_bank
-    :right => top.station >= shape.right_bank
-  })
-    and top.elevation - shape.points[rise.left_foot].elevation >= height
+  top.elevation - shape.points[rise.left_foot].elevation >= height
     and top.elevation - shape.points[rise.right_foot].elevation >= height
     and (every at in rise.left_foot + 1..rise.right_foot {
       0 <= top.elevation - shape.points[at].elevation < height
@@ -147,4 +175,28 @@ fn foot(
 
 fn ends_slope(fall: Exact7, height: LeveeHeight, is_toward_river: Bool) -> Bool {
   fall >= height or fall < 0 or (fall == 0 and is_toward_river)
+}
+
+fn bank(shape: Ground, side: Side) -> Number {
+  if side == :left { shape.left_bank } else { shape.right_bank }
+}
+
+// Whether a station is at `limit`, or farther from the river.
+fn is_outside(side: Side, station: Number, limit: Number) -> Bool {
+  if side == :left { station <= limit } else { station >= limit }
+}
+
+// Whether the ground is down to `level` at or outside the bank, either at this point or where the
+// line from it toward the river crosses the bank. An old bank needn't have a point of its own.
+fn is_low_outside(shape: Ground, side: Side, at: Size, level: Exact7) -> Bool {
+  require at < shape.points.size
+
+  (point, limit) = (shape.points[at], bank(shape, side))
+  if not is_outside(side, point.station, limit) { return false }
+  if point.elevation <= level { return true }
+
+  next = shape.points.get(if side == :left { at + 1 } else { at - 1 }) else return false
+  (left, right) = if side == :left { (point, next) } else { (next, point) }
+  left.station < limit < right.station
+    and ground.elevation_between(left, right, limit, :ceiling) <= level
 }
