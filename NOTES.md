@@ -61,6 +61,9 @@ There are none.
 - Each old rise is judged by itself, so two that have both sunk may each get a row.
 - A side counts as marked only if it has a marked crest. A marked bank makes no difference.
 - A levee height, like a flood height, is refused if it has more than seven decimal places.
+- Once a peak inside a bank counts, so does every rise between it and that bank, even on a side with a
+  mark. At an old bank that has no point, the ground is on the line between its neighbors.
+- If several points of the channel are lowest, the leftmost divides the sides.
 - A rise's fall toward the river may end anywhere across the section, even past the far bank.
 - Thinning keeps a rise's peak even if another crest stands for it in the report.
 - A stretch may run either way, but is refused if it overlaps or touches another, or if it's given

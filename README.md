@@ -196,6 +196,11 @@ ground falls that far toward the river before it's as high again, and away from 
 higher. Peaks are found before thinning, and are never thinned. A rise gets no row of its own if one
 of the crests above is at its peak, or comes before either fall. A side's rows run from left to right.
 
+A peak may also be inside the banks, on its side of the channel's lowest point. It counts if, going
+away from the river, the ground is the levee height lower somewhere at or outside that bank, before
+it's anywhere higher than the peak. So a low bar gets no row, but a tall island may. That side's crests
+are then inferred as if the bank were at the innermost such peak. The bank itself doesn't move.
+
 On a side with no mark, every rise that the old ground had is still compared, however low it now is.
 If no crest has a row between halfway down its old back slope and the bank, the highest new point
 there gets one, as inferred, and isn't thinned.
@@ -203,7 +208,10 @@ there gets one, as inferred, and isn't thinned.
 ### What it can miss
 - **A lower rise.** An unmarked levee that falls by less than the levee height on either side, as where
   the section ends on top of it, can be hidden by a ridge or another crest. It's then not compared,
-  and can be thinned away. So can a second levee whose top is inside the banks.
+  and can be thinned away.
+- **A levee inside the banks** is taken for a bar if the ground behind it is higher than its top before
+  it's the levee height lower at or outside the bank, as when a taller levee stands on the bank. It's
+  also missed if the channel's lowest point is behind it, as in a deep borrow pit.
 - **A sunken levee, on a side with a mark or in a later run.** An old rise is known only to the run
   that lowers it, and a mark anywhere on its side turns that off. So does any crest nearer the river,
   or new ground on the upper part of its back slope that's high enough to be the crest.
@@ -273,7 +281,8 @@ The proofs don't say that good input is accepted, or that the program never pani
   saved deck. Which other points are inferred to be crests is only tested.
 - In each section that's compared, every [rise](#the-crests) of the levee height is compared, and its
   peak is in the saved deck. It's compared at that peak, or at a crest on the rise that's no higher.
-  Which of those gets the row, and the order of the rows, are only tested.
+  That includes rises inside the banks, though finding the ground that's low enough at or outside the
+  bank is only tested. So are which crest gets the row, and the order of the rows.
 - For each rise of a resurveyed section's old ground, its side has a marked crest, or else a crest is
   compared on its back slope or nearer the river. That it's no more than halfway down, and is the
   highest point there, are only tested.
@@ -297,7 +306,7 @@ The proofs don't say that good input is accepted, or that the program never pani
 - On the generated rivers: that a survey by coordinates, shuffled, split and shifted, makes the same
   deck and crests as one worked out by hand, and that the table of joins agrees with the model.
 - Against known answers, on generated valleys: that a levee is still compared when it has sunk, even in
-  front of a ridge, or moved past its bank, that a sunken crest that's marked is refused unless the old one goes, that two levees
+  front of a ridge, or stands inside its bank, that a sunken crest that's marked is refused unless the old one goes, that two levees
   in one stretch are refused, and that rounding a station never leaves an old point under a stretch.
 - On generated CSV files with quotes: that every line is read as a row, or the file is refused.
 - On generated decks that are known to have an exact width factor: that an expanded copy gets one.

@@ -41,11 +41,12 @@ pub fn crests(
   claim every each in result { not each.is_marked or marked.has(each.point) }
   claim every each in result {
     marked.has(each.point)
-      or inferred(before, shape, each.side).has(each.point)
+      or inferred(before, shape, levee_height, each.side).has(each.point)
       or is_peak(shape, levee_height, each.point)
   }
 
-  chief = crests_on(before, shape, marked, :left) + crests_on(before, shape, marked, :right)
+  chief = crests_on(before, shape, marked, levee_height, :left)
+    + crests_on(before, shape, marked, levee_height, :right)
   prove are_crests_of(shape, marked, chief)
   in_order(chief + unlisted_rises(shape, levee_height, chief))
 }
@@ -68,7 +69,13 @@ fn unlisted_rises(shape: Ground, levee_height: LeveeHeight, listed: [Crest]) -> 
     .map(levee => Crest { side: levee.side, point: shape.points[levee.peak], is_marked: false })
 }
 
-fn crests_on(before: Ground, shape: Ground, marked: [Point], side: Side) -> List<Crest> {
+fn crests_on(
+  before: Ground,
+  shape: Ground,
+  marked: [Point],
+  levee_height: LeveeHeight,
+  side: Side,
+) -> List<Crest> {
   claim result.size > 0
   claim every each in result {
     each.side == side
@@ -76,7 +83,7 @@ fn crests_on(before: Ground, shape: Ground, marked: [Point], side: Side) -> List
       and (if each.is_marked {
         marked.has(each.point)
       } else {
-        inferred(before, shape, side).has(each.point)
+        inferred(before, shape, levee_height, side).has(each.point)
       })
   }
 
@@ -88,7 +95,8 @@ fn crests_on(before: Ground, shape: Ground, marked: [Point], side: Side) -> List
 
   on_side = marked.filter(point => side_of(shape, point) == side)
   if on_side.is_empty() {
-    return inferred(before, shape, side).map(point => Crest { side, point, is_marked: false })
+    return inferred(before, shape, levee_height, side)
+      .map(point => Crest { side, point, is_marked: false })
   }
 
   on_side.map(point => Crest { side, point, is_marked: true })
@@ -103,15 +111,15 @@ pub fn candidates(
   levee_height: LeveeHeight,
 ) -> List<Point> {
   claim every point in marked { result.has(point) }
-  claim every point in inferred(before, shape, :left) { result.has(point) }
-  claim every point in inferred(before, shape, :right) { result.has(point) }
+  claim every point in inferred(before, shape, levee_height, :left) { result.has(point) }
+  claim every point in inferred(before, shape, levee_height, :right) { result.has(point) }
   claim keeps_peaks(shape, levee_height, result)
 
   marked
-    + inferred(before, shape, :left)
-    + inferred(before, shape, :right)
+    + inferred(before, shape, levee_height, :left)
+    + inferred(before, shape, levee_height, :right)
     + rises(shape, levee_height).map(levee => shape.points[levee.peak])
-    + [highest(shape, :left), highest(shape, :right)]
+    + [highest(shape, levee_height, :left), highest(shape, levee_height, :right)]
 }
 
 // A crest may be inside the banks, so it's the channel's lowest point that divides the sides.
@@ -125,12 +133,12 @@ fn side_of(shape: Ground, point: Point) -> Side {
 
 // A levee that has sunk may no longer stand out. So if something behind it now stands out more, the
 // top of what's left of the levee is a crest too.
-fn inferred(before: Ground, shape: Ground, side: Side) -> List<Point> {
+fn inferred(before: Ground, shape: Ground, levee_height: LeveeHeight, side: Side) -> List<Point> {
   claim result.size > 0 and every point in result { shape.points.has(point) }
 
-  points = side_points(shape, side)
+  points = side_points(shape, levee_height, side)
   best = points[most_prominent(points)]
-  foot = landward_foot(before, side) else return [best]
+  foot = landward_foot(before, levee_height, side) else return [best]
   site = points.filter(point => match side {
     :left => point.station >= foot
     :right => point.station <= foot
@@ -143,8 +151,8 @@ fn inferred(before: Ground, shape: Ground, side: Side) -> List<Point> {
 
 // The first station behind a side's levee at which the ground is at least halfway down to the land.
 // Returns none if the side has no levee.
-fn landward_foot(shape: Ground, side: Side) -> Number? {
-  points = side_points(shape, side)
+fn landward_foot(shape: Ground, levee_height: LeveeHeight, side: Side) -> Number? {
+  points = side_points(shape, levee_height, side)
   at = most_prominent(points)
   (top, behind) = (points[at], points[..at])
   land = try behind.map(point => point.elevation).min()
@@ -172,20 +180,20 @@ fn most_prominent(points: [Point]) -> Size {
   best
 }
 
-fn highest(shape: Ground, side: Side) -> Point {
-  side_points(shape, side).max_by(point => point.elevation) else panic("a bank is on the ground")
+fn highest(shape: Ground, levee_height: LeveeHeight, side: Side) -> Point {
+  side_points(shape, levee_height, side).max_by(point => point.elevation)
+    else panic("a bank is on the ground")
 }
 
-// One side's points, from the end of the section to the bank. If the ground climbs to the bank,
-// that may be on a levee's back, so they go on until the channel falls below it.
-pub fn side_points(shape: Ground, side: Side) -> List<Point> {
+// One side's points, from the end of the section to the bank or a levee inside it. If the ground
+// climbs to the bank, that may be on a levee's back, so they go on until the channel falls below
+// it.
+pub fn side_points(shape: Ground, levee_height: LeveeHeight, side: Side) -> List<Point> {
   claim every point in result { shape.points.has(point) }
 
   inward = inward_points(shape, side)
-  outside = inward.count(point => match side {
-    :left => point.station <= shape.left_bank
-    :right => point.station >= shape.right_bank
-  })
+  bank = rise.crest_bank(shape, levee_height, side)
+  outside = inward.count(point => rise.is_outside(side, point.station, bank))
 
   level = inward[outside - 1].elevation
   approach = inward[..outside].last_where(point => point.elevation != level)

@@ -36,9 +36,14 @@ test "what's left of a levee is a crest, unless it was moved and marked" {
   expect crests(before, after, points("20:8"), 3).map(crest => crest.point) == points("20:8 55:9")
 }
 
-test "an island isn't taken for a levee, and nor is the far side of the river" {
-  expect crest_points(terrain("0:5 10:9 15:3 20:12 25:1 30:9", 10, 30)) == points("10:9 30:9")
-  expect crest_points(terrain("0:9 10:2 15:12 20:1 30:9", 10, 30)) == points("0:9 30:9")
+test "an island that stands the levee height above the land is taken for a levee" {
+  expect crest_points(terrain("0:5 10:9 15:3 20:12 25:1 30:9", 10, 30)) == points("10:9 20:12 30:9")
+  expect crest_points(terrain("0:9 10:2 15:12 20:1 30:9", 10, 30)) == points("15:12 30:9")
+}
+
+test "a lower island isn't taken for a levee, and nor is the far side of the river" {
+  expect crest_points(terrain("0:5 10:9 15:3 20:8.99 25:1 30:9", 10, 30)) == points("10:9 30:9")
+  expect crest_points(terrain("0:9 10:2 15:4.99 20:1 30:9", 10, 30)) == points("0:9 30:9")
   expect crest_points(terrain("0:1 10:2 20:9 30:1", 10, 20)) == points("10:2 20:9")
 }
 

@@ -252,17 +252,50 @@ pub fn Slice.is_on_left(self, spot: Spot) -> Bool {
   position(@spots, spot) <= position(@spots, low)
 }
 
+// Where a side's bank is taken to be: at the innermost peak inside it that counts, if any does.
+fn Slice.limit(self, is_left: Bool, height: Int) -> Int {
+  (bank, sign) = if is_left { (@left_bank, 1) } else { (@right_bank, -1) }
+  low = @channel().min_by(spot => spot.elevation) else return bank
+  low_at = position(@spots, low)
+  counted = @all_mounds(is_left, height).filter(mound => {
+    @left_bank < mound.peak.station < @right_bank
+      and mound.behind.size < (if is_left { low_at } else { @spots.size - 1 - low_at })
+      and mound.falls_beyond(bank, sign, height)
+  })
+
+  counted.map(mound => mound.peak.station).max_by(station => sign * station) else bank
+}
+
+// Walks away from the river, stopping at the bank on the way, until the ground is above the peak.
+fn Mound.falls_beyond(self, bank: Int, sign: Int, height: Int) -> Bool {
+  var last = @peak
+  for spot in @behind {
+    if sign * spot.station < sign * bank < sign * last.station {
+      (near, far) = ((last.station - bank).abs(), (spot.station - bank).abs())
+      weighted = i128(last.elevation) * far + i128(spot.elevation) * near
+      if weighted <= i128(@peak.elevation - height) * (near + far) { return true }
+    }
+
+    if spot.elevation > @peak.elevation { return false }
+    if sign * spot.station <= sign * bank and spot.elevation <= @peak.elevation - height {
+      return true
+    }
+
+    last = spot
+  }
+
+  false
+}
+
 // A side's spots, as far as the bank, and on over the top of any rise that the bank is on.
-fn Slice.inward(self, is_left: Bool) -> List<Spot> {
+fn Slice.inward(self, is_left: Bool, height: Int) -> List<Spot> {
+  limit = @limit(is_left, height)
   (outside, inside) = if is_left {
-    (
-      @spots.filter(spot => spot.station <= @left_bank),
-      @channel().filter(spot => spot.station > @left_bank),
-    )
+    (@spots.filter(spot => spot.station <= limit), @channel().filter(spot => spot.station > limit))
   } else {
     (
-      @spots.filter(spot => spot.station >= @right_bank).reversed(),
-      @channel().filter(spot => spot.station < @right_bank).reversed(),
+      @spots.filter(spot => spot.station >= limit).reversed(),
+      @channel().filter(spot => spot.station < limit).reversed(),
     )
   }
 
@@ -290,8 +323,8 @@ fn tallest(inward: [Spot]) -> (Int, Int) {
 
 // The tallest spot on a side. If that's behind the levee that the side had before, there's also the
 // highest spot from that levee's landward foot in.
-pub fn Slice.inferred_crests(self, before: Slice, is_left: Bool) -> List<Spot> {
-  (now, then) = (@inward(is_left), before.inward(is_left))
+pub fn Slice.inferred_crests(self, before: Slice, is_left: Bool, levee_height: Int) -> List<Spot> {
+  (now, then) = (@inward(is_left, levee_height), before.inward(is_left, levee_height))
   best = now[tallest(now).1]
   (height, top) = tallest(then)
   if height == 0 { return [best] }
@@ -321,9 +354,18 @@ pub data Mound { peak: Spot, slopes: List<Spot>, behind: List<Spot> }
 
 // A side's rises that stand `height` or more above the ground on both sides.
 pub fn Slice.mounds(self, is_left: Bool, height: Int) -> List<Mound> {
+  limit = @limit(is_left, height)
+  @all_mounds(is_left, height).filter(mound => if is_left {
+    mound.peak.station <= limit
+  } else {
+    mound.peak.station >= limit
+  })
+}
+
+// The same, wherever the banks are.
+fn Slice.all_mounds(self, is_left: Bool, height: Int) -> List<Mound> {
   var found = List<Mound>()
   for at, peak in @spots {
-    if (if is_left { peak.station > @left_bank } else { peak.station < @right_bank }) { continue }
     toward = @before_fall(at, if is_left { 1 } else { -1 }, height) else continue
     away = @before_fall(at, if is_left { -1 } else { 1 }, height) else continue
     if toward.any(spot => spot.elevation >= peak.elevation) { continue }
@@ -367,7 +409,7 @@ pub fn Slice.remains(
         .filter(station => station >= sign * peak.station)
         .min()
       else panic("the ground is no narrower")
-    site = (@inward(is_left) + inward.filter(spot => sign * spot.station <= to)).filter(
+    site = (@inward(is_left, height) + inward.filter(spot => sign * spot.station <= to)).filter(
       spot => sign * spot.station >= from
     )
     found.push_unique(site.sorted_by(spot => -spot.elevation)[0])
@@ -386,7 +428,7 @@ pub fn Slice.crests(self, before: Slice, shots: Shots?, height: Int) -> List<Mod
     on_side = marked.filter(spot => @is_on_left(spot) == is_left)
     for spot in on_side { found.push(ModelCrest { is_left, is_marked: true, spot }) }
     if not on_side.is_empty() { continue }
-    for spot in @inferred_crests(before, is_left) {
+    for spot in @inferred_crests(before, is_left, height) {
       found.push(ModelCrest { is_left, is_marked: false, spot })
     }
   }

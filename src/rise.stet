@@ -21,24 +21,32 @@ pub spec fn is_rise(shape: Ground, height: LeveeHeight, rise: Rise) -> Bool {
   }
 }
 
-// The peak is inside the banks, on its side of the channel's lowest point. Going away from the
-// river, the ground is the levee height lower at or outside the bank, before it's anywhere higher.
+// The peak is inside the banks, on its side of the channel's lowest point, and above the land.
 spec fn is_inner_levee(shape: Ground, height: LeveeHeight, rise: Rise) -> Bool {
-  if not stands_out(shape, height, rise) { return false }
-
-  top = shape.points[rise.peak]
-  shape.left_bank < top.station < shape.right_bank
+  stands_out(shape, height, rise)
+    and shape.left_bank < shape.points[rise.peak].station < shape.right_bank
     and shape.channel_low() is some(low)
-    and match rise.side {
-      :left => rise.peak < low and any at in 0..rise.peak {
-        is_low_outside(shape, :left, at, top.elevation - height)
-          and every between in at + 1..rise.peak { shape.points[between].elevation <= top.elevation }
-      }
-      :right => rise.peak > low and any at in rise.peak + 1..shape.points.size {
-        is_low_outside(shape, :right, at, top.elevation - height)
-          and every between in rise.peak + 1..at { shape.points[between].elevation <= top.elevation }
-      }
+    and (if rise.side == :left { rise.peak < low } else { rise.peak > low })
+    and is_above_land(shape, height, rise.side, rise.peak)
+}
+
+// Going away from the river, the ground is the levee height lower at or outside the bank, before
+// it's anywhere higher.
+spec fn is_above_land(shape: Ground, height: LeveeHeight, side: Side, peak: Size) -> Bool {
+  opaque
+  if peak >= shape.points.size { return false }
+
+  top = shape.points[peak].elevation
+  match side {
+    :left => any at in 0..peak {
+      is_low_outside(shape, side, at, top - height)
+        and every between in at + 1..peak { shape.points[between].elevation <= top }
     }
+    :right => any at in peak + 1..shape.points.size {
+      is_low_outside(shape, side, at, top - height)
+        and every between in peak + 1..at { shape.points[between].elevation <= top }
+    }
+  }
 }
 
 // The ground falls to each foot without getting any higher than the peak. Toward the river it
@@ -117,30 +125,98 @@ pub fn rises(shape: Ground, height: LeveeHeight) -> List<Rise> {
     if is_rise(shape, height, rise) { result.has(rise) }
   }
 
+  (left_bank, right_bank) = (crest_bank(shape, height, :left), crest_bank(shape, height, :right))
   var found = List<Rise>()
-  for peak in 0..shape.points.size {
+  for peak, top in shape.points {
     invariant every rise: Rise {
       if is_rise(shape, height, rise) and rise.peak < peak { found.has(rise) }
     }
 
-    if rise_at(shape, height, :left, peak) is some(rise) { found.push(rise) }
-    if rise_at(shape, height, :right, peak) is some(rise) { found.push(rise) }
+    if top.station <= left_bank and rise_at(shape, height, :left, peak) is some(rise) {
+      found.push(rise)
+    }
+
+    if top.station >= right_bank and rise_at(shape, height, :right, peak) is some(rise) {
+      found.push(rise)
+    }
   }
 
   found
 }
 
+// The station that counts as a side's bank when its crests are inferred. That's the peak of the
+// innermost levee inside the bank, if there is one.
+pub fn crest_bank(shape: Ground, height: LeveeHeight, side: Side) -> Number {
+  claim every rise: Rise {
+    if rise.side == side and stands_out(shape, height, rise) {
+      is_rise(shape, height, rise) == is_outside(side, shape.points[rise.peak].station, result)
+    }
+  }
+
+  var innermost = bank(shape, side)
+  low = shape.channel_low() else return innermost
+  for peak, top in shape.points {
+    invariant is_outside(side, bank(shape, side), innermost)
+    invariant innermost == bank(shape, side) or any inner: Rise {
+      inner.side == side
+        and is_inner_levee(shape, height, inner)
+        and shape.points[inner.peak].station == innermost
+    }
+
+    invariant every inner: Rise {
+      if inner.side == side and inner.peak < peak and is_inner_levee(shape, height, inner) {
+        is_outside(side, shape.points[inner.peak].station, innermost)
+      }
+    }
+
+    is_on_side = if side == :left { peak < low } else { peak > low }
+    if is_on_side
+        and shape.left_bank < top.station < shape.right_bank
+        and not is_outside(side, top.station, innermost)
+        and rise_at(shape, height, side, peak) is some(levee)
+        and falls_outside(shape, height, side, levee.peak) {
+      prove is_inner_levee(shape, height, levee)
+      innermost = top.station
+    }
+  }
+
+  innermost
+}
+
+fn falls_outside(shape: Ground, height: LeveeHeight, side: Side, peak: Size) -> Bool {
+  require peak < shape.points.size
+  claim result == is_above_land(shape, height, side, peak) by {
+    unfold is_above_land(shape, height, side, peak)
+  }
+
+  top = shape.points[peak].elevation
+  if side == :left {
+    for at in reverse 0..peak {
+      if is_low_outside(shape, side, at, top - height) { return true }
+      if shape.points[at].elevation > top { return false }
+    }
+  } else {
+    for at in peak + 1..shape.points.size {
+      if is_low_outside(shape, side, at, top - height) { return true }
+      if shape.points[at].elevation > top { return false }
+    }
+  }
+
+  false
+}
+
 // It looks toward the river first. Level ground stops that at once, so a long plain is no slower.
 fn rise_at(shape: Ground, height: LeveeHeight, side: Side, peak: Size) -> Rise? {
   require peak < shape.points.size
-  claim if result is some(rise) { is_rise(shape, height, rise) }
-  claim every rise: Rise {
-    if is_rise(shape, height, rise) and rise.side == side and rise.peak == peak { result == rise }
+  claim if result is some(rise) {
+    stands_out(shape, height, rise) and rise.side == side and rise.peak == peak
   }
 
-  station = shape.points[peak].station
-  is_inside = if side == :left { station > shape.left_bank } else { station < shape.right_bank }
-  if is_inside { return none }
+  claim every rise: Rise {
+    if stands_out(shape, height, rise) and rise.side == side and rise.peak == peak {
+      result == rise
+    }
+  }
 
   inner = try foot(shape.points, height, side, peak, is_toward_river: true)
   outer = try foot(shape.points, height, side, peak, is_toward_river: false)
@@ -182,7 +258,7 @@ fn bank(shape: Ground, side: Side) -> Number {
 }
 
 // Whether a station is at `limit`, or farther from the river.
-fn is_outside(side: Side, station: Number, limit: Number) -> Bool {
+pub fn is_outside(side: Side, station: Number, limit: Number) -> Bool {
   if side == :left { station <= limit } else { station >= limit }
 }
 

@@ -45,7 +45,11 @@ pub fn with_remains(
     on_side = listed.filter(each => each.side == levee.side)
     site = site_of(before, levee)
     if on_side.any(each => each.is_marked or site.has(each.point)) { continue }
-    found.push_unique(Crest { side: levee.side, point: site.highest(shape), is_marked: false })
+    found.push_unique(Crest {
+      side: levee.side,
+      point: site.highest(shape, levee_height),
+      is_marked: false,
+    })
   }
 
   crest.in_order(found)
@@ -107,14 +111,14 @@ fn halfway_down(shape: Ground, levee: Rise) -> Size {
 }
 
 // It looks as far as the bank, or on over the old peak if the bank is now behind that.
-fn Site.highest(self, shape: Ground) -> Point {
+fn Site.highest(self, shape: Ground, levee_height: LeveeHeight) -> Point {
   claim shape.points.has(result) and @has(result)
 
   points = crest.inward_points(shape, @side)
   over = points.first_where(point => inward(@side, point) >= @peak)
     else panic("a survey never narrows a section")
   to_peak = points.count(point => inward(@side, point) <= inward(@side, over))
-  to_bank = crest.side_points(shape, @side).size
+  to_bank = crest.side_points(shape, levee_height, @side).size
   points[..max(to_bank, to_peak)].filter(point => @has(point)).max_by(point => point.elevation)
     else panic("the site has the point that's over the old peak")
 }

@@ -42,3 +42,9 @@ test "an old rise is compared even if the bank is moved behind it" {
   expect left_crests("{ridge} 25:6 30:12 40:6", "{ridge} 25:6 31:8 40:6", each(10, 20, 25))
     == points("10:30 31:8")
 }
+
+test "so is one whose peak was inside the bank" {
+  before = terrain("{ridge} 25:5 30:12 40:6 110:1 120:9", 20, 120)
+  after = terrain("{ridge} 25:5 31:8 40:6 110:1 120:9", 20, 120)
+  expect with_remains(before, after, [], 3).map(each => each.point) == points("10:30 31:8 120:9")
+}

@@ -160,8 +160,8 @@ fn check_update(river: River, limit: Limit, levee_height: Feet) {
         shots.crests
           + expected[at].crests(before[at].rounded(), shots, levee_height * unit)
             .map(crest => crest.spot)
-          + expected[at].inferred_crests(before[at].rounded(), true)
-          + expected[at].inferred_crests(before[at].rounded(), false)
+          + expected[at].inferred_crests(before[at].rounded(), true, levee_height * unit)
+          + expected[at].inferred_crests(before[at].rounded(), false, levee_height * unit)
           + expected[at].mounds(true, levee_height * unit).map(mound => mound.peak)
           + expected[at].mounds(false, levee_height * unit).map(mound => mound.peak),
         river.plans[at].named_stations(),
