@@ -1072,3 +1072,51 @@ test "a levee that's rebuilt inside its bank is the side's crest, and isn't thin
     )
   })
 }
+
+// The channel is 100 wide and 10 deep, and its bed is flat from station `from` to `to`.
+fn write_flat_bed(from: Int, to: Int, shots: Str) {
+  write_file("deck", cards("""
+    X1 1 11 200 300 500 500 500
+    GR 106 0 105.5 100 112 130 106 160 105 200
+    GR 95 {from} 95 {to} 105 300 106 340 112.5 370
+    GR 105.5 420
+    """))
+  write_shots(shots)
+}
+
+// A survey of section 1, from points such as "0:9 5:8".
+fn write_shots(shots: Str) {
+  rows = shots.words().map(shot => "1,{shot.replace(":", ",")}")
+  write_file("survey", "section,station,elevation\n{rows.join("\n")}")
+}
+
+test "two levees in one stretch don't fill in a flat-bottomed channel" with scenarios {
+  with_tool(() => {
+    (from, to, inside, step) =
+      each((200, 300, "", "200 to 300"), (210, 290, "212:103 295:103", "212 to 295"))
+    write_flat_bed(from, to, "100:105.5 130:112 200:105 {inside} 300:105 370:112.5 420:105.5")
+    expect run_command("deck survey --out new --flood 111") == refused(
+      "section 1: the survey jumps over the channel, from station {step}. Name each side in the stretch column, or add the river bed"
+    )
+  })
+}
+
+test "a flat bed may still silt up" with scenarios {
+  with_tool(() => {
+    write_flat_bed(210, 290, "200:105 208:97 215:97 250:96.8 292:97 300:105")
+    expect run_command("deck survey --out new --flood 111") == CommandResult {
+      exit_code: 0,
+      stdout: """
+        Section  Change      Points    Thinned  Banks     Channel low
+        1        resurveyed  11 -> 13  0        200, 300  95 -> 96.8
+
+        Section  Side   Found     Station  Crest  Flood  Freeboard  Result
+        1        left   inferred  130      112    111    1          ok
+        1        right  inferred  370      112.5  111    1.5        ok
+
+        Crests at or below the flood: 0 of 2
+
+        """,
+    }
+  })
+}
