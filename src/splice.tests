@@ -160,6 +160,30 @@ test "a survey of both levees is accepted just when it has the river bed too" (s
   _ = splice(before, survey_of(["{west} {each(moved, silted)} {east}"]))
 }
 
+test "a step across most of the river is refused if it's high, whatever the bed's shape" (
+  seed: u64,
+) {
+  var rng = random.new(seed)
+
+  // The banks are at 100 and 200, and 20 above the lowest point. The sides may be walls, and the
+  // bed may be level, tilted or rough, with its lowest point anywhere.
+  (left_toe, right_toe) = (100 + 10 * rng.below(3), 200 - 10 * rng.below(3))
+  stations = [left_toe] + List.filled_by(rng.below(3), at => 140 + 20 * at) + [right_toe]
+  lowest = rng.below(stations.size)
+  bed = List.filled_by(stations.size, at => {
+    "{stations[at]}:{if at == lowest { 0 } else { rng.below(3) }}"
+  })
+
+  before = terrain("0:20 100:20 {bed.join(" ")} 200:20 300:20", 100, 200)
+  (from, to) = (90 + 5 * rng.below(7), 210 - 5 * rng.below(7))
+  (high, low) = (rng.between(11, 20), rng.between(0, 2))
+  expect splice(before, survey_of(["50:25 {from}:{high} {to}:{high} 250:25"])) fails Refusal {
+    reason,
+  } and reason.contains("jumps over the channel")
+
+  _ = splice(before, survey_of(["50:25 {from}:{low} {to}:{low} 250:25"]))
+}
+
 test "a wall's point that's level with its new top stays" {
   slot = terrain("0:9 10:9 10:1 10:9 20:9", 0, 20)
   expect splice(slot, survey_of(["10:9 15:8"])).points == points("0:9 10:9 10:1 10:9 15:8 20:9")
