@@ -86,6 +86,9 @@ There are none.
   the channel's width and above half of its depth. That's usually two levees given as one stretch.
   If the stretch has no shot between the banks within a tenth of that depth of the old bed, a step
   across a fifth of the width and above a tenth of the depth is refused too.
+- A step that's above half of the depth counts as passing over the lowest point if, between its
+  stations and between the banks, the old ground comes within a tenth of that depth of the lowest.
+  That's the line of the ground, and not just its points. A wall at either station isn't between them.
 - A stretch that ends with a single shot at an old vertical wall leaves the rest of the wall in place.
   If that shot is marked as a crest, or no point of the wall is nearer to it than the top, it's the
   wall's new top.

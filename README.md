@@ -224,6 +224,12 @@ there gets one, as inferred, and isn't thinned.
 - **A narrow ditch inside one stretch.** Two levees given as one stretch are usually refused, since the
   line between them would fill in the river. But a ditch 20 feet wide and 3 deep between 25-foot
   levees gets through, and shows only in the report's Channel low.
+- **A channel that's filled in by short or low steps.** Each step from one shot to the next is judged
+  by itself. One is never refused if it crosses no more than a fifth of the channel's width, or no more
+  than half if the stretch has a shot near the old bed. One that's no higher than half of the depth
+  gets through unless it passes over the very lowest point, which on a level bed is the leftmost.
+- **A second channel.** One whose bed is more than a tenth of the depth above the lowest point, or that
+  lies outside the banks, can be filled in, and that doesn't show in Channel low.
 
 ## How far it's checked
 Here, "the saved deck" is the new cards as the program's own reader takes them, and a section's shape
@@ -307,7 +313,7 @@ The proofs don't say that good input is accepted, or that the program never pani
   deck and crests as one worked out by hand, and that the table of joins agrees with the model.
 - Against known answers, on generated valleys: that a levee is still compared when it has sunk, even in
   front of a ridge, or stands inside its bank, that a sunken crest that's marked is refused unless the old one goes, that two levees
-  in one stretch are refused, and that rounding a station never leaves an old point under a stretch.
+  in one stretch are refused, whatever the shape of the bed, and that rounding a station never leaves an old point under a stretch.
 - On generated CSV files with quotes: that every line is read as a row, or the file is refused.
 - On generated decks that are known to have an exact width factor: that an expanded copy gets one.
 - By examples: damaged input, which lines are refused, X4 cards, repeated bridges, which other points

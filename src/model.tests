@@ -232,18 +232,46 @@ pub fn step(before: Slice, stretch: [Spot], station: Int) -> Int? {
 
 // Whether a step of the survey passes over the lowest point, across more than half of the channel's
 // width and above half of its depth. If no shot in the channel is within a tenth of that depth of
-// the bed, it's a fifth of the width and a tenth of the depth.
+// the bed, it's a fifth of the width and a tenth of the depth. A step that's above half of the
+// depth passes over the lowest point if the ground under it comes within a tenth of the depth of
+// that.
 pub fn jumps_channel(before: Slice, stretch: [Spot]) -> Bool {
   low = before.channel().min_by(spot => spot.elevation) else return false
   top = before.channel().max_by(spot => spot.elevation) else return false
-  from = stretch.last_where(spot => spot.station <= low.station) else return false
-  to = stretch.first_where(spot => spot.station >= low.station) else return false
-  width = min(to.station, before.right_bank) - max(from.station, before.left_bank)
-  bed = low.elevation + (top.elevation - low.elevation) / 10
+  depth = top.elevation - low.elevation
+  bed = low.elevation + depth / 10
   shots = Slice { ..before, spots: stretch }.channel()
   (across, above) = if shots.any(spot => spot.elevation <= bed) { (2, 2) } else { (5, 10) }
-  across * width > before.right_bank - before.left_bank
-    and above * (min(from.elevation, to.elevation) - low.elevation) > top.elevation - low.elevation
+  for at in 1..stretch.size {
+    (from, to) = (stretch[at - 1], stretch[at])
+    width = min(to.station, before.right_bank) - max(from.station, before.left_bank)
+    height = min(from.elevation, to.elevation) - low.elevation
+    passes_over = from.station < low.station < to.station
+      or (2 * height > depth and before.comes_down_to(bed, from.station, to.station))
+    if passes_over
+        and across * width > before.right_bank - before.left_bank
+        and above * height > depth {
+      return true
+    }
+  }
+
+  false
+}
+
+// The ground is lowest at one of its spots, or at an end of the part that's asked about.
+fn Slice.comes_down_to(self, level: Int, from: Int, to: Int) -> Bool {
+  (start, end) = (max(from, @left_bank), min(to, @right_bank))
+  if start >= end { return false }
+  if @channel().any(spot => from < spot.station < to and spot.elevation <= level) { return true }
+
+  after_start = @spots.find_where(spot => spot.station > start) else panic("the end is after it")
+  at_end = @spots.find_where(spot => spot.station >= end) else panic("a bank is on the ground")
+  [(after_start, start), (at_end, end)].any(((at, station)) => {
+    (left, right) = (@spots[at - 1], @spots[at])
+    i128(left.elevation - level) * (right.station - station)
+        + i128(right.elevation - level) * (station - left.station)
+      <= 0
+  })
 }
 
 // The lowest spot of the channel divides the sides.

@@ -260,15 +260,41 @@ fn check_channel_is_not_skipped(old_ground: Ground, stretch: Points) {
 
   for at in 1..stretch.size {
     (from, to) = (stretch[at - 1], stretch[at])
-    if not (from.station < low.station < to.station) { continue }
     crossed = min(to.station, old_ground.right_bank) - max(from.station, old_ground.left_bank)
     clearance = min(from.elevation, to.elevation) - low.elevation
-    if (crossed * 2 > width and clearance * 2 > depth)
-        or (crossed * 5 > width and clearance * 10 > depth and not reaches_bed) {
+    is_high = clearance * 2 > depth
+    is_jump = (crossed * 2 > width and is_high)
+      or (crossed * 5 > width and clearance * 10 > depth and not reaches_bed)
+    if not is_jump { continue }
+
+    // All of a flat bed is as good as its lowest point.
+    if from.station < low.station < to.station
+        or (is_high
+          and lowest_under(old_ground, from.station, to.station) is some(bed)
+          and (bed - low.elevation) * 10 <= depth) {
       refuse(
         "the survey jumps over the channel, from station {number.show(from.station)} to "
           + "{number.show(to.station)}. Name each side in the stretch column, or add the river bed"
       )
     }
   }
+}
+
+// The lowest that the channel's ground comes between two stations. A wall at either station isn't
+// between them, since a step that stops at a wall's top fills nothing in.
+fn lowest_under(shape: Ground, from: Number, to: Number) -> Number? {
+  var heights = shape.points
+    .filter(point => from < point.station < to and shape.is_in_channel(point))
+    .map(point => point.elevation)
+  for at in 1..shape.points.size {
+    (left, right) = (shape.points[at - 1], shape.points[at])
+    start = max(left.station, max(from, shape.left_bank))
+    end = min(right.station, min(to, shape.right_bank))
+    if start >= end { continue }
+    for station in [start, end] {
+      heights.push(ground.elevation_between(left, right, station, :ceiling))
+    }
+  }
+
+  heights.min()
 }

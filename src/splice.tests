@@ -58,7 +58,8 @@ test "two levees in one stretch don't fill in the river" {
     valley(),
     survey_of(each(["10:13 20:9 80:9 90:13"], ["10:13 33:8 67:8 90:13"])),
   ) fails Refusal { .. }
-  expect splice(valley(), survey_of(["30:9 50:7 70:9"])).points.size == 9
+  expect splice(valley(), survey_of(["30:9 50:7 70:9"])) fails Refusal { .. }
+  expect splice(valley(), survey_of(["30:9 50:5 70:9"])).points.size == 9
 }
 
 test "a shot of a wall's top takes the place of its old top" {
@@ -211,4 +212,17 @@ test "a point that's added at a bank doesn't hide a climb to the old crest" {
 test "a marked crest may be level with an old point, or below a surveyed one" {
   _ = splice(valley(), survey_of(["11:12"], crest: 11))
   _ = splice(valley(), survey_of(each(["10:12 11:10"], ["10:12", "11:10"]), crest: 11))
+}
+
+// The channel is 100 wide and 10 deep, and its bed climbs from 0 to 2.
+fn tilted() -> Ground { terrain("0:10 100:10 100:0 200:2 200:10 300:10", 100, 200) }
+
+test "a high step passes over the lowest point if the bed under it is within a tenth of that" {
+  expect splice(tilted(), survey_of(["150:5.01 200:5.01"])) fails Refusal { .. }
+  _ = splice(tilted(), survey_of([each("150.01:5.01 200:5.01", "150:5 200:5.01")]))
+}
+
+test "a step that stops at a wall doesn't pass over its foot" {
+  flume = terrain("0:10 100:10 100:0 200:0 200:10 300:10", 0, 300)
+  expect splice(flume, survey_of(["0:10 100:10", "200:10 300:10"])) == flume
 }
