@@ -1120,3 +1120,45 @@ test "a flat bed may still silt up" with scenarios {
     }
   })
 }
+
+test "a check shot at the foot of a floodwall leaves it standing" with scenarios {
+  with_tool(() => {
+    write_file("deck", cards("""
+      X1 1 12 200 300 500 500 500
+      GR 106 0 105.5 100 106 130 112 130 106 130
+      GR 106 160 105 200 95 250 105 300 106 340
+      GR 112.5 370 105.5 420
+      """))
+    write_shots("130:106 130:106.02 160:106")
+    expect run_command("deck survey --out new --flood 111") == CommandResult {
+      exit_code: 0,
+      stdout: """
+        Section  Change      Points    Thinned  Banks     Channel low
+        1        resurveyed  12 -> 13  0        200, 300  95
+
+        Section  Side   Found     Station  Crest  Flood  Freeboard  Result
+        1        left   inferred  130      112    111    1          ok
+        1        right  inferred  370      112.5  111    1.5        ok
+
+        Crests at or below the flood: 0 of 2
+
+        """,
+    }
+
+    expect (read_file("new") else "").contains(
+      cards(
+        "GR 106 0 105.5 100 106 130 112 130 106 130\nGR 106.02 130 106 160 105 200 95 250 105 300"
+      )
+    )
+  })
+}
+
+test "a shot that's given twice doesn't thin old ground out of a full section" with scenarios {
+  with_tool(() => {
+    write_slough()
+    write_shots("130:113 130:113")
+    _ = run_command("deck survey --out new --flood 111 --max-points 10")
+    expect read_file("new")
+      == cards("X1 1 10 200 300 500 500 500\n{slough_ground.replace("112 130", "113 130")}")
+  })
+}
