@@ -183,6 +183,20 @@ pub fn River.with_drops(self, edit rng: Rng) -> River {
   river
 }
 
+// Gives about half of the shots twice. A bank may be marked only once, so a repeat has no marks.
+pub fn River.with_repeats(self, edit rng: Rng) -> River {
+  var river = copy self
+  for edit plan in river.plans {
+    for edit rows in plan.stretches {
+      for at in reverse 0..rows.size {
+        if rng.chance(0.5) { rows.insert(at, Row { ..rows[at], marks: "" }) }
+      }
+    }
+  }
+
+  river
+}
+
 // The old positions of the sections that aren't dropped.
 pub fn River.staying(self) -> List<Int> {
   List.filled_by(@plans.size, at => at).filter(at => not @plans[at].is_dropped)

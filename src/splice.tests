@@ -107,6 +107,25 @@ test "a wall is as high as a shot of its top, and a shot of its foot doesn't low
   expect top_at_wall(after) == number.read("{expected}")
 }
 
+test "several shots that are all low on a wall leave its top, and what lies beyond it" {
+  before = walled()
+  heights = each([7, 8], [8, 7], [8, 10], [10, 9, 8], [8, 9, 8])
+  shots = heights.map(height => "10:{height}").join(" ")
+  (from_left, to_right) = each(("", ""), ("5:8", ""), ("", "15:8"))
+  after = splice(before, survey_of(["{from_left} {shots} {to_right}"]))
+
+  expect top_at_wall(after) == 20
+  expect points(shots).all(shot => after.points.has(shot))
+  (was, now) = (split_at_top(before), split_at_top(after))
+  if not from_left.is_empty() { expect now.1 == was.1 }
+  if not to_right.is_empty() { expect now.0 == was.0 }
+}
+
+fn split_at_top(shape: Ground) -> (List<Point>, List<Point>) {
+  top = shape.points.find_max_by(point => point.elevation) else panic("it has points")
+  (copy shape.points[..top], copy shape.points[top + 1..])
+}
+
 test "it makes no difference which way a stretch at a wall was walked" {
   before = terrain("0:8 {each("10:20 10:8", "10:8 10:20")} 20:8", 0, 20)
   shots = each("10:7 10:19", "10:7 10:12 10:19", "5:8 10:7 10:19", "10:19 15:8")

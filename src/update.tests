@@ -189,3 +189,35 @@ fn check_update(river: River, limit: Limit, levee_height: Feet) {
     }
   }
 }
+
+test "giving shots twice changes nothing but the count of points" (
+  seed: u64,
+  limit: Limit,
+  levee_height: Feet,
+) {
+  var rng = random.new(seed)
+  for river in rivers.draw(seed) {
+    twice = river.with_repeats(edit rng)
+    for max_points in [Int(limit), 1_000_000] {
+      expect new_ground(twice, max_points, levee_height)
+        == new_ground(river, max_points, levee_height)
+    }
+  }
+}
+
+// Each section's spots without their repeats, or none if the run is refused.
+fn new_ground(river: River, max_points: Size, levee_height: Feet) -> List<List<Spot>>? {
+  surveys = survey.read(try river.survey_text())
+  updated = update(
+    deck.read(river.deck_text()),
+    surveys,
+    max_points,
+    number.Exact7(levee_height),
+  ) catch _ {
+    return none
+  }
+
+  var found = model.read(updated.contents.utf8_lossy()).map(slice => slice.spots)
+  for edit spots in found { spots.dedup() }
+  found
+}
