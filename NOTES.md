@@ -1,7 +1,10 @@
 # Notes
 
 ## Open questions
-There are none.
+- Should one low shot at a wall leave its top, if the stretch comes from the top's side? Today it
+  takes the top's place, as it always has, and so does that shot given twice. Several different low
+  shots leave the top, as the ticket asks, and it then stands as a spike just beyond them. If the wall
+  has really been lowered that far, mark its new top as a crest.
 
 ## Rules that must always hold
 1. A section that I didn't resurvey or drop keeps exactly its shape, even if it copied one that
@@ -23,6 +26,7 @@ There are none.
 13. Every line of shots in my survey is used, or the run is refused.
 14. On a side with no mark, a survey can't make an old rise go uncompared, unless a crest nearer the
     river is compared.
+15. Giving a shot twice never removes old ground that giving it once keeps.
 
 ## Other rules
 - A blank field is 0, and spaces around a number are ignored. Free-format cards are refused.
@@ -91,7 +95,13 @@ There are none.
   That's the line of the ground, and not just its points. A wall at either station isn't between them.
 - A stretch that ends with a single shot at an old vertical wall leaves the rest of the wall in place.
   If that shot is marked as a crest, or no point of the wall is nearer to it than the top, it's the
-  wall's new top.
+  wall's new top. Shots there that are all the same count as one, though each is written.
+- Several different shots at the end of a stretch replace all of an old wall there, if one of them
+  alone would be its new top. Otherwise they take the place of the point that the highest of them
+  would, and the top always stays.
+- In a section that's over its limit, shots that only repeat the point before them are thinned first,
+  even at a crest or a bank. One that's repeated after another shot at its station, as the two feet of
+  a floodwall may be, is a point like any other.
 - A stretch that's all at one station faces the way that the old wall there did. If there was none,
   its rows are taken as running from left to right.
 - A bank stays at its station unless one is marked. If the new ground has no point there, one is

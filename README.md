@@ -78,6 +78,10 @@ river between them, give them different names. A stretch that lies wholly beyond
 old ground is refused. To widen a section, start at its end station or inside it. A marked crest at
 either end of its stretch is refused if the ground then climbs straight to an old point.
 
+Where a stretch ends with several shots at an old vertical wall, the wall's top stays, and so does
+what lies beyond it, unless one of them is its new top. A shot is the new top if it's marked as a
+crest, or no point of the wall is nearer to it than the top. Repeating a shot removes nothing more.
+
 ### A crew's file
 example/crew.csv has map coordinates in no order, on a datum that reads 2.6 higher than the deck's:
 
@@ -217,6 +221,9 @@ there gets one, as inferred, and isn't thinned.
   or new ground on the upper part of its back slope that's high enough to be the crest.
 - **An unmarked lone shot beside an old crest.** It leaves the old crest in the deck, and it's the old
   one that's compared. A marked shot leaves it too, if a lower or level old point lies between them.
+- **Part of a wall.** Two different shots of a wall's top replace all of it, so shoot its foot too. A
+  wall that has lost more than half of its height may keep its old top unless you mark the new one. A
+  lone shot of its foot removes its top, if the stretch comes from the top's side.
 - **A gap that's too small.** If `--split-gap` breaks a stretch on a levee, the old ground between the
   parts stays, and that may be the old crest. The joins show where it was broken.
 - **A mistyped station, with `--split-gap`.** If it's more than the gap from every other shot, and so
@@ -311,6 +318,7 @@ The proofs don't say that good input is accepted, or that the program never pani
   which shots are refused.
 - On the generated rivers: that a survey by coordinates, shuffled, split and shifted, makes the same
   deck and crests as one worked out by hand, and that the table of joins agrees with the model.
+- On the generated rivers: that giving shots twice changes no ground, with or without thinning.
 - Against known answers, on generated valleys: that a levee is still compared when it has sunk, even in
   front of a ridge, or stands inside its bank, that a sunken crest that's marked is refused unless the old one goes, that two levees
   in one stretch are refused, whatever the shape of the bed, and that rounding a station never leaves an old point under a stretch.

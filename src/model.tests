@@ -178,31 +178,51 @@ fn spots_at(before: Slice, shots: Shots, station: Int) -> List<Spot> {
   spots = at_station(stretch, station)
   heights = had.map(spot => spot.elevation).sorted()
   if heights.first() == heights.last() { return spots }
-  if spots.size > 1 {
-    return if spots == stretch and slope(spots) * slope(had) < 0 { spots.reversed() } else { spots }
+  (is_first, is_last) =
+    (station == stretch[0].station, station == stretch[stretch.size - 1].station)
+  if not is_first and not is_last { return spots }
+  shots_there = if is_first and is_last and slope(spots) * slope(had) < 0 {
+    spots.reversed()
+  } else {
+    spots
   }
 
-  // One shot at the end of a stretch leaves the rest of an old wall standing, but not above its
-  // top.
-  [shot] = spots else return spots
+  // Shots at the end of a stretch leave the rest of an old wall standing, but not above its top.
+  // Different ones replace it all if one would be its new top, and otherwise never remove the top.
   top = heights[heights.size - 1]
-  likeliest = heights.reversed().sorted_by(height => (height - shot.elevation).abs())[0]
-  is_top = shots.crests.has(shot) or likeliest == top
+  likeliest = shots_there
+      .map(shot => heights.reversed().sorted_by(height => (height - shot.elevation).abs())[0])
+      .max()
+    else panic("an end was shot")
+  is_top = likeliest == top or shots_there.any(shot => shots.crests.has(shot))
+  is_one = shots_there.all(shot => shot == shots_there[0])
+  if is_top and not is_one { return shots_there }
+
   var wall = copy had
   wall.dedup()
-  if stretch.size == 1 {
-    wall[position(wall, Spot { station, elevation: if is_top { top } else { likeliest } })] = shot
-  } else if shot == stretch[0] {
-    wall[wall.size - 1] = shot
-  } else if shot == stretch[stretch.size - 1] {
-    wall[0] = shot
+  at = if is_first and is_last {
+    position(wall, Spot { station, elevation: if is_top { top } else { likeliest } })
+  } else if is_first {
+    wall.size - 1
   } else {
-    return spots
+    0
   }
 
-  if is_top { wall.retain(spot => spot.elevation <= shot.elevation) }
-  wall.dedup()
-  wall
+  var behind = copy wall[..at], ahead = copy wall[at + 1..]
+  if not is_one and wall[at].elevation == top {
+    if is_first { behind.push(wall[at]) } else { ahead.insert(0, wall[at]) }
+  }
+
+  if is_top {
+    behind.retain(spot => spot.elevation <= shots_there[0].elevation)
+    ahead.retain(spot => spot.elevation <= shots_there[0].elevation)
+  }
+
+  behind.push(shots_there[0])
+  ahead.insert(0, shots_there[shots_there.size - 1])
+  behind.dedup()
+  ahead.dedup()
+  behind + shots_there[1..] + ahead[1..]
 }
 
 fn slope(wall: [Spot]) -> Int { (wall[wall.size - 1].elevation - wall[0].elevation).sign() }

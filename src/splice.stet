@@ -116,14 +116,23 @@ fn with_end_walls(points: [Point], stretch: Points, crests: [Point]) -> List<Poi
     }
   }
 
-  (start, end) = (stretch[0], stretch[stretch.size - 1])
-  if start.station == end.station and faces_away(wall_at(points, start.station), stretch) {
-    return stretch.reversed()
-  }
-
+  (start, end) = (stretch[0].station, stretch[stretch.size - 1].station)
   (leading, _) = rest_of_wall(points, stretch, start, crests)
   (_, trailing) = rest_of_wall(points, stretch, end, crests)
-  leading + stretch + trailing
+  is_backward = start == end and faces_away(wall_at(points, start), stretch)
+  joined(leading, if is_backward { stretch.reversed() } else { copy stretch }, trailing)
+}
+
+// An old point that's just the same as the shot beside it isn't written as well.
+fn joined(leading: [Point], shots: Points, trailing: [Point]) -> List<Point> {
+  claim every point in shots { result.has(point) }
+  claim every point in result {
+    leading.has(point) or shots.has(point) or trailing.has(point)
+  }
+
+  before = if leading.last() == shots.first() { leading[..leading.size - 1] } else { leading[..] }
+  after = if trailing.first() == shots.last() { trailing[1..] } else { trailing[..] }
+  before + shots + after
 }
 
 // The points of the old vertical wall at a station, if there is one. A repeated point counts once.
@@ -144,44 +153,54 @@ fn faces_away(wall: [Point], shots: Points) -> Bool {
   (old_rise > 0 and new_rise < 0) or (old_rise < 0 and new_rise > 0)
 }
 
-// If a stretch stops at an old wall, and doesn't go up or down it, its shot there takes the place
-// of one of the wall's points. This returns those that stay, before the shot and after it.
+// If a stretch stops at an old wall, its shots there take the place of one of the wall's points.
+// This returns those that stay, before the shots and after them. Shots that go up or down the wall
+// from a new top replace all of it, but one that's only repeated counts once.
 fn rest_of_wall(
   points: [Point],
   stretch: Points,
-  shot: Point,
+  station: Number,
   crests: [Point],
 ) -> (List<Point>, List<Point>) {
   claim every point in result.0 + result.1 {
     points.has(point)
-      and point.station == shot.station
-      and points.count(other => other.station == point.station) > 1
-      and stretch.count(other => other.station == point.station) <= 1
-      and (point.elevation <= shot.elevation or not crests.has(shot))
+      and point.station == station
+      and points.count(other => other.station == station) > 1
+      and every crest in crests {
+        if stretch.has(crest) and crest.station == station { point.elevation <= crest.elevation }
+      }
   }
 
-  wall = wall_at(points, shot.station)
-  if wall.is_empty() or stretch.count(point => point.station == shot.station) > 1 {
-    return ([], [])
-  }
+  wall = wall_at(points, station)
+  if wall.is_empty() { return ([], []) }
 
+  shots = stretch.filter(point => point.station == station)
+  highest = shots.max_by(point => point.elevation) else panic("the stretch ends there")
   top = wall.find_max_by(point => point.elevation) else panic("a wall has points")
-  nearest = wall.find_min_by(point => ((point.elevation - shot.elevation).abs(), -point.elevation))
-    else panic("a wall has points")
-  is_top = crests.has(shot) or nearest == top
-  replaced = if stretch.size == 1 {
+  nearest = wall.find_min_by(
+    point => ((point.elevation - highest.elevation).abs(), -point.elevation)
+  ) else panic("a wall has points")
+  is_top = nearest == top or shots.any(shot => crests.has(shot))
+  are_several = shots.any(shot => shot != highest)
+  if are_several and is_top { return ([], []) }
+
+  is_start = station == stretch[0].station
+  replaced = if shots.size == stretch.size {
     if is_top { top } else { nearest }
   } else {
-    if shot == stretch[0] { wall.size - 1 } else { 0 }
+    if is_start { wall.size - 1 } else { 0 }
+  }
+
+  // Several low shots leave the top, even if the stretch comes from its side.
+  if are_several and wall[replaced].elevation == wall[top].elevation {
+    return if is_start { (wall, []) } else { ([], wall) }
   }
 
   // Nothing is left standing above a new top.
-  var leading = wall[..replaced].filter(point => not is_top or point.elevation <= shot.elevation)
-  var trailing =
-    wall[replaced + 1..].filter(point => not is_top or point.elevation <= shot.elevation)
-  if leading.last() == shot { _ = leading.pop() }
-  if trailing.first() == shot { _ = trailing.remove(0) }
-  (leading, trailing)
+  (
+    wall[..replaced].filter(point => not is_top or point.elevation <= highest.elevation),
+    wall[replaced + 1..].filter(point => not is_top or point.elevation <= highest.elevation),
+  )
 }
 
 // Adds a point at each station that has none. Each is worked out from the ground as it was given,

@@ -1,5 +1,5 @@
 // Thins a section to a limit on its points.
-import ./ground { Ground, Point }
+import ./ground { Ground, Point, Points }
 import ./number { Exact7 }
 
 // More points than the limit may never be removed.
@@ -58,6 +58,29 @@ pub fn thin(shape: Ground, required: [Point], limit: Size) -> Ground {
   }
 
   Ground { ..shape, points: flagged(shape.points, keep) }
+}
+
+// Leaves out shots that only repeat the point before them, until the section fits or there are no
+// more. They add nothing to its shape, so they mustn't take the room of a point that does.
+pub fn without_repeats(shape: Ground, shots: [Point], limit: Size) -> Ground {
+  claim result.left_bank == shape.left_bank and result.right_bank == shape.right_bank
+  claim every point in shape.points { result.points.has(point) }
+  claim every point in result.points { shape.points.has(point) }
+
+  var kept: Points = [shape.points[0]], spare = shape.points.size - limit
+  for at in 1..shape.points.size {
+    invariant every point in kept { shape.points.has(point) }
+    invariant every done in 0..at { kept.has(shape.points[done]) }
+
+    point = shape.points[at]
+    if spare > 0 and point == shape.points[at - 1] and shots.has(point) {
+      spare -= 1
+    } else {
+      kept.push(point)
+    }
+  }
+
+  Ground { ..shape, points: kept }
 }
 
 fn flagged(points: [Point], keep: [Bool]) -> List<Point> {

@@ -22,3 +22,11 @@ test "a vertical wall loses its middle before its corners" {
   wall = terrain("0:9 5:9 5:6 5:4 5:1 10:1 20:9", 0, 20)
   expect thin(wall, [], 5).points == points("0:9 5:9 5:1 10:1 20:9")
 }
+
+test "repeated shots go only as far as the limit needs, and other repeats stay" {
+  shape = terrain("0:9 0:9 5:1 5:1 5:1 9:9 9:9", 0, 9)
+  shots = points("5:1 9:9")
+  expect without_repeats(shape, shots, 7) == shape
+  expect without_repeats(shape, shots, 6).points == points("0:9 0:9 5:1 5:1 9:9 9:9")
+  expect without_repeats(shape, shots, 2).points == points("0:9 0:9 5:1 9:9")
+}

@@ -240,12 +240,20 @@ fn resurvey(
   required = crests.map(each => each.point)
     + crest.candidates(old_shape, spliced, surveyed.crests, levee_height)
     + spliced.points.filter(point => named.has(point.station))
-  shape = thin.thin(spliced, required, max_points) catch e {
+  shots = surveyed.stretches.flat_map(stretch => stretch[..])
+  distinct = thin.without_repeats(spliced, shots, max_points)
+  shape = thin.thin(distinct, required, max_points) catch e {
     refuse("{e.needed} of its points have to be kept, but --max-points is {max_points}")
   }
 
   tied.check_has_roughness(old_shape, shape)
 
+  prove every point in spliced.points {
+    if required.has(point) or rules.is_bank(spliced, point.station) { shape.points.has(point) }
+  }
+
+  prove rules.keeps_landmarks(old_shape, surveyed, shape)
+  prove rules.adds_nothing(old_shape, surveyed, tied, shape)
   prove rules.suits_other_cards(old_shape, surveyed, tied, shape)
 
   Resurveyed { shape, unthinned: spliced, crests }
