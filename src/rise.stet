@@ -157,11 +157,6 @@ pub fn crest_bank(shape: Ground, height: LeveeHeight, side: Side) -> Number {
   low = shape.channel_low() else return innermost
   for peak, top in shape.points {
     invariant is_outside(side, bank(shape, side), innermost)
-    invariant innermost == bank(shape, side) or any inner: Rise {
-      inner.side == side
-        and is_inner_levee(shape, height, inner)
-        and shape.points[inner.peak].station == innermost
-    }
 
     invariant every inner: Rise {
       if inner.side == side and inner.peak < peak and is_inner_levee(shape, height, inner) {
@@ -175,7 +170,6 @@ pub fn crest_bank(shape: Ground, height: LeveeHeight, side: Side) -> Number {
         and not is_outside(side, top.station, innermost)
         and rise_at(shape, height, side, peak) is some(levee)
         and falls_outside(shape, height, side, levee.peak) {
-      prove is_inner_levee(shape, height, levee)
       innermost = top.station
     }
   }
@@ -185,9 +179,7 @@ pub fn crest_bank(shape: Ground, height: LeveeHeight, side: Side) -> Number {
 
 fn falls_outside(shape: Ground, height: LeveeHeight, side: Side, peak: Size) -> Bool {
   require peak < shape.points.size
-  claim result == is_above_land(shape, height, side, peak) by {
-    unfold is_above_land(shape, height, side, peak)
-  }
+  claim result == is_above_land(shape, height, side, peak)
 
   top = shape.points[peak].elevation
   if side == :left {

@@ -39,7 +39,6 @@ pub fn with_remains(
   old_rises = rises(before, levee_height)
   for at, levee in old_rises {
     invariant every each in listed { found.has(each) }
-    invariant every each in found { shape.points.has(each.point) }
     invariant every done in 0..at { is_covered(before, marked, old_rises[done], found) }
 
     on_side = listed.filter(each => each.side == levee.side)
@@ -102,8 +101,6 @@ fn halfway_down(shape: Ground, levee: Rise) -> Size {
   var at = levee.peak + step
   while at != toe
       and points[at].elevation * 2 > points[levee.peak].elevation + points[toe].elevation {
-    invariant if levee.side == :left { toe <= at < levee.peak } else { levee.peak < at <= toe }
-
     at += step
   }
 

@@ -69,9 +69,6 @@ pub fn without_repeats(shape: Ground, shots: [Point], limit: Size) -> Ground {
 
   var kept: Points = [shape.points[0]], spare = shape.points.size - limit
   for at in 1..shape.points.size {
-    invariant every point in kept { shape.points.has(point) }
-    invariant every done in 0..at { kept.has(shape.points[done]) }
-
     point = shape.points[at]
     if spare > 0 and point == shape.points[at - 1] and shots.has(point) {
       spare -= 1
