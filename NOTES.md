@@ -99,9 +99,9 @@
 - Several different shots at the end of a stretch replace all of an old wall there, if one of them
   alone would be its new top. Otherwise they take the place of the point that the highest of them
   would, and the top always stays.
-- In a section that's over its limit, shots that only repeat the point before them are thinned first,
-  even at a crest or a bank. One that's repeated after another shot at its station, as the two feet of
-  a floodwall may be, is a point like any other.
+- In a section that's over its limit, repeated shots are thinned first, even at a crest or a bank. But
+  if the ground comes back to a shot and goes on from there, as at the two level feet of a floodwall,
+  those are two points and not a repeat.
 - A stretch that's all at one station faces the way that the old wall there did. If there was none,
   its rows are taken as running from left to right.
 - A bank stays at its station unless one is marked. If the new ground has no point there, one is

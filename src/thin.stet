@@ -60,8 +60,9 @@ pub fn thin(shape: Ground, required: [Point], limit: Size) -> Ground {
   Ground { ..shape, points: flagged(shape.points, keep) }
 }
 
-// Leaves out shots that only repeat the point before them, until the section fits or there are no
-// more. They add nothing to its shape, so they mustn't take the room of a point that does.
+// Leaves out repeated shots, until the section fits or there are no more. They add nothing to its
+// shape, so they mustn't take the room of a point that does. One stays if the ground comes back to
+// it and goes on from there, as at a floodwall's second foot.
 pub fn without_repeats(shape: Ground, shots: [Point], limit: Size) -> Ground {
   claim result.left_bank == shape.left_bank and result.right_bank == shape.right_bank
   claim every point in shape.points { result.points.has(point) }
@@ -69,12 +70,11 @@ pub fn without_repeats(shape: Ground, shots: [Point], limit: Size) -> Ground {
 
   var kept: Points = [shape.points[0]], spare = shape.points.size - limit
   for at in 1..shape.points.size {
-    point = shape.points[at]
-    if spare > 0 and point == shape.points[at - 1] and shots.has(point) {
-      spare -= 1
-    } else {
-      kept.push(point)
-    }
+    (point, previous) = (shape.points[at], kept[kept.size - 1])
+    is_inside_wall =
+      previous.station == point.station and shape.points.get(at + 1)?.station == point.station
+    is_repeat = point == previous or (is_inside_wall and kept.has(point))
+    if spare > 0 and is_repeat and shots.has(point) { spare -= 1 } else { kept.push(point) }
   }
 
   Ground { ..shape, points: kept }

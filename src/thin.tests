@@ -30,3 +30,8 @@ test "repeated shots go only as far as the limit needs, and other repeats stay" 
   expect without_repeats(shape, shots, 6).points == points("0:9 0:9 5:1 5:1 9:9 9:9")
   expect without_repeats(shape, shots, 2).points == points("0:9 0:9 5:1 9:9")
 }
+
+test "a wall that was pasted in twice loses its repeats, and a floodwall keeps both feet" {
+  shape = terrain("0:5 0:9 0:5 5:9 5:1 5:9 5:1 9:9", 0, 9)
+  expect without_repeats(shape, shape.points, 2).points == points("0:5 0:9 0:5 5:9 5:1 9:9")
+}
