@@ -195,10 +195,11 @@ above the land behind it. A levee that the survey shows to have sunk is compared
 doesn't record marks, so they last for just one run.
 
 Besides those, each rise that stands the levee height or more above the ground on both sides is listed
-as inferred, even on a side that has a mark. Its peak is a point at or outside a bank, from which the
-ground falls that far toward the river before it's as high again, and away from the river before it's
-higher. Peaks are found before thinning, and are never thinned. A rise gets no row of its own if one
-of the crests above is at its peak, or comes before either fall. A side's rows run from left to right.
+as inferred, even on a side that has a mark. Its peak is a point, usually at or outside a bank, from
+which the ground falls that far toward the river before it's as high again, and away from the river
+before it's higher. Peaks are found before thinning, and are never thinned. A rise gets no row of its
+own if one of the crests above is at its peak, or comes before either fall. A side's rows run from
+left to right.
 
 A peak may also be inside the banks, on its side of the channel's lowest point. It counts if, going
 away from the river, the ground is the levee height lower somewhere at or outside that bank, before
@@ -217,8 +218,9 @@ there gets one, as inferred, and isn't thinned.
   it's the levee height lower at or outside the bank, as when a taller levee stands on the bank. It's
   also missed if the channel's lowest point is behind it, as in a deep borrow pit.
 - **A sunken levee, on a side with a mark or in a later run.** An old rise is known only to the run
-  that lowers it, and a mark anywhere on its side turns that off. So does any crest nearer the river,
-  or new ground on the upper part of its back slope that's high enough to be the crest.
+  that lowers it, and a marked crest anywhere on its side turns that off. So does any crest nearer the river,
+  or one that's no more than halfway down its back slope. A slope with no old point in its lower half
+  counts all the way to its toe.
 - **An unmarked lone shot beside an old crest.** It leaves the old crest in the deck, and it's the old
   one that's compared. A marked shot leaves it too, if a lower or level old point lies between them.
 - **Part of a wall.** Two different shots of a wall's top replace all of it, so shoot its foot too. A
@@ -320,8 +322,9 @@ The proofs don't say that good input is accepted, or that the program never pani
   deck and crests as one worked out by hand, and that the table of joins agrees with the model.
 - On the generated rivers: that giving shots twice changes no ground, with or without thinning.
 - Against known answers, on generated valleys: that a levee is still compared when it has sunk, even in
-  front of a ridge, or stands inside its bank, that a sunken crest that's marked is refused unless the old one goes, that two levees
-  in one stretch are refused, whatever the shape of the bed, and that rounding a station never leaves an old point under a stretch.
+  front of a ridge, or stands inside its bank, that a sunken crest that's marked is refused unless the
+  old one goes, that two levees in one stretch are refused, on a pointed bed or a flat one, and that
+  rounding a station never leaves an old point under a stretch.
 - On generated CSV files with quotes: that every line is read as a row, or the file is refused.
 - On generated decks that are known to have an exact width factor: that an expanded copy gets one.
 - By examples: damaged input, which lines are refused, X4 cards, repeated bridges, which other points
