@@ -1,11 +1,5 @@
 # Notes
 
-## Open questions
-- Should one low shot at a wall leave its top, if the stretch comes from the top's side? Today it
-  takes the top's place, as it always has, and so does that shot given twice. Several different low
-  shots leave the top, as the ticket asks, and it then stands as a spike just beyond them. If the wall
-  has really been lowered that far, mark its new top as a crest.
-
 ## Rules that must always hold
 1. A section that I didn't resurvey or drop keeps exactly its shape, even if it copied one that
    changed or was dropped.
@@ -95,7 +89,8 @@
   That's the line of the ground, and not just its points. A wall at either station isn't between them.
 - A stretch that ends with a single shot at an old vertical wall leaves the rest of the wall in place.
   If that shot is marked as a crest, or no point of the wall is nearer to it than the top, it's the
-  wall's new top. Shots there that are all the same count as one, though each is written.
+  wall's new top. A lower one takes the top's place too, if the stretch comes from the top's side.
+  Shots there that are all the same count as one, though each is written.
 - Several different shots at the end of a stretch replace all of an old wall there, if one of them
   alone would be its new top. Otherwise they take the place of the point that the highest of them
   would, and the top always stays.
