@@ -1157,8 +1157,206 @@ test "a shot that's given twice doesn't thin old ground out of a full section" w
   with_tool(() => {
     write_slough()
     write_shots("130:113 130:113")
-    _ = run_command("deck survey --out new --flood 111 --max-points 10")
+    expect run_command("deck survey --out new --flood 111 --max-points 10") == CommandResult {
+      exit_code: 0,
+      stdout: """
+        Section  Change      Points  Thinned  Banks     Channel low
+        1        resurveyed  10      1        200, 300  95
+
+        Section  Side   Found     Station  Crest  Flood  Freeboard  Result
+        1        left   inferred  130      113    111    2          ok
+        1        right  inferred  370      112.5  111    1.5        ok
+
+        Crests at or below the flood: 0 of 2
+
+        """,
+    }
+
     expect read_file("new")
       == cards("X1 1 10 200 300 500 500 500\n{slough_ground.replace("112 130", "113 130")}")
+  })
+}
+
+test "a side's tallest levee is compared when it sinks, even if it was too low to be a rise"
+    with scenarios {
+  with_tool(() => {
+    write_file("deck", cards("""
+      X1 1 12 200 300 500 500 500
+      GR 105 0 106.5 40 105 80 105 100 107.5 130
+      GR 105.2 160 105 200 95 250 105 300 106 340
+      GR 112.5 370 105.5 420
+      """))
+    write_shots("100:105 130:105.8 160:105.2")
+    expect run_command("deck survey --out new --flood 106") == CommandResult {
+      exit_code: 1,
+      stdout: """
+        Section  Change      Points  Thinned  Banks     Channel low
+        1        resurveyed  12      0        200, 300  95
+
+        Section  Side   Found     Station  Crest  Flood  Freeboard  Result
+        1        left   inferred  40       106.5  106    0.5        ok
+        1        left   inferred  130      105.8  106    -0.2       OVERTOPPED
+        1        right  inferred  370      112.5  106    6.5        ok
+
+        Crests at or below the flood: 1 of 3
+
+        """,
+    }
+  })
+}
+
+test "a sunken rise is compared, even if the land beyond the ridge behind it is far lower"
+    with scenarios {
+  with_tool(() => {
+    write_file("deck", cards("""
+      X1 1 11 200 300 500 500 500
+      GR 100 0 111.9 40 109 80 112 130 106 160
+      GR 105 200 95 250 105 300 106 340 112.5 370
+      GR 105.5 420
+      """))
+    write_shots("80:109 130:109.5 160:106")
+    expect run_command("deck survey --out new --flood 111") == CommandResult {
+      exit_code: 1,
+      stdout: """
+        Section  Change      Points  Thinned  Banks     Channel low
+        1        resurveyed  11      0        200, 300  95
+
+        Section  Side   Found     Station  Crest  Flood  Freeboard  Result
+        1        left   inferred  40       111.9  111    0.9        ok
+        1        left   inferred  130      109.5  111    -1.5       OVERTOPPED
+        1        right  inferred  370      112.5  111    1.5        ok
+
+        Crests at or below the flood: 1 of 3
+
+        """,
+    }
+  })
+}
+
+test "one low shot takes the place of a wall's top, if the stretch comes from that side"
+    with scenarios {
+  with_tool(() => {
+    write_flat_bed(200, 300, "160:106 200:96")
+    expect run_command("deck survey --out new --flood 111") == CommandResult {
+      exit_code: 0,
+      stdout: """
+        Section  Change      Points  Thinned  Banks     Channel low
+        1        resurveyed  11      0        200, 300  95
+
+        Section  Side   Found     Station  Crest  Flood  Freeboard  Result
+        1        left   inferred  130      112    111    1          ok
+        1        right  inferred  370      112.5  111    1.5        ok
+
+        Crests at or below the flood: 0 of 2
+
+        """,
+    }
+
+    expect (read_file("new") else "").contains(
+      cards("GR 106 0 105.5 100 112 130 106 160 96 200\nGR 95 200 95 300 105 300 106 340 112.5 370")
+    )
+  })
+}
+
+// The example's first section, with a roughness table that names stations 100 and 420.
+fn write_roughness() {
+  write_file("deck", cards("NH 2 .06 100 .035 420\nX1 1 10 200 300 500 500 500\n{slough_ground}"))
+}
+
+test "a station that a roughness table names gets a point on the new ground" with scenarios {
+  with_tool(() => {
+    write_roughness()
+    write_shots("95:105.4 130:113 165:105.9")
+    expect run_command("deck survey --out new --flood 111") == CommandResult {
+      exit_code: 0,
+      stdout: """
+        Section  Change      Points    Thinned  Banks     Channel low
+        1        resurveyed  10 -> 11  0        200, 300  95
+
+        Section  Side   Found     Station  Crest  Flood  Freeboard  Result
+        1        left   inferred  130      113    111    2          ok
+        1        right  inferred  370      112.5  111    1.5        ok
+
+        Crests at or below the flood: 0 of 2
+
+        """,
+    }
+
+    expect (read_file("new") else "").contains(
+      cards("GR 106 0 105.4 95 106.48 100 113 130 105.9 165")
+    )
+  })
+}
+
+test "a survey that outruns the roughness table is refused" with scenarios {
+  with_tool(() => {
+    write_roughness()
+    write_shots("340:106 370:113 430:105.5")
+    expect run_command("deck survey --out new --flood 111") == refused(
+      "section 1: the survey carries the ground on to station 430, which its NH or NK cards don't reach. Extend those first"
+    )
+    expect read_file("new") is none
+  })
+}
+
+const two_copies = "X1 2 0 _ _ 500 500 500 _ 0.4\nX1 3 0 _ _ 500 500 500 _ 0.4"
+
+test "a copy that's dropped leaves its ground and its lengths to the next copy" with scenarios {
+  with_tool(() => {
+    write_slough(two_copies)
+    write_shots("100:105.5 130:113 160:106")
+    expect run_command("deck survey --out new --flood 111 --drop 2") == CommandResult {
+      exit_code: 0,
+      stdout: """
+        Section  Change      Points  Thinned  Banks     Channel low
+        1        resurveyed  10      0        200, 300  95
+        2        dropped     10      0        200, 300  95.4
+        3        expanded    10      0        200, 300  95.8
+
+        Section  Side   Found     Station  Crest  Flood  Freeboard  Result
+        1        left   inferred  130      113    111    2          ok
+        1        right  inferred  370      112.5  111    1.5        ok
+        3        left   inferred  130      112.8  111    1.8        ok
+        3        right  inferred  370      113.3  111    2.3        ok
+
+        Crests at or below the flood: 0 of 4
+
+        """,
+    }
+
+    expect (read_file("new") else "").ends_with(cards("""
+      X1 3 10 200 300 1000 1000 1000 _ 0.4
+      GR 106.4 0 105.9 100 112.4 130 106.4 160 105.4 200
+      GR 95.4 250 105.4 300 106.4 340 112.9 370 105.9 420
+      """))
+  })
+}
+
+test "each section is compared with its own flood height, if it has one" with scenarios {
+  with_tool(() => {
+    write_slough(two_copies)
+    write_file(
+      "survey",
+      "section,station,elevation,mark\n1,100,105.5,\n1,130,113,crest\n1,160,106,\n1,204,104.8,left_bank",
+    )
+    write_file("floods", "section,elevation\n1,112\n2,112.4")
+    expect run_command("deck survey --out new --floods floods") == CommandResult {
+      exit_code: 1,
+      stdout: """
+        Section  Change      Points  Thinned  Banks                 Channel low
+        1        resurveyed  10      0        200, 300 -> 204, 300  95
+        2        expanded    10      0        200, 300              95.4
+
+        Section  Side   Found     Station  Crest  Flood  Freeboard  Result
+        1        left   marked    130      113    112    1          ok
+        1        right  inferred  370      112.5  112    0.5        ok
+        2        left   inferred  130      112.4  112.4  0          NO FREEBOARD
+        2        right  inferred  370      112.9  112.4  0.5        ok
+
+        Crests at or below the flood: 1 of 4
+        Sections not compared, for lack of a flood height: 1
+
+        """,
+    }
   })
 }
