@@ -2,8 +2,7 @@
 import ./ground { Ground, Point }
 import ./number { Number }
 import ./rise { LeveeHeight, Rise, is_on_rise, is_peak, is_rise, keeps_peaks, rises }
-
-pub type Side = left | right
+import ./side { Side }
 
 // A crest is marked if the survey says that it is one, and is otherwise inferred from the ground.
 pub data Crest { side: Side, point: Point, is_marked: Bool }
@@ -139,11 +138,7 @@ fn inferred(before: Ground, shape: Ground, levee_height: LeveeHeight, side: Side
   points = side_points(shape, levee_height, side)
   best = points[most_prominent(points)]
   foot = landward_foot(before, levee_height, side) else return [best]
-  site = points.filter(point => match side {
-    :left => point.station >= foot
-    :right => point.station <= foot
-  })
-
+  site = points.filter(point => side.is_inside(point.station, foot))
   if site.has(best) { return [best] }
   remains = site.max_by(point => point.elevation) else return [best]
   [best, remains]
@@ -191,9 +186,9 @@ fn highest(shape: Ground, levee_height: LeveeHeight, side: Side) -> Point {
 pub fn side_points(shape: Ground, levee_height: LeveeHeight, side: Side) -> List<Point> {
   claim every point in result { shape.points.has(point) }
 
-  inward = inward_points(shape, side)
+  inward = side.inward_points(shape)
   bank = rise.crest_bank(shape, levee_height, side)
-  outside = inward.count(point => rise.is_outside(side, point.station, bank))
+  outside = inward.count(point => side.is_outside(point.station, bank))
 
   level = inward[outside - 1].elevation
   approach = inward[..outside].last_where(point => point.elevation != level)
@@ -202,11 +197,4 @@ pub fn side_points(shape: Ground, levee_height: LeveeHeight, side: Side) -> List
   fall =
     inward[outside..].find_where(point => shape.is_in_channel(point) and point.elevation < level)
   inward[..outside + (fall else 0)]
-}
-
-// All of the points, starting from that side's end of the section.
-pub fn inward_points(shape: Ground, side: Side) -> List<Point> {
-  claim every point in result { shape.points.has(point) }
-
-  if side == :left { copy shape.points } else { shape.points.reversed() }
 }

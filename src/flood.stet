@@ -1,10 +1,11 @@
 // Compares levee crests with flood heights.
-import ./crest { Crest, Side }
+import ./crest { Crest }
 import ./deck { Deck }
 import ./number { Number }
 import ./refusal { refuse, refuse_line }
 import ./rise { LeveeHeight, Rise, is_on_rise, is_rise }
 import ./sheet
+import ./side { Side }
 import ./update { Update }
 
 // A section's own height comes before the one for everywhere.

@@ -2,7 +2,6 @@
 import cli
 import io
 import system
-import ./crest { Side }
 import ./deck
 import ./drop { IdList }
 import ./flood
@@ -12,6 +11,7 @@ import ./refusal { Refusal, refuse }
 import ./report
 import ./revision { Revision }
 import ./rise { LeveeHeight }
+import ./side { Side }
 import ./survey { Delivery }
 import ./update
 

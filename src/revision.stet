@@ -2,9 +2,9 @@
 import ./deck { Deck }
 import ./drop
 import ./flood { Findings, Heights }
-import ./crest { Side }
 import ./number { Number }
 import ./rise { LeveeHeight, Rise, is_not_behind, is_on_rise, is_rise, keeps_peaks }
+import ./side { Side }
 import ./survey { Survey }
 import ./update { Update }
 

@@ -1,7 +1,7 @@
 // The rises that are tall enough to count as levees, whether or not anyone marked them.
-import ./crest { Side }
 import ./ground { Ground, Point }
 import ./number { Exact7, Number }
+import ./side { Side }
 
 pub type LeveeHeight = Exact7 where it > 0, "has to be above 0"
 
@@ -14,10 +14,10 @@ pub spec fn is_rise(shape: Ground, height: LeveeHeight, rise: Rise) -> Bool {
   if not stands_out(shape, height, rise) { return false }
 
   station = shape.points[rise.peak].station
-  is_outside(rise.side, station, bank(shape, rise.side)) or any inner: Rise {
+  rise.side.is_outside(station, rise.side.bank(shape)) or any inner: Rise {
     inner.side == rise.side
       and is_inner_levee(shape, height, inner)
-      and is_outside(rise.side, station, shape.points[inner.peak].station)
+      and rise.side.is_outside(station, shape.points[inner.peak].station)
   }
 }
 
@@ -149,25 +149,25 @@ pub fn rises(shape: Ground, height: LeveeHeight) -> List<Rise> {
 pub fn crest_bank(shape: Ground, height: LeveeHeight, side: Side) -> Number {
   claim every rise: Rise {
     if rise.side == side and stands_out(shape, height, rise) {
-      is_rise(shape, height, rise) == is_outside(side, shape.points[rise.peak].station, result)
+      is_rise(shape, height, rise) == side.is_outside(shape.points[rise.peak].station, result)
     }
   }
 
-  var innermost = bank(shape, side)
+  var innermost = side.bank(shape)
   low = shape.channel_low() else return innermost
   for peak, top in shape.points {
-    invariant is_outside(side, bank(shape, side), innermost)
+    invariant side.is_outside(side.bank(shape), innermost)
 
     invariant every inner: Rise {
       if inner.side == side and inner.peak < peak and is_inner_levee(shape, height, inner) {
-        is_outside(side, shape.points[inner.peak].station, innermost)
+        side.is_outside(shape.points[inner.peak].station, innermost)
       }
     }
 
     is_on_side = if side == :left { peak < low } else { peak > low }
     if is_on_side
         and shape.left_bank < top.station < shape.right_bank
-        and not is_outside(side, top.station, innermost)
+        and not side.is_outside(top.station, innermost)
         and rise_at(shape, height, side, peak) is some(levee)
         and falls_outside(shape, height, side, levee.peak) {
       innermost = top.station
@@ -245,22 +245,13 @@ fn ends_slope(fall: Exact7, height: LeveeHeight, is_toward_river: Bool) -> Bool 
   fall >= height or fall < 0 or (fall == 0 and is_toward_river)
 }
 
-fn bank(shape: Ground, side: Side) -> Number {
-  if side == :left { shape.left_bank } else { shape.right_bank }
-}
-
-// Whether a station is at `limit`, or farther from the river.
-pub fn is_outside(side: Side, station: Number, limit: Number) -> Bool {
-  if side == :left { station <= limit } else { station >= limit }
-}
-
 // Whether the ground is down to `level` at or outside the bank, either at this point or where the
 // line from it toward the river crosses the bank. An old bank needn't have a point of its own.
 fn is_low_outside(shape: Ground, side: Side, at: Size, level: Exact7) -> Bool {
   require at < shape.points.size
 
-  (point, limit) = (shape.points[at], bank(shape, side))
-  if not is_outside(side, point.station, limit) { return false }
+  (point, limit) = (shape.points[at], side.bank(shape))
+  if not side.is_outside(point.station, limit) { return false }
   if point.elevation <= level { return true }
 
   next = shape.points.get(if side == :left { at + 1 } else { at - 1 }) else return false

@@ -1,8 +1,9 @@
 // Finds what's left of the rises that a section had before it was resurveyed, however low it is.
-import ./crest { Crest, Side }
+import ./crest { Crest }
 import ./ground { Ground, Point }
-import ./number { Exact7 }
+import ./number { Number }
 import ./rise { LeveeHeight, Rise, is_not_behind, is_on_back_slope, is_rise, rises }
+import ./side { Side }
 
 // Each old rise's side has a marked crest, or one that's where the rise stood or nearer the river.
 pub spec fn covers_old_rises(
@@ -54,16 +55,13 @@ pub fn with_remains(
   crest.in_order(found)
 }
 
-// Where a rise stood, and the ground from there to the river. `from` and `peak` are stations as
-// `inward` gives them.
-data Site { side: Side, from: Exact7, peak: Exact7 }
+// Where a levee stood, and the ground from there to the river. It starts at station `from`, or just
+// past it if a wall stands there, since the top of that belongs to the ground behind.
+data Site { side: Side, from: Number, is_walled: Bool, peak: Number }
 
-// A point's station, with the sign that makes it grow toward the river.
-fn inward(side: Side, point: Point) -> Exact7 {
-  if side == :left { point.station } else { -point.station }
+fn Site.has(self, point: Point) -> Bool {
+  @side.is_inside(point.station, @from) and not (@is_walled and point.station == @from)
 }
-
-fn Site.has(self, point: Point) -> Bool { inward(@side, point) >= @from }
 
 fn site_of(before: Ground, levee: Rise) -> Site {
   proved require levee.left_foot < levee.peak < levee.right_foot < before.points.size
@@ -73,14 +71,11 @@ fn site_of(before: Ground, levee: Rise) -> Site {
   }
 
   at = halfway_down(before, levee)
-  foot = before.points[at]
-  (from, peak) = (inward(levee.side, foot), inward(levee.side, before.points[levee.peak]))
-
-  // The top of a wall that stands at the foot belongs to the ground behind.
+  (foot, peak) = (before.points[at], before.points[levee.peak])
   behind = if levee.side == :left { before.points[..at] } else { before.points[at + 1..] }
-  is_walled = from < peak
+  is_walled = foot.station != peak.station
     and behind.any(point => point.station == foot.station and point.elevation > foot.elevation)
-  Site { side: levee.side, from: if is_walled { from + 0.0000001 } else { from }, peak }
+  Site { side: levee.side, from: foot.station, is_walled, peak: peak.station }
 }
 
 // The position of the first point behind the peak that's at least halfway down the back slope. That
@@ -111,10 +106,10 @@ fn halfway_down(shape: Ground, levee: Rise) -> Size {
 fn Site.highest(self, shape: Ground, levee_height: LeveeHeight) -> Point {
   claim shape.points.has(result) and @has(result)
 
-  points = crest.inward_points(shape, @side)
-  over = points.first_where(point => inward(@side, point) >= @peak)
+  points = @side.inward_points(shape)
+  over = points.first_where(point => @side.is_inside(point.station, @peak))
     else panic("a survey never narrows a section")
-  to_peak = points.count(point => inward(@side, point) <= inward(@side, over))
+  to_peak = points.count(point => @side.is_outside(point.station, over.station))
   to_bank = crest.side_points(shape, levee_height, @side).size
   points[..max(to_bank, to_peak)].filter(point => @has(point)).max_by(point => point.elevation)
     else panic("the site has the point that's over the old peak")
