@@ -1,8 +1,9 @@
 // Finds the levee crests of a section.
 import ./ground { Ground, Point }
-import ./number { Number }
-import ./rise { LeveeHeight, Rise, is_on_rise, is_peak, is_rise, keeps_peaks, rises }
+import ./overbank
+import ./rise { LeveeHeight, Rise, is_not_behind, is_on_rise, is_peak, is_rise, keeps_peaks, rises }
 import ./side { Side }
+import ./sunken
 
 // A crest is marked if the survey says that it is one, and is otherwise inferred from the ground.
 pub data Crest { side: Side, point: Point, is_marked: Bool }
@@ -24,6 +25,56 @@ pub spec fn covers_rises(shape: Ground, levee_height: LeveeHeight, found: [Crest
       any each in found { is_on_rise(shape, levee, each.point) }
     }
   }
+}
+
+// Each old rise's side has a marked crest, or one that's where the rise stood or nearer the river.
+pub spec fn covers_old_rises(
+  before: Ground,
+  marked: [Point],
+  levee_height: LeveeHeight,
+  found: [Crest],
+) -> Bool {
+  every levee: Rise {
+    if is_rise(before, levee_height, levee) { is_covered(before, marked, levee, found) }
+  }
+}
+
+spec fn is_covered(before: Ground, marked: [Point], levee: Rise, found: [Crest]) -> Bool {
+  any each in found {
+    each.side == levee.side
+      and (marked.has(each.point) or is_not_behind(before, levee, each.point.station))
+  }
+}
+
+// The section's crests, with one more for each old rise that none of them stands for.
+pub fn with_remains(
+  before: Ground,
+  shape: Ground,
+  marked: [Point],
+  levee_height: LeveeHeight,
+) -> List<Crest> {
+  claim are_crests_of(shape, marked, result)
+  claim covers_rises(shape, levee_height, result)
+  claim covers_old_rises(before, marked, levee_height, result)
+
+  listed = crests(before, shape, marked, levee_height)
+  var found = copy listed
+  old_rises = rises(before, levee_height)
+  for at, levee in old_rises {
+    invariant every each in listed { found.has(each) }
+    invariant every done in 0..at { is_covered(before, marked, old_rises[done], found) }
+
+    on_side = listed.filter(each => each.side == levee.side)
+    site = sunken.site_of_rise(before, levee)
+    if on_side.any(each => each.is_marked or site.has(each.point)) { continue }
+    found.push_unique(Crest {
+      side: levee.side,
+      point: site.remains_of_rise(shape, levee_height, before.points[levee.peak].station),
+      is_marked: false,
+    })
+  }
+
+  in_order(found)
 }
 
 // Returns the marked crests, which are points of the ground, and inferred ones for each side that
@@ -50,7 +101,7 @@ pub fn crests(
   in_order(chief + unlisted_rises(shape, levee_height, chief))
 }
 
-pub fn in_order(found: [Crest]) -> List<Crest> {
+fn in_order(found: [Crest]) -> List<Crest> {
   claim every each in found { result.has(each) }
   claim every each in result { found.has(each) }
 
@@ -118,7 +169,7 @@ pub fn candidates(
     + inferred(before, shape, levee_height, :left)
     + inferred(before, shape, levee_height, :right)
     + rises(shape, levee_height).map(levee => shape.points[levee.peak])
-    + [highest(shape, levee_height, :left), highest(shape, levee_height, :right)]
+    + [overbank.highest(shape, levee_height, :left), overbank.highest(shape, levee_height, :right)]
 }
 
 // A crest may be inside the banks, so it's the channel's lowest point that divides the sides.
@@ -135,66 +186,10 @@ fn side_of(shape: Ground, point: Point) -> Side {
 fn inferred(before: Ground, shape: Ground, levee_height: LeveeHeight, side: Side) -> List<Point> {
   claim result.size > 0 and every point in result { shape.points.has(point) }
 
-  points = side_points(shape, levee_height, side)
-  best = points[most_prominent(points)]
-  foot = landward_foot(before, levee_height, side) else return [best]
-  site = points.filter(point => side.is_inside(point.station, foot))
+  points = overbank.side_points(shape, levee_height, side)
+  best = points[overbank.most_prominent(points)]
+  site = sunken.site_of_tallest(before, levee_height, side) else return [best]
   if site.has(best) { return [best] }
-  remains = site.max_by(point => point.elevation) else return [best]
+  remains = site.highest(points) else return [best]
   [best, remains]
-}
-
-// The first station behind a side's levee at which the ground is at least halfway down to the land.
-// Returns none if the side has no levee.
-fn landward_foot(shape: Ground, levee_height: LeveeHeight, side: Side) -> Number? {
-  points = side_points(shape, levee_height, side)
-  at = most_prominent(points)
-  (top, behind) = (points[at], points[..at])
-  land = try behind.map(point => point.elevation).min()
-  if land >= top.elevation { return none }
-  behind.last_where(point => point.elevation * 2 <= land + top.elevation)?.station
-}
-
-// The position of the point that stands highest above the land behind it, which a bluff at the edge
-// of the valley doesn't. A tie goes to the higher point, so where the ground only rises, it's the
-// top.
-fn most_prominent(points: [Point]) -> Size {
-  claim result < points.size
-
-  var best = 0, best_height: number.Exact7 = 0, lowest_behind = points[0].elevation
-  for at, point in points {
-    lowest_behind = min(lowest_behind, point.elevation)
-    height = point.elevation - lowest_behind
-    is_as_high = point.elevation >= points[best].elevation
-    if height > best_height or (height == best_height and is_as_high) {
-      best = at
-      best_height = height
-    }
-  }
-
-  best
-}
-
-fn highest(shape: Ground, levee_height: LeveeHeight, side: Side) -> Point {
-  side_points(shape, levee_height, side).max_by(point => point.elevation)
-    else panic("a bank is on the ground")
-}
-
-// One side's points, from the end of the section to the bank or a levee inside it. If the ground
-// climbs to the bank, that may be on a levee's back, so they go on until the channel falls below
-// it.
-pub fn side_points(shape: Ground, levee_height: LeveeHeight, side: Side) -> List<Point> {
-  claim every point in result { shape.points.has(point) }
-
-  inward = side.inward_points(shape)
-  bank = rise.crest_bank(shape, levee_height, side)
-  outside = inward.count(point => side.is_outside(point.station, bank))
-
-  level = inward[outside - 1].elevation
-  approach = inward[..outside].last_where(point => point.elevation != level)
-  if approach is some(point) and point.elevation > level { return inward[..outside] }
-
-  fall =
-    inward[outside..].find_where(point => shape.is_in_channel(point) and point.elevation < level)
-  inward[..outside + (fall else 0)]
 }

@@ -1,69 +1,43 @@
-// Finds what's left of the rises that a section had before it was resurveyed, however low it is.
-import ./crest { Crest }
+// Where to look for a levee that a survey may have lowered until it no longer stands out.
+//
+// A levee's site runs from halfway down its old back slope to the river. There are two ways to find
+// one, and each finds a levee that the other misses:
+// - `site_of_tallest` takes the levee that stood out most on a side, even one that was too low to
+//   be a rise. Such a levee has no foot that's known, so its slope is measured down to the lowest
+//   land anywhere behind it.
+// - `site_of_rise` takes any rise, and ends its slope where the ground next climbs. If the land
+//   beyond a ridge is far lower, the first way takes in the very ridge that hides the levee.
 import ./ground { Ground, Point }
 import ./number { Number }
-import ./rise { LeveeHeight, Rise, is_not_behind, is_on_back_slope, is_rise, rises }
+import ./overbank
+import ./rise { LeveeHeight, Rise, is_not_behind, is_on_back_slope }
 import ./side { Side }
 
-// Each old rise's side has a marked crest, or one that's where the rise stood or nearer the river.
-pub spec fn covers_old_rises(
-  before: Ground,
-  marked: [Point],
-  levee_height: LeveeHeight,
-  found: [Crest],
-) -> Bool {
-  every levee: Rise {
-    if is_rise(before, levee_height, levee) { is_covered(before, marked, levee, found) }
-  }
-}
+// It starts at station `from`, or just past it if a wall stands there, since the top of that
+// belongs to the ground behind.
+pub type Site { pub readonly side: Side, from: Number, is_walled: Bool = false }
 
-spec fn is_covered(before: Ground, marked: [Point], levee: Rise, found: [Crest]) -> Bool {
-  any each in found {
-    each.side == levee.side
-      and (marked.has(each.point) or is_not_behind(before, levee, each.point.station))
-  }
-}
-
-// The section's crests, with one more for each old rise that none of them stands for.
-pub fn with_remains(
-  before: Ground,
-  shape: Ground,
-  marked: [Point],
-  levee_height: LeveeHeight,
-) -> List<Crest> {
-  claim crest.are_crests_of(shape, marked, result)
-  claim crest.covers_rises(shape, levee_height, result)
-  claim covers_old_rises(before, marked, levee_height, result)
-
-  listed = crest.crests(before, shape, marked, levee_height)
-  var found = copy listed
-  old_rises = rises(before, levee_height)
-  for at, levee in old_rises {
-    invariant every each in listed { found.has(each) }
-    invariant every done in 0..at { is_covered(before, marked, old_rises[done], found) }
-
-    on_side = listed.filter(each => each.side == levee.side)
-    site = site_of(before, levee)
-    if on_side.any(each => each.is_marked or site.has(each.point)) { continue }
-    found.push_unique(Crest {
-      side: levee.side,
-      point: site.highest(shape, levee_height),
-      is_marked: false,
-    })
-  }
-
-  crest.in_order(found)
-}
-
-// Where a levee stood, and the ground from there to the river. It starts at station `from`, or just
-// past it if a wall stands there, since the top of that belongs to the ground behind.
-data Site { side: Side, from: Number, is_walled: Bool, peak: Number }
-
-fn Site.has(self, point: Point) -> Bool {
+pub fn Site.has(self, point: Point) -> Bool {
   @side.is_inside(point.station, @from) and not (@is_walled and point.station == @from)
 }
 
-fn site_of(before: Ground, levee: Rise) -> Site {
+// The first of the highest `points` that are on the site, or none if none of them is on it.
+pub fn Site.highest(self, points: [Point]) -> Point? {
+  points.filter(point => @has(point)).max_by(point => point.elevation)
+}
+
+// Returns none if nothing on that side stood above the land behind it.
+pub fn site_of_tallest(before: Ground, levee_height: LeveeHeight, side: Side) -> Site? {
+  points = overbank.side_points(before, levee_height, side)
+  at = overbank.most_prominent(points)
+  (top, behind) = (points[at], points[..at])
+  land = try behind.map(point => point.elevation).min()
+  if land >= top.elevation { return none }
+  halfway = try behind.last_where(point => is_halfway_down(point, top.elevation, land))
+  Site { side, from: halfway.station }
+}
+
+pub fn site_of_rise(before: Ground, levee: Rise) -> Site {
   proved require levee.left_foot < levee.peak < levee.right_foot < before.points.size
   claim result.side == levee.side
   claim every point: Point {
@@ -71,11 +45,13 @@ fn site_of(before: Ground, levee: Rise) -> Site {
   }
 
   at = halfway_down(before, levee)
-  (foot, peak) = (before.points[at], before.points[levee.peak])
+  halfway = before.points[at]
   behind = if levee.side == :left { before.points[..at] } else { before.points[at + 1..] }
-  is_walled = foot.station != peak.station
-    and behind.any(point => point.station == foot.station and point.elevation > foot.elevation)
-  Site { side: levee.side, from: foot.station, is_walled, peak: peak.station }
+  is_walled = halfway.station != before.points[levee.peak].station
+    and behind.any(
+      point => point.station == halfway.station and point.elevation > halfway.elevation
+    )
+  Site { side: levee.side, from: halfway.station, is_walled }
 }
 
 // The position of the first point behind the peak that's at least halfway down the back slope. That
@@ -95,22 +71,27 @@ fn halfway_down(shape: Ground, levee: Rise) -> Size {
 
   var at = levee.peak + step
   while at != toe
-      and points[at].elevation * 2 > points[levee.peak].elevation + points[toe].elevation {
+      and not is_halfway_down(points[at], points[levee.peak].elevation, points[toe].elevation) {
     at += step
   }
 
   at
 }
 
-// It looks as far as the bank, or on over the old peak if the bank is now behind that.
-fn Site.highest(self, shape: Ground, levee_height: LeveeHeight) -> Point {
+fn is_halfway_down(point: Point, top: Number, bottom: Number) -> Bool {
+  point.elevation * 2 <= top + bottom
+}
+
+// The highest new point on the site of an old rise, whose peak was at station `peak`. It looks as
+// far as the bank, or on over that station if the bank is now behind it.
+pub fn Site.remains_of_rise(self, shape: Ground, levee_height: LeveeHeight, peak: Number) -> Point {
   claim shape.points.has(result) and @has(result)
 
   points = @side.inward_points(shape)
-  over = points.first_where(point => @side.is_inside(point.station, @peak))
+  over = points.first_where(point => @side.is_inside(point.station, peak))
     else panic("a survey never narrows a section")
   to_peak = points.count(point => @side.is_outside(point.station, over.station))
-  to_bank = crest.side_points(shape, levee_height, @side).size
-  points[..max(to_bank, to_peak)].filter(point => @has(point)).max_by(point => point.elevation)
+  to_bank = overbank.side_points(shape, levee_height, @side).size
+  @highest(points[..max(to_bank, to_peak)])
     else panic("the site has the point that's over the old peak")
 }

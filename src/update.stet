@@ -1,5 +1,5 @@
 // Applies the surveys to a deck, and drops sections from it.
-import ./crest { Crest, are_crests_of, covers_rises }
+import ./crest { Crest, are_crests_of, covers_old_rises, covers_rises }
 import ./deck { Deck }
 import ./drop
 import ./ground { Ground }
@@ -11,7 +11,6 @@ import ./rewrite
 import ./rise { LeveeHeight, keeps_peaks }
 import ./rules { keeps_rules }
 import ./splice
-import ./sunken { covers_old_rises }
 import ./survey { Survey }
 import ./thin
 import ./ties { Ties }
@@ -236,7 +235,7 @@ fn resurvey(
   pinned = tied.pinned_stations(old_shape)
   spliced = splice.splice(old_shape, surveyed, pinned)
   named = tied.pinned_stations(spliced)
-  crests = sunken.with_remains(old_shape, spliced, surveyed.crests, levee_height)
+  crests = crest.with_remains(old_shape, spliced, surveyed.crests, levee_height)
   required = crests.map(each => each.point)
     + crest.candidates(old_shape, spliced, surveyed.crests, levee_height)
     + spliced.points.filter(point => named.has(point.station))
