@@ -1,7 +1,9 @@
 import ./samples { points, terrain }
 
 fn crest_points(shape: Ground, marked: Str = "") -> List<Point> {
-  crests(shape, shape, points(marked), 3).map(crest => crest.point)
+  found = of_resurveyed(shape, shape, points(marked), 3)
+  if marked.is_empty() { expect of_unsurveyed(shape, 3) == found }
+  found.map(crest => crest.point)
 }
 
 test "a bluff doesn't hide the levee in front of it" {
@@ -17,7 +19,7 @@ test "where the ground only rises, its top is the crest" {
 
 test "marks replace the inferred crest on their own side alone" {
   valley = terrain("0:8 10:11 20:8 40:12 45:9.5 47:10 50:1 55:9 60:13 70:8", 45, 55)
-  expect crests(valley, valley, points("47:10 10:11"), 3) == [
+  expect of_resurveyed(valley, valley, points("47:10 10:11"), 3) == [
     Crest { side: :left, point: Point { station: 10, elevation: 11 }, is_marked: true },
     Crest { side: :left, point: Point { station: 47, elevation: 10 }, is_marked: true },
     Crest { side: :right, point: Point { station: 60, elevation: 13 }, is_marked: false },
@@ -26,14 +28,17 @@ test "marks replace the inferred crest on their own side alone" {
 
 test "the top of a wall that stands at the lowest point is on its own side" {
   flume = terrain("0:9 0:1 20:1 20:8", 0, 20)
-  expect crests(flume, flume, points("20:8 0:9"), 3).map(crest => crest.side) == [:left, :right]
+  expect of_resurveyed(flume, flume, points("20:8 0:9"), 3).map(crest => crest.side)
+    == [:left, :right]
 }
 
 test "what's left of a levee is a crest, unless it was moved and marked" {
   before = terrain("0:40 5:42 10:8 20:8 30:8 40:12 45:8 50:1 55:9", 45, 55)
   after = terrain("0:40 5:42 10:8 20:8 30:8 40:9 45:8 50:1 55:9", 45, 55)
-  expect crests(before, after, [], 3).map(crest => crest.point) == points("5:42 40:9 55:9")
-  expect crests(before, after, points("20:8"), 3).map(crest => crest.point) == points("20:8 55:9")
+  expect inferred(before, after, 3, :left) == points("5:42 40:9")
+  expect of_resurveyed(before, after, [], 3).map(crest => crest.point) == points("5:42 40:9 55:9")
+  expect of_resurveyed(before, after, points("20:8"), 3).map(crest => crest.point)
+    == points("20:8 55:9")
 }
 
 test "an island that stands the levee height above the land is taken for a levee" {
@@ -58,5 +63,5 @@ test "a rise has a row of its own unless another comes before one of its falls" 
 test "a side's crests run from left to right" {
   before = terrain("0:9 5:1 10:8 15:12 20:8 50:42 55:40", 0, 10)
   after = terrain("0:9 5:1 10:8 15:9 20:8 50:42 55:40", 0, 10)
-  expect crests(before, after, [], 3).map(crest => crest.point) == points("0:9 15:9 50:42")
+  expect of_resurveyed(before, after, [], 3).map(crest => crest.point) == points("0:9 15:9 50:42")
 }

@@ -145,11 +145,10 @@ pub fn compare(
       continue
     }
 
-    shape = original.reach.shapes[at]
     crests = if change is :resurveyed(resurveyed) {
       resurveyed.crests
     } else {
-      crest.crests(shape, shape, [], levee_height)
+      crest.of_unsurveyed(original.reach.shapes[at], levee_height)
     }
 
     findings.comparisons.append(crests.map(each => Comparison { id, crest: each, flood }))

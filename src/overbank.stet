@@ -23,10 +23,18 @@ pub fn side_points(shape: Ground, levee_height: LeveeHeight, side: Side) -> List
   inward[..outside + (fall else 0)]
 }
 
-// The position of the point that stands highest above the land behind it, which a bluff at the edge
-// of the valley doesn't. A tie goes to the higher point, so where the ground only rises, it's the
-// top.
-pub fn most_prominent(points: [Point]) -> Size {
+// The point that stands highest above the land behind it, which a bluff at the edge of the valley
+// doesn't.
+pub fn tallest(shape: Ground, levee_height: LeveeHeight, side: Side) -> Point {
+  claim shape.points.has(result)
+
+  points = side_points(shape, levee_height, side)
+  points[find_tallest(points)]
+}
+
+// The position of the tallest of a side's points. A tie goes to the higher point, so where the
+// ground only rises, it's the top.
+pub fn find_tallest(points: [Point]) -> Size {
   claim result < points.size
 
   var best = 0, best_height: number.Exact7 = 0, lowest_behind = points[0].elevation

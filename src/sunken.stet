@@ -29,7 +29,7 @@ pub fn Site.highest(self, points: [Point]) -> Point? {
 // Returns none if nothing on that side stood above the land behind it.
 pub fn site_of_tallest(before: Ground, levee_height: LeveeHeight, side: Side) -> Site? {
   points = overbank.side_points(before, levee_height, side)
-  at = overbank.most_prominent(points)
+  at = overbank.find_tallest(points)
   (top, behind) = (points[at], points[..at])
   land = try behind.map(point => point.elevation).min()
   if land >= top.elevation { return none }

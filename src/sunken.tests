@@ -5,7 +5,7 @@ import ./samples { points, terrain }
 fn left_crests(was: Str, now: Str, bank: Number = 100, marked: Str = "") -> List<Point> {
   river = "100:5 110:1 120:9"
   (before, after) = (terrain("{was} {river}", 100, 120), terrain("{now} {river}", bank, 120))
-  crest.with_remains(before, after, points(marked), 3)
+  crest.of_resurveyed(before, after, points(marked), 3)
     .filter(each => each.side == :left)
     .map(each => each.point)
 }
@@ -46,6 +46,6 @@ test "an old rise is compared even if the bank is moved behind it" {
 test "so is one whose peak was inside the bank" {
   before = terrain("{ridge} 25:5 30:12 40:6 110:1 120:9", 20, 120)
   after = terrain("{ridge} 25:5 31:8 40:6 110:1 120:9", 20, 120)
-  expect crest.with_remains(before, after, [], 3).map(each => each.point)
+  expect crest.of_resurveyed(before, after, [], 3).map(each => each.point)
     == points("10:30 31:8 120:9")
 }

@@ -226,7 +226,7 @@ fn resurvey(
     tied.pinned_stations(old_shape) returns pinned
       and splice.splice(old_shape, surveyed, pinned) returns spliced
       and result.unthinned == spliced
-      and every point in crest.candidates(old_shape, spliced, surveyed.crests, levee_height) {
+      and every point in crest.candidates(old_shape, spliced, result.crests, levee_height) {
         if spliced.points.has(point) { result.shape.points.has(point) }
       }
   }
@@ -235,9 +235,8 @@ fn resurvey(
   pinned = tied.pinned_stations(old_shape)
   spliced = splice.splice(old_shape, surveyed, pinned)
   named = tied.pinned_stations(spliced)
-  crests = crest.with_remains(old_shape, spliced, surveyed.crests, levee_height)
-  required = crests.map(each => each.point)
-    + crest.candidates(old_shape, spliced, surveyed.crests, levee_height)
+  crests = crest.of_resurveyed(old_shape, spliced, surveyed.crests, levee_height)
+  required = crest.candidates(old_shape, spliced, crests, levee_height)
     + spliced.points.filter(point => named.has(point.station))
   shots = surveyed.stretches.flat_map(stretch => stretch[..])
   distinct = thin.without_repeats(spliced, shots, max_points)
