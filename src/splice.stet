@@ -3,7 +3,8 @@ import ./ground { Ground, Point, Points }
 import ./number { Number }
 import ./refusal { refuse }
 import ./rules { has_its_banks, has_no_ground_at, has_point_at, is_bank, is_ground, is_on_end_wall }
-import ./survey { Survey, end_of, start_of }
+import ./survey { Survey }
+import ./wall
 
 // A bank stays at its station unless the survey marks a new one. The result has a point at each
 // bank, and at each of the `pinned` stations.
@@ -81,7 +82,7 @@ fn replace_stretches(old_ground: Ground, surveyed: Survey) -> Points {
       every point in surveyed.stretches[done] { points.has(point) }
     }
 
-    points.append(with_end_walls(old_ground.points, stretch, surveyed.crests))
+    points.append(wall.with_end_walls(old_ground.points, stretch, surveyed.crests))
   }
 
   // The sort is stable, so a wall's points stay in their order.
@@ -95,112 +96,6 @@ fn is_beyond(stretch: Points, station: Number) -> Bool {
 spec fn spans(points: [Point], station: Number) -> Bool {
   (any left in points { left.station <= station })
     and any right in points { right.station >= station }
-}
-
-fn with_end_walls(points: [Point], stretch: Points, crests: [Point]) -> List<Point> {
-  claim every point in stretch { result.has(point) }
-  claim every point in result {
-    stretch.has(point)
-      or (points.has(point)
-        and points.count(other => other.station == point.station) > 1
-        and (point.station == start_of(stretch) or point.station == end_of(stretch)))
-  }
-
-  claim every crest in crests {
-    every point in result {
-      if stretch.has(crest)
-          and point.station == crest.station
-          and point.elevation > crest.elevation {
-        stretch.has(point)
-      }
-    }
-  }
-
-  (start, end) = (stretch[0].station, stretch[stretch.size - 1].station)
-  (leading, _) = rest_of_wall(points, stretch, start, crests)
-  (_, trailing) = rest_of_wall(points, stretch, end, crests)
-  is_backward = start == end and faces_away(wall_at(points, start), stretch)
-  joined(leading, if is_backward { stretch.reversed() } else { copy stretch }, trailing)
-}
-
-// An old point that's just the same as the shot beside it isn't written as well.
-fn joined(leading: [Point], shots: Points, trailing: [Point]) -> List<Point> {
-  claim every point in shots { result.has(point) }
-  claim every point in result {
-    leading.has(point) or shots.has(point) or trailing.has(point)
-  }
-
-  before = if leading.last() == shots.first() { leading[..leading.size - 1] } else { leading[..] }
-  after = if trailing.first() == shots.last() { trailing[1..] } else { trailing[..] }
-  before + shots + after
-}
-
-// The points of the old vertical wall at a station, if there is one. A repeated point counts once.
-fn wall_at(points: [Point], station: Number) -> List<Point> {
-  claim every point in result { points.has(point) and point.station == station }
-  claim result.is_empty() or points.count(point => point.station == station) > 1
-
-  var wall = points.filter(point => point.station == station)
-  wall.dedup()
-  if wall.size < 2 { [] } else { wall }
-}
-
-// Shots that are all at one station don't show which way they were walked, but an old wall does.
-fn faces_away(wall: [Point], shots: Points) -> Bool {
-  if wall.is_empty() { return false }
-  old_rise = wall[wall.size - 1].elevation - wall[0].elevation
-  new_rise = shots[shots.size - 1].elevation - shots[0].elevation
-  (old_rise > 0 and new_rise < 0) or (old_rise < 0 and new_rise > 0)
-}
-
-// If a stretch stops at an old wall, its shots there take the place of one of the wall's points.
-// This returns those that stay, before the shots and after them. Shots that go up or down the wall
-// from a new top replace all of it, but one that's only repeated counts once.
-fn rest_of_wall(
-  points: [Point],
-  stretch: Points,
-  station: Number,
-  crests: [Point],
-) -> (List<Point>, List<Point>) {
-  claim every point in result.0 + result.1 {
-    points.has(point)
-      and point.station == station
-      and points.count(other => other.station == station) > 1
-      and every crest in crests {
-        if stretch.has(crest) and crest.station == station { point.elevation <= crest.elevation }
-      }
-  }
-
-  wall = wall_at(points, station)
-  if wall.is_empty() { return ([], []) }
-
-  shots = stretch.filter(point => point.station == station)
-  highest = shots.max_by(point => point.elevation) else panic("the stretch ends there")
-  top = wall.find_max_by(point => point.elevation) else panic("a wall has points")
-  nearest = wall.find_min_by(
-    point => ((point.elevation - highest.elevation).abs(), -point.elevation)
-  ) else panic("a wall has points")
-  is_top = nearest == top or shots.any(shot => crests.has(shot))
-  are_several = shots.any(shot => shot != highest)
-  if are_several and is_top { return ([], []) }
-
-  is_start = station == stretch[0].station
-  replaced = if shots.size == stretch.size {
-    if is_top { top } else { nearest }
-  } else {
-    if is_start { wall.size - 1 } else { 0 }
-  }
-
-  // Several low shots leave the top, even if the stretch comes from its side.
-  if are_several and wall[replaced].elevation == wall[top].elevation {
-    return if is_start { (wall, []) } else { ([], wall) }
-  }
-
-  // Nothing is left standing above a new top.
-  (
-    wall[..replaced].filter(point => not is_top or point.elevation <= highest.elevation),
-    wall[replaced + 1..].filter(point => not is_top or point.elevation <= highest.elevation),
-  )
 }
 
 // Adds a point at each station that has none. Each is worked out from the ground as it was given,
