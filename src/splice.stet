@@ -1,4 +1,5 @@
 // Puts surveyed ground in place of the old.
+import ./doubt
 import ./ground { Ground, Point, Points }
 import ./number { Number }
 import ./refusal { refuse }
@@ -36,8 +37,8 @@ pub fn splice(old_ground: Ground, surveyed: Survey, pinned: [Number] = []) -> Gr
   }
 
   for stretch in surveyed.stretches {
-    check_meets_old_ground(old_ground, stretch)
-    check_channel_is_not_skipped(old_ground, stretch)
+    doubt.check_meets_old_ground(old_ground, stretch)
+    doubt.check_channel_is_not_skipped(old_ground, stretch)
   }
 
   spliced = Ground {
@@ -49,7 +50,7 @@ pub fn splice(old_ground: Ground, surveyed: Survey, pinned: [Number] = []) -> Gr
   if spliced.flaw() is some(flaw) { refuse(flaw) }
 
   // This comes before any point is added, since one on the slope would hide the old point above it.
-  check_no_climb_from_crests(spliced.points, surveyed)
+  doubt.check_no_climb_from_crests(spliced.points, surveyed)
 
   needed = pinned + [spliced.left_bank, spliced.right_bank]
   Ground { ..spliced, points: with_points_at(spliced.points, needed) }
@@ -128,87 +129,4 @@ fn point_between(points: [Point], station: Number) -> Point? {
   right = try points.first_where(point => point.station > station)
   exact = ground.elevation_between(left, right, station)
   Point { station, elevation: number.round_down_to_hundredths(exact) }
-}
-
-// A survey in the wrong stationing would otherwise be joined on, and leave the real levee as it
-// was.
-fn check_meets_old_ground(old_ground: Ground, stretch: Points) {
-  (start, end) = (stretch[0].station, stretch[stretch.size - 1].station)
-  (first, last) = (old_ground.first_station(), old_ground.last_station())
-  if end < first or start > last {
-    refuse(
-      "the stretch from station {number.show(start)} to {number.show(end)} lies beyond the old "
-        + "ground, which runs from {number.show(first)} to {number.show(last)}"
-    )
-  }
-}
-
-// Old ground that's higher than the marked crest beside it is likely to be the old crest, which
-// would hold back water in the model. Only the ends of a stretch have an old point beside them.
-fn check_no_climb_from_crests(points: [Point], surveyed: Survey) {
-  for at in 1..points.size {
-    (left, right) = (points[at - 1], points[at])
-    if left.elevation == right.elevation { continue }
-    (low, high) = if left.elevation < right.elevation { (left, right) } else { (right, left) }
-    if surveyed.crests.has(low) and not surveyed.stretches.any(stretch => stretch.has(high)) {
-      refuse(
-        "the ground climbs from a marked crest to the old point at station "
-          + "{number.show(high.station)}. Survey the levee from toe to toe"
-      )
-    }
-  }
-}
-
-// If the two levees were listed as one stretch, the line that joins them would fill in the river.
-// This refuses one step that passes over the lowest point, across more than half of the channel's
-// width and above half of its depth. Banks on top of tall levees make both much larger than the
-// river's, so a fifth of the width is enough if the stretch never comes near the bed.
-fn check_channel_is_not_skipped(old_ground: Ground, stretch: Points) {
-  low = old_ground.points[old_ground.channel_low() else return]
-  channel = old_ground.points.filter(point => old_ground.is_in_channel(point))
-  top = channel.map(point => point.elevation).max() else panic("the lowest point is in the channel")
-  (width, depth) = (old_ground.right_bank - old_ground.left_bank, top - low.elevation)
-  reaches_bed = stretch.any(point => {
-    old_ground.is_in_channel(point) and (point.elevation - low.elevation) * 10 <= depth
-  })
-
-  for at in 1..stretch.size {
-    (from, to) = (stretch[at - 1], stretch[at])
-    crossed = min(to.station, old_ground.right_bank) - max(from.station, old_ground.left_bank)
-    clearance = min(from.elevation, to.elevation) - low.elevation
-    is_high = clearance * 2 > depth
-    is_jump = (crossed * 2 > width and is_high)
-      or (crossed * 5 > width and clearance * 10 > depth and not reaches_bed)
-    if not is_jump { continue }
-
-    // All of a flat bed is as good as its lowest point.
-    if from.station < low.station < to.station
-        or (is_high
-          and lowest_under(old_ground, from.station, to.station) is some(bed)
-          and (bed - low.elevation) * 10 <= depth) {
-      refuse(
-        "the survey jumps over the channel, from station {number.show(from.station)} to "
-          + "{number.show(to.station)}. Name each side in the stretch column, or add the river bed"
-      )
-    }
-  }
-}
-
-// The lowest that the channel's ground comes between two stations. A wall at either station isn't
-// between them, since a step that stops at a wall's top fills nothing in.
-fn lowest_under(shape: Ground, from: Number, to: Number) -> Number? {
-  var heights = shape.points
-    .filter(point => from < point.station < to and shape.is_in_channel(point))
-    .map(point => point.elevation)
-  for at in 1..shape.points.size {
-    (left, right) = (shape.points[at - 1], shape.points[at])
-    start = max(left.station, max(from, shape.left_bank))
-    end = min(right.station, min(to, shape.right_bank))
-    if start >= end { continue }
-    for station in [start, end] {
-      heights.push(ground.elevation_between(left, right, station, :ceiling))
-    }
-  }
-
-  heights.min()
 }
