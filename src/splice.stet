@@ -8,8 +8,8 @@ import ./survey { Survey }
 import ./wall
 
 // A bank stays at its station unless the survey marks a new one. The result has a point at each
-// bank, and at each of the `pinned` stations.
-pub fn splice(old_ground: Ground, surveyed: Survey, pinned: [Number] = []) -> Ground {
+// bank, and at each of the `named` stations, which other cards depend on.
+pub fn splice(old_ground: Ground, surveyed: Survey, named: [Number] = []) -> Ground {
   // Every stretch goes in whole, and the old ground that none of them covers stays.
   claim if succeeds {
     every point: Point {
@@ -22,7 +22,7 @@ pub fn splice(old_ground: Ground, surveyed: Survey, pinned: [Number] = []) -> Gr
     every point in result.points {
       is_ground(old_ground, surveyed, point)
         or is_on_end_wall(old_ground, surveyed, point)
-        or ((is_bank(result, point.station) or pinned.has(point.station))
+        or ((is_bank(result, point.station) or named.has(point.station))
           and has_no_ground_at(old_ground, surveyed, point.station))
     }
   }
@@ -32,7 +32,7 @@ pub fn splice(old_ground: Ground, surveyed: Survey, pinned: [Number] = []) -> Gr
   claim if succeeds { has_its_banks(old_ground, surveyed, result) }
   claim if succeeds {
     every point in old_ground.points {
-      if pinned.has(point.station) { has_point_at(result.points, point.station) }
+      if named.has(point.station) { has_point_at(result.points, point.station) }
     }
   }
 
@@ -52,7 +52,7 @@ pub fn splice(old_ground: Ground, surveyed: Survey, pinned: [Number] = []) -> Gr
   // This comes before any point is added, since one on the slope would hide the old point above it.
   doubt.check_no_climb_from_crests(spliced.points, surveyed)
 
-  needed = pinned + [spliced.left_bank, spliced.right_bank]
+  needed = named + [spliced.left_bank, spliced.right_bank]
   Ground { ..spliced, points: with_points_at(spliced.points, needed) }
 }
 

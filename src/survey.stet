@@ -35,6 +35,8 @@ pub spec fn Survey.has(self, point: Point) -> Bool {
   any stretch in @stretches { stretch.has(point) }
 }
 
+pub fn Survey.shots(self) -> List<Point> { @stretches.flat_map(stretch => stretch[..]) }
+
 // How the crew's file is to be taken. With a chart, it has coordinates in place of stations.
 pub data Delivery { chart: Chart? = none, split_gap: Distance? = none, datum_shift: Exact7 = 0 }
 

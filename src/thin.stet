@@ -5,8 +5,9 @@ import ./number { Exact7 }
 // More points than the limit may never be removed.
 pub data TooManyToKeep { needed: Int }
 
-// Keeps the points that may never be removed, and then as many others as there's room for.
-pub fn thin(shape: Ground, required: [Point], limit: Size) -> Ground {
+// Leaves out repeats of the `shots` first. It then keeps the points that may never be removed, and
+// as many others as there's room for.
+pub fn thin(shape: Ground, required: [Point], shots: [Point], limit: Size) -> Ground {
   // No required point, such as a crest, is removed, and neither is a point at a bank's station.
   claim if succeeds {
     result.left_bank == shape.left_bank
@@ -40,8 +41,13 @@ pub fn thin(shape: Ground, required: [Point], limit: Size) -> Ground {
   claim if succeeds and shape.points.size <= limit { result == shape }
 
   // It gives up only if the points that have to stay don't fit.
-  claim fails == (essential(shape, required).count(is_kept => is_kept) > limit)
+  claim fails
+    == (essential(without_repeats(shape, shots, limit), required).count(is_kept => is_kept) > limit)
 
+  with_most_missed(without_repeats(shape, shots, limit), required, limit)
+}
+
+fn with_most_missed(shape: Ground, required: [Point], limit: Size) -> Ground {
   var keep = essential(shape, required)
   needed = keep.count(is_kept => is_kept)
   if needed > limit { fail TooManyToKeep { needed } }
@@ -63,13 +69,18 @@ pub fn thin(shape: Ground, required: [Point], limit: Size) -> Ground {
 // Leaves out repeated shots, until the section fits or there are no more. They add nothing to its
 // shape, so they mustn't take the room of a point that does. One stays if the ground comes back to
 // it and goes on from there, as at a floodwall's second foot.
-pub fn without_repeats(shape: Ground, shots: [Point], limit: Size) -> Ground {
+fn without_repeats(shape: Ground, shots: [Point], limit: Size) -> Ground {
   claim result.left_bank == shape.left_bank and result.right_bank == shape.right_bank
   claim every point in shape.points { result.points.has(point) }
   claim every point in result.points { shape.points.has(point) }
+  claim min(shape.points.size, limit) <= result.points.size <= shape.points.size
+  claim if shape.points.size <= limit { result == shape }
 
   var kept: Points = [shape.points[0]], spare = shape.points.size - limit
   for at in 1..shape.points.size {
+    invariant spare == kept.size + shape.points.size - at - limit
+    invariant spare >= 0 or kept == shape.points[..at]
+
     (point, previous) = (shape.points[at], kept[kept.size - 1])
     is_inside_wall =
       previous.station == point.station and shape.points.get(at + 1)?.station == point.station

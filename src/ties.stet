@@ -2,7 +2,7 @@
 // has to leave them true, or be refused.
 import ./card { Card }
 import ./deck { Deck }
-import ./ground { Ground }
+import ./ground { Ground, Point }
 import ./number { Number }
 import ./reach { Fate }
 import ./refusal { refuse }
@@ -94,22 +94,30 @@ pub fn repeats_bridge(cards: [Card]) -> Bool {
   cards.any(each => each.kind() == "X2" and each.number(7) != 0)
 }
 
-// The stations at which a resurveyed section has to go on having a point. Any number on the cards
-// counts, whatever its field, since a chance match only keeps one more point.
-pub fn Ties.pinned_stations(self, shape: Ground) -> List<Number> {
-  claim if succeeds {
-    every station in result { @names(station) }
+// The points whose stations are named by the section's roughness or bridge cards. Any number on the
+// cards counts, whatever its field, since a chance match only keeps one more point.
+pub fn Ties.named_points(self, shape: Ground) -> List<Point> {
+  claim every point in result { @names(point.station) }
+  claim every point in shape.points {
+    if @names(point.station) { result.has(point) }
   }
 
-  claim if succeeds {
-    every point in shape.points {
-      if @names(point.station) { result.has(point.station) }
-    }
+  shape.points.filter(point => @roughness.numbers.has(point.station) or @bridge.has(point.station))
+}
+
+pub fn Ties.named_stations(self, shape: Ground) -> List<Number> {
+  claim every station in result { @names(station) }
+  claim every point in shape.points {
+    if @names(point.station) { result.has(point.station) }
   }
 
+  @named_points(shape).map(point => point.station)
+}
+
+// A resurveyed section is written with any width factor multiplied out.
+pub fn Ties.check_can_be_resurveyed(self) {
+  @check_can_be_restated()
   if @is_stretched { @check_factor_can_be_cleared() }
-  stations = shape.points.map(point => point.station)
-  stations.filter(at => @roughness.numbers.has(at) or @bridge.has(at))
 }
 
 fn Ties.check_factor_can_be_cleared(self) {

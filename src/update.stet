@@ -219,28 +219,28 @@ fn resurvey(
     covers_old_rises(old_shape, surveyed.crests, levee_height, result.crests)
   }
 
-  claim if succeeds { not tied.has_extra_points }
+  claim if succeeds {
+    not tied.has_extra_points and tied.check_can_be_resurveyed() returns _
+  }
 
   // Each point that may be an unmarked crest is still there after thinning.
   claim if succeeds {
-    tied.pinned_stations(old_shape) returns pinned
-      and splice.splice(old_shape, surveyed, pinned) returns spliced
+    splice.splice(old_shape, surveyed, tied.named_stations(old_shape)) returns spliced
       and result.unthinned == spliced
       and every point in crest.candidates(old_shape, spliced, result.crests, levee_height) {
         if spliced.points.has(point) { result.shape.points.has(point) }
       }
   }
 
-  tied.check_can_be_restated()
-  pinned = tied.pinned_stations(old_shape)
-  spliced = splice.splice(old_shape, surveyed, pinned)
-  named = tied.pinned_stations(spliced)
+  tied.check_can_be_resurveyed()
+
+  // An old station that another card names gets a point again, if the survey has replaced it.
+  spliced = splice.splice(old_shape, surveyed, tied.named_stations(old_shape))
   crests = crest.of_resurveyed(old_shape, spliced, surveyed.crests, levee_height)
-  required = crest.candidates(old_shape, spliced, crests, levee_height)
-    + spliced.points.filter(point => named.has(point.station))
-  shots = surveyed.stretches.flat_map(stretch => stretch[..])
-  distinct = thin.without_repeats(spliced, shots, max_points)
-  shape = thin.thin(distinct, required, max_points) catch e {
+
+  // Thinning keeps whatever may be a crest, and each point that a card names, even a surveyed one.
+  required = crest.candidates(old_shape, spliced, crests, levee_height) + tied.named_points(spliced)
+  shape = thin.thin(spliced, required, surveyed.shots(), max_points) catch e {
     refuse("{e.needed} of its points have to be kept, but --max-points is {max_points}")
   }
 
@@ -248,6 +248,10 @@ fn resurvey(
 
   prove every point in spliced.points {
     if required.has(point) or rules.is_bank(spliced, point.station) { shape.points.has(point) }
+  }
+
+  prove every point in spliced.points {
+    if tied.names(point.station) { shape.points.has(point) }
   }
 
   prove rules.keeps_landmarks(old_shape, surveyed, shape)
