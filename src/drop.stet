@@ -1,7 +1,6 @@
 // Which sections are to be dropped from the deck, and whether they may be.
 import ./deck { Deck }
 import ./number { Number }
-import ./reach { Fate }
 import ./refusal { refuse }
 import ./survey { Survey }
 
@@ -25,16 +24,12 @@ pub IdList is FromText {
   }
 }
 
-// Each section's fate, before any survey goes in.
-pub fn plan(original: Deck, dropped: Set<Number>, surveys: Map<Number, Survey>) -> List<Fate> {
-  // Just the named sections are dropped, and none of them is the first or has shots.
+// Refuses unless each of the `dropped` sections may be dropped.
+pub fn check(original: Deck, dropped: Set<Number>, surveys: Map<Number, Survey>) {
+  // None of them is the first or has shots.
   claim if succeeds {
-    result.size == original.entries.size and every at, entry in original.entries {
-      if dropped.has(entry.id) {
-        result[at] is :dropped and at > 0 and not surveys.has(entry.id)
-      } else {
-        result[at] is :kept
-      }
+    every at, entry in original.entries {
+      if dropped.has(entry.id) { at > 0 and not surveys.has(entry.id) }
     }
   }
 
@@ -47,24 +42,10 @@ pub fn plan(original: Deck, dropped: Set<Number>, surveys: Map<Number, Survey>) 
     }
   }
 
-  var fates = List.filled(original.entries.size, Fate.kept)
-  for id in dropped {
-    invariant every at, entry in original.entries {
-      if dropped.has(entry.id) and not _rest.has(entry.id) {
-        fates[at] is :dropped and at > 0 and not surveys.has(entry.id)
-      } else {
-        fates[at] is :kept
-      }
-    }
-
-    fates[find(original, id, surveys.has(id))] = :dropped
-  }
-
-  fates
+  for id in dropped { check_section(original, id, surveys.has(id)) }
 }
 
-// Returns the position of the section that has this number, or refuses if it can't be dropped.
-fn find(original: Deck, id: Number, is_surveyed: Bool) -> Size {
+fn check_section(original: Deck, id: Number, is_surveyed: Bool) {
   at = original.find(id)
   if at == 0 { reject(id, "it's the deck's first section") }
   if is_surveyed { reject(id, "it was surveyed") }
@@ -75,8 +56,6 @@ fn find(original: Deck, id: Number, is_surveyed: Bool) -> Size {
       reject(id, "it has other cards, such as the {kind} on line {line + 1}")
     }
   }
-
-  at
 }
 
 fn reject(id: Number, reason: Str) -> never {

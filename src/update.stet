@@ -1,5 +1,5 @@
 // Applies the surveys to a deck, and drops sections from it.
-import ./crest { Crest, are_crests_of, covers_old_rises, covers_rises }
+import ./crest { are_crests_of, covers_old_rises }
 import ./deck { Deck }
 import ./drop
 import ./ground { Ground }
@@ -7,22 +7,12 @@ import ./layout { reach_lengths }
 import ./number { Number }
 import ./reach { Fate, new_position }
 import ./refusal { Refusal, refuse }
+import ./resurvey { Resurveyed, resurvey }
 import ./rewrite
-import ./rise { LeveeHeight, keeps_peaks }
+import ./rise { LeveeHeight }
 import ./rules { keeps_rules }
-import ./splice
 import ./survey { Survey }
-import ./thin
 import ./ties { Ties }
-
-// `shape` is what's written, and the crests are found on `unthinned`.
-pub data Resurveyed { shape: Ground, unthinned: Ground, crests: List<Crest> }
-
-// Each rise has a crest, and its peak wasn't thinned.
-pub spec fn Resurveyed.minds_rises(self, levee_height: LeveeHeight) -> Bool {
-  covers_rises(@unthinned, levee_height, @crests)
-    and keeps_peaks(@unthinned, levee_height, @shape.points)
-}
 
 pub type Change = resurveyed(Resurveyed) | expanded | dropped | unchanged
 
@@ -94,7 +84,7 @@ pub fn update(
   }
 
   // Each dropped number is that of exactly one section, which isn't the first and has no shots.
-  claim if succeeds { drop.plan(original, dropped, surveys) returns _ }
+  claim if succeeds { drop.check(original, dropped, surveys) returns _ }
 
   // No survey is passed over.
   claim if succeeds {
@@ -135,55 +125,9 @@ pub fn update(
   claim if succeeds { identical(result.ties, ties.find(original, dropped)) }
 
   all_ties = ties.find(original, dropped)
-  var fates = drop.plan(original, dropped, surveys)
-  var changes = fates.map(fate => if fate is :dropped { Change.dropped } else { :unchanged })
-  for id, surveyed in surveys {
-    invariant every i, entry in original.entries {
-      if dropped.has(entry.id) { fates[i] is :dropped } else { fates[i] is not :dropped }
-    }
-
-    invariant every i, entry in original.entries {
-      surveys.has(entry.id) or fates[i] is not :resurveyed(_)
-    }
-
-    invariant every i, entry in original.entries {
-      if surveys.get(entry.id) is some(done) and not _rest.has(entry.id) {
-        fates[i] is :resurveyed(shape)
-          and keeps_rules(original.reach.shapes[i].rounded(), done, all_ties[i], max_points, shape)
-      }
-    }
-
-    invariant every i, entry in original.entries {
-      if surveys.get(entry.id) is some(done) and not _rest.has(entry.id) {
-        changes[i] is :resurveyed(made)
-          and fates[i] == :resurveyed(made.shape)
-          and are_crests_of(made.shape, done.crests, made.crests)
-          and made.minds_rises(levee_height)
-          and covers_old_rises(
-            original.reach.shapes[i].rounded(),
-            done.crests,
-            levee_height,
-            made.crests,
-          )
-          and not all_ties[i].has_extra_points
-      } else if dropped.has(entry.id) {
-        changes[i] is :dropped
-      } else {
-        changes[i] is :unchanged
-      }
-    }
-
-    at = original.find(id)
-
-    // Rounding comes first, so that a shot at an old station still replaces the point there.
-    old_shape = original.reach.shapes[at].rounded()
-    resurveyed = resurvey(old_shape, surveyed, all_ties[at], max_points, levee_height) catch e {
-      refuse("section {number.show(id)}: {e.reason}")
-    }
-
-    fates[at] = :resurveyed(resurveyed.shape)
-    changes[at] = :resurveyed(resurveyed)
-  }
+  drop.check(original, dropped, surveys)
+  var changes = plan_changes(original, surveys, all_ties, max_points, levee_height, dropped)
+  fates = changes.map(change => change.fate())
 
   prove every at in 0..=fates.size {
     new_position(fates, at) == drop.position(original, dropped, at)
@@ -202,61 +146,49 @@ pub fn update(
   Update { contents: rewritten.contents, changes, ties: all_ties }
 }
 
-fn resurvey(
-  old_shape: Ground,
-  surveyed: Survey,
-  tied: Ties,
+// Which sections are resurveyed or dropped. Writing the cards then shows which have to be expanded.
+fn plan_changes(
+  original: Deck,
+  surveys: Map<Number, Survey>,
+  all_ties: [Ties],
   max_points: Size,
   levee_height: LeveeHeight,
-) -> Resurveyed {
-  claim if succeeds {
-    keeps_rules(old_shape, surveyed, tied, max_points, result.shape)
-  }
+  dropped: Set<Number>,
+) -> List<Change> {
+  proved require all_ties.size == original.entries.size
 
-  claim if succeeds { are_crests_of(result.shape, surveyed.crests, result.crests) }
-  claim if succeeds { result.minds_rises(levee_height) }
-  claim if succeeds {
-    covers_old_rises(old_shape, surveyed.crests, levee_height, result.crests)
-  }
-
-  claim if succeeds {
-    not tied.has_extra_points and tied.check_can_be_resurveyed() returns _
-  }
-
-  // Each point that may be an unmarked crest is still there after thinning.
-  claim if succeeds {
-    splice.splice(old_shape, surveyed, tied.named_stations(old_shape)) returns spliced
-      and result.unthinned == spliced
-      and every point in crest.candidates(old_shape, spliced, result.crests, levee_height) {
-        if spliced.points.has(point) { result.shape.points.has(point) }
+  var changes =
+    original.entries.map(entry => if dropped.has(entry.id) { Change.dropped } else { :unchanged })
+  for id, surveyed in surveys {
+    invariant every i, entry in original.entries {
+      before = original.reach.shapes[i].rounded()
+      if surveys.get(entry.id) is some(done) and not _rest.has(entry.id) {
+        changes[i] is :resurveyed(made)
+          and made.is_right_for(before, done, all_ties[i], max_points, levee_height)
+      } else {
+        if dropped.has(entry.id) { changes[i] is :dropped } else { changes[i] is :unchanged }
       }
+    }
+
+    at = original.find(id)
+
+    // Rounding comes first, so that a shot at an old station still replaces the point there.
+    old_shape = original.reach.shapes[at].rounded()
+    resurveyed = resurvey(old_shape, surveyed, all_ties[at], max_points, levee_height) catch e {
+      refuse("section {number.show(id)}: {e.reason}")
+    }
+
+    changes[at] = :resurveyed(resurveyed)
   }
 
-  tied.check_can_be_resurveyed()
+  changes
+}
 
-  // An old station that another card names gets a point again, if the survey has replaced it.
-  spliced = splice.splice(old_shape, surveyed, tied.named_stations(old_shape))
-  crests = crest.of_resurveyed(old_shape, spliced, surveyed.crests, levee_height)
-
-  // Thinning keeps whatever may be a crest, and each point that a card names, even a surveyed one.
-  required = crest.candidates(old_shape, spliced, crests, levee_height) + tied.named_points(spliced)
-  shape = thin.thin(spliced, required, surveyed.shots(), max_points) catch e {
-    refuse("{e.needed} of its points have to be kept, but --max-points is {max_points}")
+// The part of a change that writing the cards needs.
+fn Change.fate(self) -> Fate {
+  match self {
+    :resurveyed(made) => :resurveyed(made.shape)
+    :dropped => :dropped
+    :expanded | :unchanged => :kept
   }
-
-  tied.check_has_roughness(old_shape, shape)
-
-  prove every point in spliced.points {
-    if required.has(point) or rules.is_bank(spliced, point.station) { shape.points.has(point) }
-  }
-
-  prove every point in spliced.points {
-    if tied.names(point.station) { shape.points.has(point) }
-  }
-
-  prove rules.keeps_landmarks(old_shape, surveyed, shape)
-  prove rules.adds_nothing(old_shape, surveyed, tied, shape)
-  prove rules.suits_other_cards(old_shape, surveyed, tied, shape)
-
-  Resurveyed { shape, unthinned: spliced, crests }
 }
