@@ -1,5 +1,6 @@
 // Refuses surveys that could be spliced in, but are more likely to be mistakes than real ground.
 import ./ground { Ground, Point, Points }
+import ./interpolate
 import ./number { Exact7, Number }
 import ./refusal { refuse }
 import ./survey { Survey }
@@ -124,9 +125,7 @@ fn lowest_under(shape: Ground, from: Number, to: Number) -> Number? {
     start = max(left.station, max(from, shape.left_bank))
     end = min(right.station, min(to, shape.right_bank))
     if start >= end { continue }
-    for station in [start, end] {
-      heights.push(ground.elevation_between(left, right, station, :ceiling))
-    }
+    for station in [start, end] { heights.push(interpolate.upper_bound(left, right, station)) }
   }
 
   heights.min()

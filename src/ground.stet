@@ -7,6 +7,15 @@ pub data Point { station: Number, elevation: Number }
 
 pub type Points = List<Point> where it.size > 0
 
+pub spec fn has_point_at(points: [Point], station: Number) -> Bool {
+  any point in points { point.station == station }
+}
+
+pub spec fn spans(points: [Point], station: Number) -> Bool {
+  (any left in points { left.station <= station })
+    and any right in points { right.station >= station }
+}
+
 // The points run from left to right, and two at one station make a vertical wall. The channel is
 // the part from one bank's station to the other's.
 pub data Ground { points: Points, left_bank: Number, right_bank: Number }
@@ -145,17 +154,7 @@ pub fn Ground.channel_low(self) -> Size? {
   lowest
 }
 
-// The elevation at a station on the straight line between two points.
-pub fn elevation_between(
-  left: Point,
-  right: Point,
-  station: Number,
-  rounding: Round = :half_even,
-) -> Number {
-  require left.station <= station <= right.station and left.station < right.station
-
-  (part, whole) = (station - left.station, right.station - left.station)
-  rise = (right.elevation - left.elevation).mul_div(part.units, whole.units, rounding)
-    else panic("a part of the rise is no larger than all of it")
-  left.elevation + rise
+// The elevation of the highest point at a station, or none if there's no point there.
+pub fn highest_at(points: [Point], station: Number) -> Number? {
+  points.filter(point => point.station == station).map(point => point.elevation).max()
 }

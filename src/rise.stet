@@ -1,5 +1,6 @@
 // The rises that are tall enough to count as levees, whether or not anyone marked them.
 import ./ground { Ground, Point }
+import ./interpolate
 import ./number { Exact7, Number }
 import ./side { Side }
 
@@ -256,6 +257,5 @@ fn is_low_outside(shape: Ground, side: Side, at: Size, level: Exact7) -> Bool {
 
   next = shape.points.get(if side == :left { at + 1 } else { at - 1 }) else return false
   (left, right) = if side == :left { (point, next) } else { (next, point) }
-  left.station < limit < right.station
-    and ground.elevation_between(left, right, limit, :ceiling) <= level
+  left.station < limit < right.station and interpolate.upper_bound(left, right, limit) <= level
 }

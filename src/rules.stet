@@ -1,6 +1,6 @@
 // What a resurveyed section has to be like, in the words of NOTES.md. Only claims use these, and
 // they call none of the splicing or thinning that they judge.
-import ./ground { Ground, Point }
+import ./ground { Ground, Point, has_point_at }
 import ./number { Number }
 import ./survey { Survey, end_of, start_of }
 import ./ties { Ties }
@@ -27,10 +27,6 @@ pub spec fn has_no_ground_at(before: Ground, surveyed: Survey, station: Number) 
   every point: Point {
     if is_ground(before, surveyed, point) { point.station != station }
   }
-}
-
-pub spec fn has_point_at(points: [Point], station: Number) -> Bool {
-  any point in points { point.station == station }
 }
 
 pub spec fn is_bank(shape: Ground, station: Number) -> Bool {

@@ -1,9 +1,10 @@
 // Puts surveyed ground in place of the old.
 import ./doubt
-import ./ground { Ground, Point, Points }
+import ./ground { Ground, Point, Points, has_point_at, spans }
+import ./interpolate
 import ./number { Number }
 import ./refusal { refuse }
-import ./rules { has_its_banks, has_no_ground_at, has_point_at, is_bank, is_ground, is_on_end_wall }
+import ./rules { has_its_banks, has_no_ground_at, is_bank, is_ground, is_on_end_wall }
 import ./survey { Survey }
 import ./wall
 
@@ -94,11 +95,6 @@ fn is_beyond(stretch: Points, station: Number) -> Bool {
   station < stretch[0].station or station > stretch[stretch.size - 1].station
 }
 
-spec fn spans(points: [Point], station: Number) -> Bool {
-  (any left in points { left.station <= station })
-    and any right in points { right.station >= station }
-}
-
 // Adds a point at each station that has none. Each is worked out from the ground as it was given,
 // and not from one that was just added, so that their rounding doesn't build up.
 fn with_points_at(points: Points, stations: [Number]) -> Points {
@@ -113,20 +109,8 @@ fn with_points_at(points: Points, stations: [Number]) -> Points {
 
   var all = copy points
   for station in stations {
-    if point_between(points, station) is some(point) { all.push_unique(point) }
+    if interpolate.new_point(points, station) is some(point) { all.push_unique(point) }
   }
 
   all.sorted_by(point => point.station)
-}
-
-// A point on the line of the ground, or none if there's one at that station or it's off the end.
-fn point_between(points: [Point], station: Number) -> Point? {
-  claim (result is not none) == (spans(points, station) and not has_point_at(points, station))
-  claim if result is some(point) { point.station == station }
-
-  if points.any(point => point.station == station) { return none }
-  left = try points.last_where(point => point.station < station)
-  right = try points.first_where(point => point.station > station)
-  exact = ground.elevation_between(left, right, station)
-  Point { station, elevation: number.round_down_to_hundredths(exact) }
 }

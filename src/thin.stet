@@ -1,5 +1,6 @@
 // Thins a section to a limit on its points.
 import ./ground { Ground, Point, Points }
+import ./interpolate
 import ./number { Exact7 }
 
 // More points than the limit may never be removed.
@@ -149,7 +150,7 @@ fn vertical_miss(left: Point, right: Point, point: Point) -> Exact7 {
       max(left.elevation, right.elevation),
     )
   } else {
-    ground.elevation_between(left, right, point.station)
+    interpolate.nearest(left, right, point.station)
   }
 
   (point.elevation - on_line).abs()
