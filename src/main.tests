@@ -2,11 +2,13 @@
 import server/scenarios {
   CommandResult, check_all_or_nothing, read_file, run_command, start_command, write_file,
 }
-import ./samples { cards }
+import ./samples { cards, survey_file }
 
 const willow: [u8] = embed "../example/willow.dat"
 const willow_survey: [u8] = embed "../example/survey.csv"
 const willow_floods: [u8] = embed "../example/floods.csv"
+const willow_crew: [u8] = embed "../example/crew.csv"
+const willow_lines: [u8] = embed "../example/lines.csv"
 
 fn with_tool(scene: fn()) {
   scenarios.run(main, autostart: false, () => {
@@ -20,6 +22,20 @@ fn with_tool(scene: fn()) {
 fn refused(message: Str) -> CommandResult {
   CommandResult { exit_code: 2, stderr: "xsupdate: {message}\n" }
 }
+
+// The ground of the example's first section.
+const slough_ground = """
+  GR 106 0 105.5 100 112 130 106 160 105 200
+  GR 95 250 105 300 106 340 112.5 370 105.5 420
+  """
+
+// That section, and then `rest`.
+fn write_slough(rest: Str = "") {
+  write_file("deck", cards("X1 1 10 200 300 500 500 500\n{slough_ground}\n{rest}"))
+}
+
+// A survey with one stretch, written as `survey_file` takes it.
+fn write_shots(shots: Str, section: Int = 1) { write_file("survey", survey_file([shots], section)) }
 
 test "the example is spliced, and its first copy is expanded" with scenarios {
   with_tool(() => {
@@ -50,8 +66,7 @@ test "the example is spliced, and its first copy is expanded" with scenarios {
       GR 105.9 165 104.8 204 95 250 105 300 106.1 338
       GR 112.1 371 105.6 410 105.5 420
       X1 2.0 10 200 300 500 500 500 _ 0.4
-      GR 106 0 105.5 100 112 130 106 160 105 200
-      GR 95 250 105 300 106 340 112.5 370 105.5 420
+      {slough_ground}
       X1 3.0 0 _ _ 500 500 500 _ 0.4
       EJ
       ER
@@ -417,11 +432,10 @@ test "a copy of a narrowed section is expanded with that factor, and isn't round
 
 test "a comparison that X4 points prevent makes the exit code 4, in place of 0" with scenarios {
   with_tool(() => {
-    ground = """
-      GR 106 0 105.5 100 112 130 106 160 105 200
-      GR 95 250 105 300 106 340 112.5 370 105.5 420
-      """
-    write_file("deck", cards("X1 1 10 200 300\n{ground}\nX1 2 10 200 300\nX4 1 109 135\n{ground}"))
+    write_file(
+      "deck",
+      cards("X1 1 10 200 300\n{slough_ground}\nX1 2 10 200 300\nX4 1 109 135\n{slough_ground}"),
+    )
     write_file(
       "survey",
       "section,station,elevation,mark\n1,100,105.5,\n1,130,114,crest\n1,160,106,",
@@ -447,16 +461,6 @@ test "a comparison that X4 points prevent makes the exit code 4, in place of 0" 
     write_file("floods", "section,elevation\n1,111")
     expect run_command("deck survey --out new --floods floods").exit_code == 0
   })
-}
-
-// The example's first section, and then `rest`.
-fn write_slough(rest: Str = "") {
-  write_file("deck", cards("""
-    X1 1 10 200 300 500 500 500
-    GR 106 0 105.5 100 112 130 106 160 105 200
-    GR 95 250 105 300 106 340 112.5 370 105.5 420
-    {rest}
-    """))
 }
 
 test "a datum shift is added to the survey alone, before it's rounded down" with scenarios {
@@ -709,27 +713,8 @@ test "the file of lines is never overwritten" with scenarios {
 
 test "a crew's file needs no sections, stretches or order" with scenarios {
   with_tool(() => {
-    write_lines("""
-      1,130,2010078,6700104
-      1,370,2010222,6700296
-      3,130,2010478,6699804
-      3,370,2010622,6699996
-      """)
-    write_file(
-      "survey",
-      """
-        point,northing,easting,elevation,description
-        101,2010079.12,6700104.66,115.954,LEVEE TOP
-        102,2010222.4,6700298.2,114.607,LEVEE TOP
-        103,2010623.6,6699994.8,116.3,LEVEE TOP
-        104,2010059.4,6700074.2,108.1,TOE
-        105,2010097,6700133.5,108.45,TOE
-        106,2010246,6700328,109.5,TOE
-        107,2010204,6700269.5,108.6,TOE
-        108,2010645.8,6700034.4,109.6,TOE
-        109,2010604,6699972,109.4,TOE
-        """,
-    )
+    write_file("lines", willow_lines)
+    write_file("survey", willow_crew)
     options = "--lines lines --split-gap 100 --datum-shift -2.6"
     expect run_command("deck survey --out new --flood 112.2 {options}") == CommandResult {
       exit_code: 1,
@@ -780,11 +765,6 @@ test "a shot with no section has to be near just one line" with scenarios {
   })
 }
 
-const slough_ground = """
-  GR 106 0 105.5 100 112 130 106 160 105 200
-  GR 95 250 105 300 106 340 112.5 370 105.5 420
-  """
-
 // Section 2 was drawn through a borrow pit. `own` comes just after its header, and `rest` after its
 // ground. Section `surveyed` has a new left levee, with its top at `crest`.
 fn write_borrow_pit(rest: Str, surveyed: Int = 1, crest: Str = "113.2", own: Str = "") {
@@ -799,14 +779,7 @@ fn write_borrow_pit(rest: Str, surveyed: Int = 1, crest: Str = "113.2", own: Str
     EJ
     ER
     """))
-  write_left_levee(surveyed, crest)
-}
-
-fn write_left_levee(id: Int, crest: Str) {
-  write_file(
-    "survey",
-    "section,station,elevation,mark\n{id},100,105.5,\n{id},131,{crest},crest\n{id},160,106,",
-  )
+  write_shots("100:105.5 131:{crest}:crest 160:106", surveyed)
 }
 
 const third_section = "NC .050 .050 .030\nX1 3 10 200 300 500 500 500 _ 0.8\n{slough_ground}"
@@ -880,7 +853,7 @@ test "sections are dropped once each, in any order, whatever their flood heights
 test "the last section may be dropped, and then needs no flood height" with scenarios {
   with_tool(() => {
     write_slough("X1 2 0 _ _ 500 500 500 _ -1.5\nEJ\nER")
-    write_left_levee(1, "113.2")
+    write_shots("100:105.5 131:113.2:crest 160:106")
     write_file("floods", "section,elevation\n1,111")
     expect run_command("deck survey --out new {each("--flood 111", "--floods floods")} --drop 2")
       == CommandResult {
@@ -1082,12 +1055,6 @@ fn write_flat_bed(from: Int, to: Int, shots: Str) {
     GR 105.5 420
     """))
   write_shots(shots)
-}
-
-// A survey of section 1, from points such as "0:9 5:8".
-fn write_shots(shots: Str) {
-  rows = shots.words().map(shot => "1,{shot.replace(":", ",")}")
-  write_file("survey", "section,station,elevation\n{rows.join("\n")}")
 }
 
 test "two levees in one stretch don't fill in a flat-bottomed channel" with scenarios {
@@ -1335,10 +1302,7 @@ test "a copy that's dropped leaves its ground and its lengths to the next copy" 
 test "each section is compared with its own flood height, if it has one" with scenarios {
   with_tool(() => {
     write_slough(two_copies)
-    write_file(
-      "survey",
-      "section,station,elevation,mark\n1,100,105.5,\n1,130,113,crest\n1,160,106,\n1,204,104.8,left_bank",
-    )
+    write_shots("100:105.5 130:113:crest 160:106 204:104.8:left_bank")
     write_file("floods", "section,elevation\n1,112\n2,112.4")
     expect run_command("deck survey --out new --floods floods") == CommandResult {
       exit_code: 1,

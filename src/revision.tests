@@ -3,7 +3,7 @@
 import random { Rng }
 import ./ground { Point }
 import ./refusal { Refusal }
-import ./samples { cards, points }
+import ./samples { cards, points, survey_file }
 
 // The land is at 100. The levee that's tested has its old crest at station 200, between toes at 110
 // and 290, and the one across the river is out of any flood's reach. In a mirrored valley, the
@@ -44,12 +44,11 @@ fn Valley.resurveyed(
   max_points: Size = 100,
   marked: Str = "",
 ) -> Revision {
-  rows = points(shots).map(shot => {
-    mark = if points(marked).has(shot) { "crest" } else { "" }
-    "1,{@placed(shot).station},{shot.elevation},{mark}"
+  placed = points(shots).map(shot => {
+    "{@placed(shot).station}:{shot.elevation}{if points(marked).has(shot) { ":crest" } else { "" }}"
   })
 
-  surveys = survey.read("section,station,elevation,mark\n{rows.join("\n")}")
+  surveys = survey.read(survey_file([placed.join(" ")]))
   heights = Heights { by_section: Map(), everywhere: number.read("{flood}") }
   revise(deck.read(@deck_text()), surveys, heights, max_points, 3)
 }

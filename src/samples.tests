@@ -17,6 +17,20 @@ pub fn terrain(text: Str, left_bank: number.Number, right_bank: number.Number) -
   Ground { points: points(text), left_bank, right_bank }
 }
 
+// A survey file for one section. Each stretch is written as `points` takes it, and a shot may have
+// marks after it, as in "0:9 5:12:crest:left_bank".
+pub fn survey_file(stretches: [Text], section: Int = 1) -> Text {
+  var text = "section,station,elevation,mark,stretch"
+  for name, stretch in stretches {
+    for shot in stretch.words() {
+      cells = shot.split(':').list()
+      text.add("\n{section},{cells[0]},{cells[1]},{cells[2..].join(" ")},{name}")
+    }
+  }
+
+  text
+}
+
 // Lays out a deck from lines such as "X1 1 3 _ 20", where each word is a field and _ is a blank
 // one.
 pub fn cards(text: Str) -> Text {

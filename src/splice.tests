@@ -1,24 +1,13 @@
 import random
 import ./refusal { Refusal }
-import ./samples { points, terrain }
+import ./samples { points, survey_file, terrain }
 
 fn valley() -> Ground {
   terrain("0:8 10:12 20:9 30:9 50:1 70:9 80:9 90:12 100:8", 30, 70)
 }
 
-// Each stretch is written as `points` takes it. The point at `left_bank` is marked as that bank,
-// and the one at `crest` as a crest.
-fn survey_of(stretches: [Text], left_bank: Number? = none, crest: Number? = none) -> Survey {
-  var text = "section,station,elevation,mark,stretch\n"
-  for name, stretch in stretches {
-    for point in points(stretch) {
-      var mark = if point.station == left_bank { "left_bank" } else { "" }
-      if point.station == crest { mark.add(" crest") }
-      text.add("1,{point.station},{point.elevation},{mark},{name}\n")
-    }
-  }
-
-  survey.read(text).get(1) else panic("it has points")
+fn survey_of(stretches: [Text]) -> Survey {
+  survey.read(survey_file(stretches)).get(1) else panic("it has points")
 }
 
 test "two levees are replaced, and the channel between them stays" {
@@ -37,10 +26,10 @@ test "rounding doesn't build up from one added point to the next" {
 }
 
 test "a marked bank moves, but never past the other" {
-  surveyed = survey_of(["20:10 35:9"], left_bank: 35)
+  surveyed = survey_of(["20:10 35:9:left_bank"])
   expect splice(valley(), surveyed)
     == terrain("0:8 10:12 20:10 35:9 50:1 70:9 80:9 90:12 100:8", 35, 70)
-  expect splice(valley(), survey_of(["80:9"], left_bank: 80)) fails Refusal {
+  expect splice(valley(), survey_of(["80:9:left_bank"])) fails Refusal {
     reason: "the left bank is to the right of the right bank",
   }
 }
@@ -224,13 +213,13 @@ test "a stretch may touch or cross an end of the old ground, but not lie beyond 
 
 test "a point that's added at a bank doesn't hide a climb to the old crest" {
   levee = terrain("0:8 10:12 20:9 50:1 70:9", 12, 70)
-  expect splice(levee, survey_of(["15:10"], crest: 15)) fails Refusal { reason }
+  expect splice(levee, survey_of(["15:10:crest"])) fails Refusal { reason }
     and reason.contains("old point at station 10.")
 }
 
 test "a marked crest may be level with an old point, or below a surveyed one" {
-  _ = splice(valley(), survey_of(["11:12"], crest: 11))
-  _ = splice(valley(), survey_of(each(["10:12 11:10"], ["10:12", "11:10"]), crest: 11))
+  _ = splice(valley(), survey_of(["11:12:crest"]))
+  _ = splice(valley(), survey_of(each(["10:12 11:10:crest"], ["10:12", "11:10:crest"])))
 }
 
 // The channel is 100 wide and 10 deep, and its bed climbs from 0 to 2.

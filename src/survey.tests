@@ -1,6 +1,6 @@
 import ./deck
 import ./model { hundredth }
-import ./samples { cards, points }
+import ./samples { cards, points, survey_file }
 
 fn reason_for(text: Str, delivery: Delivery = Delivery {}) -> Text {
   _ = read(text, delivery) catch e { return e.reason }
@@ -72,23 +72,17 @@ test "no shift lifts a crest above a flood that reaches it" (level: u16, shift: 
   expect crest % hundredth == 0 and shifted < 100 * (crest + hundredth)
 }
 
-// A survey of section 1, from points such as "0:9 5:8".
-fn by_station(shots: Str) -> Text {
-  rows = shots.words().map(shot => "1,{shot.replace(":", ",")}")
-  "section,station,elevation\n{rows.join("\n")}"
-}
-
 fn parts_of(text: Str, delivery: Delivery = Delivery { split_gap: 50 }) -> List<Points> {
   (read(text, delivery).get(1) else panic("it was surveyed")).stretches
 }
 
 test "a stretch is broken only where its shots are more than the gap apart" {
-  expect parts_of(by_station("0:1 50:2 100.0001:3 100.0001:4 150:5"))
+  expect parts_of(survey_file(["0:1 50:2 100.0001:3 100.0001:4 150:5"]))
     == [points("0:1 50:2"), points("100.0001:3 100.0001:4 150:5")]
 }
 
 test "each part may be walked its own way, and come in any order" {
-  expect parts_of(by_station("400:1 400:2 380:3 0:4 10:5 10:6 200:7 200:8"))
+  expect parts_of(survey_file(["400:1 400:2 380:3 0:4 10:5 10:6 200:7 200:8"]))
     == [points("0:4 10:5 10:6"), points("200:7 200:8"), points("380:3 400:2 400:1")]
 }
 
@@ -98,7 +92,7 @@ test "a gap doesn't excuse a station that's out of order" {
     ("100:1 160:2 130:3", "line 4: station 130 is out of order"),
     ("0:1 200:2 220:3 210:4", "line 5: station 210 is out of order"),
   )
-  expect reason_for(by_station(shots), Delivery { split_gap: 50 }) == reason
+  expect reason_for(survey_file([shots]), Delivery { split_gap: 50 }) == reason
 }
 
 test "another stretch may lie in a gap" {
@@ -143,7 +137,8 @@ test "neither form of survey may have the other's columns" {
   expect reason_for(both).starts_with("the column \"northing\" isn't one of")
   expect reason_for(both, due_east()).starts_with("the column \"station\" isn't one of")
   expect reason_for(by_easting("0:9")) == "the first line has no column called station"
-  expect reason_for(by_station("0:9"), due_east()) == "the first line has no column called northing"
+  expect reason_for(survey_file(["0:9"]), due_east())
+    == "the first line has no column called northing"
 }
 
 test "a section may be blank only in a survey by coordinates" {
