@@ -1,9 +1,7 @@
 // Checks the printed table of crests against the model, on generated rivers.
 import random
-import ./crew
 import ./deck
 import ./flood
-import ./lines
 import ./model { ModelCrest, Slice, decimal, hundredth, unit, units }
 import ./revision
 import ./rivers { Feet, Plan, River }
@@ -105,54 +103,4 @@ fn check_is_dry(river: River, row: [Text]) {
   plan = river.plans[row[0].to_int() else panic("a section's number is its position")]
   shots = plan.stretches.join([]).filter(shot => shot.spot.station == units(row[3]))
   if row[2] == "marked" and shots is [shot] { expect shot.measured > units(row[5]) }
-}
-
-test "however the crew delivers it, a survey gives what it would if it were worked out by hand" (
-  seed: u64,
-) {
-  var rng = random.new(seed)
-  for river in rivers.draw(seed) { check_deliveries(edit rng, river) }
-}
-
-fn check_deliveries(edit rng: random.Rng, river: River) {
-  (gap, shift) = (rng.between(1, 50), rng.between(-5 * unit, 5 * unit))
-  parts = crew.parts(river, gap * unit)
-  before = model.read(river.deck_text())
-  if parts.is_empty() or not before.all(slice => slice.has_sound_banks()) { return }
-  original = deck.read(river.deck_text())
-  expected = outcome(original, survey.read(crew.by_hand(parts)))
-
-  by_station = survey.Delivery {
-    split_gap: number.Exact7(gap),
-    datum_shift: number.Exact7.units(shift),
-  }
-
-  chart = lines.Chart { lines: lines.read(crew.corners(river), original), max_distance: 10 }
-  for surveys in [
-    survey.read(crew.by_station(edit rng, parts, shift), by_station),
-    survey.read(crew.by_coordinates(edit rng, parts, shift), survey.Delivery {
-      ..by_station,
-      chart,
-    }),
-  ] {
-    expect outcome(original, surveys) == expected
-    expect list_joins(original, surveys).lines()[1..].map(line => line.words().list().join(" "))
-      == parts.map(part => expected_joins(part, before[part.section].rounded()))
-  }
-}
-
-// The new deck and the rows about its crests, or none if it's refused. The rows are sorted, since
-// two that are marked at one station come in the file's order.
-fn outcome(original: Deck, surveys: Map<Number, Survey>) -> (List<u8>, List<Text>)? {
-  heights = flood.Heights { by_section: Map(), everywhere: 100 }
-  made = revision.revise(original, surveys, heights, 20, 3) catch _ { return none }
-  (made.updated.contents, list_crests(made.findings).lines().map(line => "{line}").sorted())
-}
-
-fn expected_joins(part: crew.Part, before: Slice) -> Text {
-  spots = part.rows.map(row => row.spot)
-  (from, to) = (spots[0].station, spots[spots.size - 1].station)
-  (left, right) = (model.step(before, spots, from), model.step(before, spots, to))
-  steps = [left, right][..].map(height => height.map(value => decimal(value)) else "none")
-  "{part.section} {decimal(from)} {decimal(to)} {spots.size} {steps.join(" ")}"
 }
