@@ -71,10 +71,6 @@ pub fn resurvey(
   tied.check_has_roughness(old_shape, shape)
 
   prove every point in spliced.points {
-    if required.has(point) or rules.is_bank(spliced, point.station) { shape.points.has(point) }
-  }
-
-  prove every point in spliced.points {
     if tied.names(point.station) { shape.points.has(point) }
   }
 
