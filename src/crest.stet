@@ -28,6 +28,14 @@ pub fn of_resurveyed(
     + marked_or_inferred(before, shape, marked, levee_height, :right)
   prove are_crests_of(shape, marked, chief)
   standing = with_rises(shape, levee_height, chief)
+
+  // The first two steps make up no other row.
+  prove every each in standing {
+    marked.has(each.point)
+      or inferred(before, shape, levee_height, each.side).has(each.point)
+      or is_peak(shape, levee_height, each.point)
+  }
+
   in_order(with_sunken_rises(before, shape, marked, levee_height, standing))
 }
 
@@ -61,11 +69,14 @@ pub fn candidates(
   claim every point in inferred(before, shape, levee_height, :right) { result.has(point) }
   claim keeps_peaks(shape, levee_height, result)
 
-  rows.map(each => each.point)
-    + inferred(before, shape, levee_height, :left)
-    + inferred(before, shape, levee_height, :right)
-    + rises(shape, levee_height).map(levee => shape.points[levee.peak])
-    + [overbank.highest(shape, levee_height, :left), overbank.highest(shape, levee_height, :right)]
+  unmarked_crests =
+    inferred(before, shape, levee_height, :left) + inferred(before, shape, levee_height, :right)
+  peaks = rises(shape, levee_height).map(levee => shape.points[levee.peak])
+  highest = [
+    overbank.highest(shape, levee_height, :left),
+    overbank.highest(shape, levee_height, :right),
+  ]
+  unmarked_crests + rows.map(each => each.point) + peaks + highest
 }
 
 // Step 1, for one side.
