@@ -126,10 +126,11 @@ fn side_of(shape: Ground, point: Point) -> Side {
 fn inferred(before: Ground, shape: Ground, levee_height: LeveeHeight, side: Side) -> List<Point> {
   claim result.size > 0 and every point in result { shape.points.has(point) }
 
-  tallest = overbank.tallest(shape, levee_height, side)
+  points = overbank.side_points(shape, levee_height, side)
+  tallest = points[overbank.find_tallest(points)]
   site = sunken.site_of_tallest(before, levee_height, side) else return [tallest]
   if site.has(tallest) { return [tallest] }
-  remains = site.highest(overbank.side_points(shape, levee_height, side)) else return [tallest]
+  remains = site.highest(points) else return [tallest]
   [tallest, remains]
 }
 
