@@ -69,14 +69,13 @@ pub fn candidates(
   claim every point in inferred(before, shape, levee_height, :right) { result.has(point) }
   claim keeps_peaks(shape, levee_height, result)
 
-  unmarked_crests =
-    inferred(before, shape, levee_height, :left) + inferred(before, shape, levee_height, :right)
-  peaks = rises(shape, levee_height).map(levee => shape.points[levee.peak])
-  highest = [
-    overbank.highest(shape, levee_height, :left),
-    overbank.highest(shape, levee_height, :right),
-  ]
-  unmarked_crests + rows.map(each => each.point) + peaks + highest
+  var found = rows.map(each => each.point)
+  for side in Side.all {
+    found.append(inferred(before, shape, levee_height, side))
+    found.push(overbank.highest(shape, levee_height, side))
+  }
+
+  found + rises(shape, levee_height).map(levee => shape.points[levee.peak])
 }
 
 // Step 1, for one side.
